@@ -1,0 +1,80 @@
+// The table of band-limited steps, which is worked out when the package is built.
+//
+// An ideal step holds every frequency. Low-pass filtered, it becomes a smooth rise with a little
+// ripple on each side, which can be sampled without aliasing. A response lists how much that curve
+// climbs from each sample to the next.
+
+import math { pi }
+
+// How many samples one edge is spread over.
+pub const taps = 32
+
+// How many places between two samples have their own response. Moving an edge to one of them is the
+// largest source of false tones, and each doubling makes those 6 dB quieter.
+pub const phases = 4096
+
+// Responses are in fixed point, and each one adds up to exactly one unit.
+pub const unit_bits = 15
+pub const unit = 1 << unit_bits
+
+// The filter's length in samples. It's one short of taps, so that a step has finished rising by the
+// last tap, however late in the first sample it starts.
+const span = taps - 1
+
+// The frequency that the filter halves, as a share of the sample rate, and how hard its window
+// tapers. Together they stop everything from half the sample rate upward.
+const cutoff = 0.4
+const taper = 9.2
+
+pub type Phase = Int where 0 <= it < phases
+pub type Response = [i16; taps]
+
+const responses: List<Response> = tabulate()
+
+// The response to an edge that comes phase / phases of the way through a sample.
+pub fn at(phase: Phase) -> read Response {
+  claim result.sum() == unit
+
+  responses[phase]
+}
+
+fn tabulate() -> List<Response> {
+  heights = step_heights()
+  List.filled_by(phases, phase => sample_step(heights, phase))
+}
+
+// Takes the differences of heights that are already rounded, so they add up to the last height,
+// which is one unit. Rounding each difference by itself would leave an error in the total.
+fn sample_step(heights: [Int], phase: Phase) -> Response {
+  var response = [i16(0); taps], previous = 0
+  for tap in 0..taps {
+    height = if tap == taps - 1 { unit } else { heights[(tap + 1) * phases - phase] }
+    response[tap] = i16(height - previous)
+    previous = height
+  }
+
+  response
+}
+
+// The height of the filtered step at each phase of its span, from 0 to one unit. It's the area
+// under the filter's impulse response so far.
+fn step_heights() -> List<Int> {
+  var areas: List<F64> = [0.0], total = 0.0
+  for slice in 0..span * phases {
+    total += impulse((F64(slice) + 0.5) / F64(phases) - F64(span) / 2.0)
+    areas.push(total)
+  }
+
+  areas.map(
+    area => (area / total * F64(unit)).round().to_int() else panic("the filter has no area")
+  )
+}
+
+// A windowed sinc, at a distance in samples from its middle. That's never 0, since each slice is
+// measured at its own middle. The window is the exponential of a semicircle, a near twin of
+// Kaiser's that needs no Bessel function.
+fn impulse(distance: F64) -> F64 {
+  across = distance / (F64(span) / 2.0)
+  window = (taper * ((1.0 - across * across).sqrt() - 1.0)).exp()
+  window * (2.0 * pi * cutoff * distance).sin() / distance
+}
