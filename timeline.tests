@@ -1,0 +1,33 @@
+test "a time is placed by its sample, and by how far through that sample it is" {
+  timeline = Timeline.new(1_000_000, 10_000, capacity: 8)
+  expect timeline.place(0) == Place { sample: 0, phase: 0 }
+  expect timeline.place(250) == Place { sample: 2, phase: phases / 2 }
+  expect timeline.room() == 899
+  expect timeline.place(899)?.sample == 8
+  expect timeline.place(each(-1, 900, Int.min_value(), Int.max_value())) is none
+}
+
+test "an hour of clocks makes exactly an hour of samples, at rates that share no factor" {
+  var timeline = Timeline.new(1_789_773, 44_100 + 1, capacity: 50_000), samples = 0
+  for _ in 0..3600 {
+    for clocks in [1, 29_780, 1_789_773 - 29_781] {
+      timeline = timeline.after(clocks) else panic("a second fits")
+      samples += timeline.ready()
+      timeline.drop(timeline.ready())
+    }
+  }
+
+  expect samples == 3600 * 44_101 and timeline.now == 0
+}
+
+test "the largest and smallest rates don't overflow the largest buffer" {
+  timeline = Timeline.new(each(1, 1 << 32), each(1, 1 << 32), capacity: 1 << 30)
+  expect timeline.place(timeline.room()) is not none
+  expect timeline.place(timeline.room() + 1) is none
+  expect timeline.clocks_until(1 << 30) > 0
+}
+
+test "clocks_until stops at the clock that completes the last sample" {
+  timeline = Timeline.new(1000, 300, capacity: 8)
+  expect [0, 1, 2, 3].map(samples => timeline.clocks_until(samples)) == [0, 4, 7, 10]
+}
