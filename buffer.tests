@@ -1,0 +1,62 @@
+// A buffer in which a sample lasts 100 clocks.
+fn small_buffer(capacity: Capacity = 100) -> Buffer { Buffer.new(1_000_000, 10_000, capacity) }
+
+fn Buffer.read_up_to(edit self, count: Size) -> List<i16> {
+  var samples = List.filled(count, i16(0))
+  samples.truncate(@read(edit samples))
+  samples
+}
+
+fn Buffer.play(edit self, count: Size) -> List<i16> {
+  @advance(@clocks_until(count))
+  @read_up_to(count)
+}
+
+test "an edge rises smoothly, is halfway up 14.5 samples later, and settles on its level" {
+  var buffer = small_buffer()
+  buffer.add_edge(1050, 10_000)
+  samples = buffer.play(100)
+  expect samples[..10].all(sample => sample == 0)
+  expect samples[24] < 2000 and samples[25] == 5000 and samples[26] > 8000
+  expect samples[10 + taps - 1..].all(sample => sample == 10_000)
+}
+
+test "only samples that lie wholly in the past can be read" {
+  var buffer = small_buffer(), out = [i16(7); 4]
+  buffer.advance(299)
+  expect buffer.read(edit out) == 2
+  expect out == [0, 0, 7, 7]
+  expect buffer.read(edit out) == 0
+}
+
+test "an edge that won't fit is refused, and the waiting sound is untouched" {
+  var buffer = small_buffer()
+  buffer.add_edge(30, 500)
+  buffer.advance(6000)
+  before = copy buffer
+  clocks = each(-1, 4100, Int.min_value(), Int.max_value())
+  expect buffer.add_edge(clocks, 9000) fails DoesNotFit { room: 4099, .. }
+  expect buffer.advance(clocks) fails DoesNotFit { room: 4099, .. }
+  expect buffer == before
+}
+
+test "a refusal says how much room there was" {
+  expect "{DoesNotFit { clocks: 12, room: 9 }}"
+    == "the buffer has room for 0 to 9 clocks, and not for 12"
+}
+
+test "an edge on the last clock that fits is kept whole, wherever the ring has got to" {
+  var buffer = small_buffer(capacity: 40)
+  for _ in 0..each(0..80) { _ = buffer.play(1) }
+  buffer.add_edge(buffer.room(), -321)
+  expect buffer.play(40).all(sample => sample == 0)
+  expect buffer.play(40)[taps - 1..].all(sample => sample == -321)
+}
+
+test "a sound that's too loud is clipped, and the level comes back exactly" {
+  var buffer = small_buffer()
+  for (delta, settled) in [(65_535, 32_767), (-65_535, 0), (-65_535, -32_768), (65_535, 0)] {
+    for clocks in 0..1000 { buffer.add_edge(clocks, delta) }
+    expect buffer.play(50).last() == i16(settled)
+  }
+}
