@@ -1,11 +1,14 @@
 # Notes
 
 ## Open questions
-- SPEC.md gives no number for aliasing that's "too low to notice". It's taken to mean that no false
-  tone comes within 80 dB of the note that's playing.
+- SPEC.md gives no number for aliasing that's "too low to notice". It's taken to mean that, at 44.1
+  kHz and above, all false tones together are 80 dB below a note up to 4 kHz,
+  and 75 dB below a note up to 20 kHz. A wave too high to sample leaves more, at least 55 dB down,
+  since each of its many edges adds a rounding error. Doing much better would take blending two
+  responses for each edge, where SPEC.md says to pick one.
 
 ## Rules that must always hold
-1. I hear no false tones, however high the note is.
+1. I hear no false tones, however high a note I play.
 2. The level never drifts. Once my edges have settled, the samples are exactly their sum, however
    many there have been.
 3. I get the same samples whether I feed time in long stretches or short ones, and however many I
