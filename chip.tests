@@ -1,0 +1,119 @@
+import random
+import ./response { phases, taps, unit }
+
+fn new_buffer(capacity: Int = 48_000) -> Buffer { Buffer.new(clock_rate, 48_000, capacity) }
+
+fn all_samples(edit buffer: Buffer) -> List<i16> {
+  var samples = List.filled(buffer.ready(), i16(0))
+  _ = buffer.read(edit samples)
+  samples
+}
+
+fn Chip.play(edit self, edit buffer: Buffer, samples: Size) -> List<i16> {
+  @run(buffer.clocks_until(samples), edit buffer)
+  all_samples(edit buffer)
+}
+
+test "a pitch becomes the nearest half period" {
+  expect Tone.of(440.0, 100) == Tone { half_period: 4068, volume: 100, damping: 0 }
+  expect Tone.of(each(0.0, -440.0, 0.1, 4e6, F64.infinity(), 0.0 / 0.0), 100) is none
+  expect Tone.of(440.0, 100, half_life: each(0s, 0s - 1s)) is none
+}
+
+test "even the slowest fade is a fade" {
+  expect Tone.of(20_000.0, 100, half_life: 1000h)?.damping == 1
+}
+
+test "a 440 Hz note rises 440 times in a second" {
+  var chip = Chip.new(), buffer = new_buffer()
+  chip.strike(each(0..voice_count), Tone.of(440.0, 1000) else panic("it's in range"))
+  samples = chip.play(edit buffer, 48_000)
+  var rises = 0
+  for at in 1..samples.size { rises += Int(samples[at - 1] < 500 <= samples[at]) }
+  expect rises == 440
+}
+
+test "a note halves in each half-life, and dies away to exact silence" {
+  var chip = Chip.new(), buffer = new_buffer()
+  chip.strike(0, Tone.of(1000.0, 4000, half_life: 50ms) else panic("it's in range"))
+  for volume in [2000, 1000, 500] {
+    _ = chip.play(edit buffer, 2400)
+    expect (buffer.level.abs() - volume).abs() <= volume / 100
+  }
+
+  expect chip.play(edit buffer, 24_000).last() == 0
+  expect not chip.is_sounding() and buffer.level == 0
+}
+
+test "a stretch that won't fit changes neither the chip nor the buffer" {
+  var chip = Chip.new(), buffer = new_buffer(capacity: 100)
+  chip.strike(1, Tone { half_period: 50, volume: 900 })
+  chip.run(1234, edit buffer)
+  before = (copy chip, copy buffer)
+  expect chip.run(each(-1, buffer.room() + 1), edit buffer) fails DoesNotFit { .. }
+  expect (chip, buffer) == before
+}
+
+// The loudest sample comes when every voice is high wherever the step climbs, and low wherever it
+// falls, so its size is the distance that the step travels.
+test "the voices can't clip, however they're played" {
+  var heights = List.filled(taps * phases + 1, 0)
+  for phase in 0..phases {
+    var height = 0
+    for tap, rise in response.at(phase) {
+      height += rise
+      heights[(tap + 1) * phases - phase] = height
+    }
+  }
+
+  var travel = 0
+  for at in 1..heights.size { travel += (heights[at] - heights[at - 1]).abs() }
+  expect voice_count * max_volume * travel < 32_767 * unit
+}
+
+// The chip as its hardware would run, one clock at a time.
+data PlainVoice { tone: Tone, age: Int = 0, strength: Int, level: Int = 0 }
+
+fn PlainVoice.new(tone: Tone) -> PlainVoice { PlainVoice { tone, strength: tone.volume << 24 } }
+
+fn PlainVoice.tick(edit self) {
+  if @age % @tone.half_period == 0 {
+    @level = (@strength >> 24) * if @age / @tone.half_period % 2 == 0 { 1 } else { -1 }
+    @strength -= (@strength * @tone.damping).ceil_div(1 << 24)
+  }
+
+  @age += 1
+}
+
+test "jumping between flips sounds the same as simulating every clock" (seed: u32) {
+  silence = Tone { half_period: 1, volume: 0 }
+  var rng = random.new(seed), chip = Chip.new(), buffer = new_buffer(capacity: 50)
+  var plain = List.filled(voice_count, PlainVoice.new(silence)), plain_buffer = copy buffer
+  for _ in 0..30 {
+    voice = rng.below(voice_count)
+    if rng.chance(0.2) {
+      chip.hush(voice)
+      plain[voice] = PlainVoice.new(silence)
+    } else if rng.chance(0.5) {
+      tone = Tone {
+        half_period: 1 + (rng.below(2000) >> rng.below(12)),
+        volume: max_volume >> rng.below(13),
+        damping: whole >> rng.below(26),
+      }
+
+      chip.strike(voice, tone)
+      plain[voice] = PlainVoice.new(tone)
+    }
+
+    clocks = rng.below(3000) >> rng.below(13)
+    chip.run(clocks, edit buffer)
+    for _ in 0..clocks {
+      for edit each_voice in plain { each_voice.tick() }
+      plain_buffer.add_edge(0, plain.sum(each_voice => each_voice.level) - plain_buffer.level)
+      plain_buffer.advance(1)
+    }
+
+    expect all_samples(edit buffer) == all_samples(edit plain_buffer)
+    expect buffer.level == plain_buffer.level
+  }
+}
