@@ -51,6 +51,10 @@ pub fn Buffer.room(self) -> Int { @timeline.room() }
 // The fewest clocks to advance by for this many samples to be ready, up to the buffer's capacity.
 pub fn Buffer.clocks_until(self, samples: Size) -> Int { @timeline.clocks_until(samples) }
 
+// Whether every edge has been read out in full, so that each sample from here on is just the level.
+// It looks through the whole buffer.
+pub fn Buffer.is_settled(self) -> Bool { @rises.all(rise => rise == 0) }
+
 // Records that the level jumps by delta, some clocks from now. Edges can be added in any order.
 pub simd fn Buffer.add_edge(edit self, clocks: Int, delta: Delta) fails DoesNotFit {
   place = @timeline.place(clocks) else fail DoesNotFit { clocks, room: @room() }

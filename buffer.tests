@@ -60,3 +60,13 @@ test "a sound that's too loud is clipped, and the level comes back exactly" {
     expect buffer.play(50).last() == i16(settled)
   }
 }
+
+test "a buffer is settled once the tail of its last edge has been read" {
+  var buffer = small_buffer()
+  expect buffer.is_settled()
+  buffer.add_edge(0, 1000)
+  _ = buffer.play(20)
+  expect not buffer.is_settled()
+  _ = buffer.play(taps - 20)
+  expect buffer.is_settled()
+}

@@ -1,0 +1,78 @@
+import random
+
+fn Doorbell.samples(edit self, count: Size) -> List<i16> {
+  var samples = List.filled(count, i16(1))
+  @render(edit samples)
+  samples
+}
+
+fn beep(volume: Volume, wait_ms: u32, voice: VoiceNumber = 0) -> Note {
+  Note { voice, tone: Tone { half_period: 1 << 24, volume }, wait_ms }
+}
+
+test "a doorbell is silent until it's rung" {
+  var bell = Doorbell.new(48_000)
+  expect bell.samples(5000).all(sample => sample == 0)
+  bell.ring([])
+  expect not bell.is_ringing() and bell.samples(0).is_empty()
+}
+
+test "each chime is loud, and ends in exact silence within ten seconds" {
+  var bell = Doorbell.new(8000)
+  bell.ring(each(Chime.all).notes())
+  expect bell.is_ringing()
+  expect bell.samples(80_000).any(sample => sample > 4000)
+  expect not bell.is_ringing()
+  expect bell.samples(100).all(sample => sample == 0)
+}
+
+// A wave this slow holds its first level for the whole test. It's halfway there after 14.5 samples.
+test "each note is struck on time, and those with no wait make a chord" {
+  var bell = Doorbell.new(10_000)
+  bell.ring([beep(1000, 10), beep(2000, 0), beep(500, 300, voice: 1), beep(0, 0)])
+  samples = bell.samples(4000)
+  expect samples.find_where(sample => sample > 500) == 15
+  expect samples.find_where(sample => sample > 1750) == 115
+  expect samples.find_last_where(sample => sample > 1500) == 3114
+  expect samples[1000] == 2500 and samples[3999] == 500
+}
+
+test "ringing again drops the rest of the tune, and leaves the other voices ringing" {
+  var bell = Doorbell.new(10_000)
+  bell.ring([beep(1000, 50), beep(3000, 0)])
+  _ = bell.samples(100)
+  bell.ring([beep(20, 0, voice: 1)])
+  expect bell.samples(1000)[50..].all(sample => sample == 1020)
+}
+
+test "a doorbell is still ringing while the tail of a sudden stop is unread" {
+  var bell = Doorbell.new(10_000)
+  bell.ring([beep(4000, 10), beep(0, 0)])
+  for _ in 0..200 {
+    was_ringing = bell.is_ringing()
+    expect bell.samples(1) == [0] or was_ringing
+  }
+
+  expect not bell.is_ringing()
+}
+
+// At the last two rates, one clock makes several samples.
+const sample_rates = [8000, 44_100, 48_000, 192_000, 10_000_000, 1 << 32]
+
+test "the sound is the same whatever the sizes of the calls to render" (seed: u32) {
+  var rng = random.new(seed), whole = Doorbell.new(sample_rates[rng.below(sample_rates.size)])
+  var pieces = copy whole
+  for chime in Chime.all {
+    whole.ring(chime.notes())
+    pieces.ring(chime.notes())
+    expected = whole.samples(rng.below(9000))
+
+    var samples = List<i16>()
+    while samples.size < expected.size {
+      size = rng.below(3000) >> rng.below(13)
+      samples.append(pieces.samples(min(size, expected.size - samples.size)))
+    }
+
+    expect samples == expected
+  }
+}
