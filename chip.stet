@@ -3,7 +3,7 @@
 //
 // Nothing happens between flips, so the simulation jumps from one to the next.
 
-import ./buffer { Buffer, DoesNotFit }
+import ./buffer { Buffer, Delta, DoesNotFit }
 
 // The chip runs from a television's color-burst crystal.
 pub const clock_rate = 3_579_545
@@ -77,6 +77,10 @@ pub fn Chip.is_sounding(self) -> Bool { @voices.any(voice => voice.is_sounding()
 // Runs for some clocks, adds the edges to the buffer, and advances it by as much. A stretch that
 // won't fit is refused whole, and changes neither the chip nor the buffer.
 pub fn Chip.run(edit self, clocks: Int, edit buffer: Buffer) fails DoesNotFit {
+  claim fails == not (0 <= clocks <= (old buffer).room())
+  claim if fails { identical(self, old self) and identical(buffer, old buffer) }
+  claim never allocates
+
   room = buffer.room()
   if not (0 <= clocks <= room) { fail DoesNotFit { clocks, room } }
 
@@ -97,7 +101,7 @@ fn Voice.run(edit self, clocks: Int, edit buffer: Buffer) fails DoesNotFit {
 }
 
 // Starts the next half of the wave, and returns how far the level jumps.
-fn Voice.flip(edit self) -> Int {
+fn Voice.flip(edit self) -> Delta {
   before = @level
   volume = @strength >> fraction_bits
   @level = if @rises_next { volume } else { -volume }

@@ -66,6 +66,8 @@ pub fn Doorbell.is_ringing(self) -> Bool {
 
 // Fills out with the next samples.
 pub fn Doorbell.render(edit self, edit out: [i16]) {
+  claim never allocates
+
   var filled = @buffer.read(edit out)
   while filled < out.size {
     // The chip runs no further than these samples need, so that the moment of the next `ring`
