@@ -53,7 +53,11 @@ pub fn Buffer.ready(self) -> Size { @timeline.ready() }
 pub fn Buffer.room(self) -> Int { @timeline.room() }
 
 // The fewest clocks to advance by for this many samples to be ready, up to the buffer's capacity.
-pub fn Buffer.clocks_until(self, samples: Size) -> Int { @timeline.clocks_until(samples) }
+pub fn Buffer.clocks_until(self, samples: Size) -> Int {
+  require samples <= @timeline.capacity
+
+  @timeline.clocks_until(samples)
+}
 
 // Whether every edge has been read out in full, so that each sample from here on is just the level.
 // It looks through the whole buffer.
@@ -86,6 +90,8 @@ pub fn Buffer.advance(edit self, clocks: Int) fails DoesNotFit {
 // Moves as many ready samples as will fit to the start of out, and returns how many that was.
 pub fn Buffer.read(edit self, edit out: [i16]) -> Size {
   claim result == min(out.size, (old self).ready()) and @ready() == (old self).ready() - result
+  claim @timeline.now == old @timeline.now - result * @timeline.clock_rate
+  claim @timeline.has_settings_of(old @timeline)
   claim @level == old @level
   claim if (old self).is_settled() {
     @is_settled() and every at in 0..result { out[at] == @level.clamp(-32_768, 32_767) }

@@ -63,7 +63,7 @@ pub inline fn Timeline.place(self, clocks: Int) -> Place? {
 pub fn Timeline.after(self, clocks: Int) -> Timeline? {
   claim (result is not none) == @fits(clocks)
   claim if result is some(later) {
-    later == Timeline { ..self, now: later.now } and later.now == @now + clocks * @sample_rate
+    later.has_settings_of(self) and later.now == @now + clocks * @sample_rate
   }
 
   Timeline { ..self, now: try @ticks_at(clocks) }
@@ -92,4 +92,10 @@ pub spec fn Timeline.ready_after(self, clocks: Int) -> Int {
 // A time fits if it isn't in the past, and the buffer can hold every sample that comes before it.
 pub spec fn Timeline.fits(self, clocks: Int) -> Bool {
   clocks >= 0 and @ready_after(clocks) <= @capacity
+}
+
+pub spec fn Timeline.has_settings_of(self, other: Timeline) -> Bool {
+  @clock_rate == other.clock_rate
+    and @sample_rate == other.sample_rate
+    and @capacity == other.capacity
 }
