@@ -18,3 +18,13 @@
 5. The sound keeps time. A second of clocks makes exactly a second of samples, however long I run.
 6. Work follows the edges and the samples, and not the clock, so ten minutes of ringing renders in
    seconds.
+
+## Other rules
+- Rates go from 1 Hz to 2^32 Hz, and a buffer holds up to 2^30 samples, at 8 bytes each. Those limits
+  keep its time exact in 64 bits.
+- A clock may be slower than the sample rate. The buffer then has to hold the samples of one clock,
+  or it never has room to advance.
+- A struck voice starts high on the next clock, and stops once its volume has faded below 1.
+- Ringing again drops the rest of the last tune. Voices that are sounding go on until they fade or
+  are struck.
+- A note's wait is rounded down to a whole clock.
