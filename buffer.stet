@@ -4,7 +4,7 @@
 // adds one scaled response to those rises, and reading sums them. It's all integer addition until a
 // sample leaves, so the order and grouping of the calls can't change the sound.
 
-import ./response { Response, taps, unit, unit_bits }
+import ./response { Response, phases, taps, unit, unit_bits }
 import ./timeline { Capacity, Rate, Timeline }
 
 // How far the level jumps at an edge. The largest goes from one end of a sample's range to the
@@ -71,9 +71,9 @@ pub simd fn Buffer.add_edge(edit self, clocks: Int, delta: Delta) fails DoesNotF
   claim never allocates
 
   place = @timeline.place(clocks) else fail DoesNotFit { clocks, room: @room() }
-  ahead = @head + place.sample
+  ahead = @head + place / phases
   cell = if ahead < @ring_size() { ahead } else { ahead - @ring_size() }
-  add_scaled(edit @rises[cell..cell + taps], response.at(place.phase), delta)
+  add_scaled(edit @rises[cell..cell + taps], response.at(place % phases), delta)
   @level += delta
 }
 

@@ -4,82 +4,111 @@
 // are each a whole number of ticks, so no rounding is ever carried from one stretch of time to the
 // next.
 
-import ./response { Phase, phases }
+import hint
+import ./response { phases }
 
 // These two limits keep a full buffer's ticks within an Int.
 pub type Rate = Int where 1 <= it <= 1 << 32
 pub type Capacity = Int where 1 <= it <= 1 << 30
+
+// Where an edge falls, in phases since the start of the oldest unread sample.
+pub type Place = Int where 0 <= it < ((1 << 30) + 1) * phases
 
 pub type Timeline {
   pub readonly clock_rate: Rate,
   pub readonly sample_rate: Rate,
   pub readonly capacity: Capacity,
   pub readonly now: Int,  // In ticks since the start of the oldest unread sample.
-} where 0 <= now < (capacity + 1) * clock_rate
+  spare: Int,             // The room, which every edge is checked against.
+  phases_per_tick: Ratio,
+} where 0 <= now and 0 <= spare and now + spare * sample_rate < (capacity + 1) * clock_rate
+  tested claim @now + (@spare + 1) * @sample_rate >= (@capacity + 1) * @clock_rate
+  tested claim @phases_per_tick == Ratio.new(@clock_rate)
 
-// Where an edge falls. The sample is counted from the oldest unread one.
-pub data Place { sample: Size, phase: Phase }
+// The ratio phases / clock_rate, rounded up to 64 binary places so that an edge takes no division.
+// Multiplying by it overshoots by at most ticks / 2^64. Below `exact_below` ticks, that's less than
+// 1 / clock_rate, which is the nearest that a true product comes to the next whole phase.
+data Ratio { fraction: u64, exact_below: u64 }
+
+fn Ratio.new(clock_rate: Rate) -> Ratio {
+  if clock_rate <= phases { return Ratio { fraction: 0, exact_below: 0 } }
+
+  (fraction, _) = u64(phases).div_wide(0, u64(clock_rate))
+  Ratio { fraction: fraction + 1, exact_below: u64.max_value() / u64(clock_rate) }
+}
 
 pub fn Timeline.new(clock_rate: Rate, sample_rate: Rate, capacity: Capacity) -> Timeline {
-  Timeline { clock_rate, sample_rate, capacity, now: 0 }
+  Timeline {
+    clock_rate,
+    sample_rate,
+    capacity,
+    now: 0,
+    spare: ((capacity + 1) * clock_rate - 1) / sample_rate,
+    phases_per_tick: Ratio.new(clock_rate),
+  }
 }
 
 // How many samples lie wholly in the past.
 pub fn Timeline.ready(self) -> Size {
-  claim result <= @capacity
+  tested claim result <= @capacity
 
   @now / @clock_rate
 }
 
 // The most clocks that can pass before a sample has to be read.
 pub fn Timeline.room(self) -> Int {
-  claim @fits(result) and not @fits(result + 1)
+  tested claim @fits(result) and not @fits(result + 1)
 
-  (@end() - 1 - @now) / @sample_rate
+  @spare
 }
 
 // The fewest clocks that have to pass for this many samples to be ready.
 pub fn Timeline.clocks_until(self, samples: Size) -> Int {
   require samples <= @capacity
-  claim result >= 0 and @ready_after(result) >= samples
-  claim result == 0 or @ready_after(result - 1) < samples
+  tested claim result >= 0 and @ready_after(result) >= samples
+  tested claim result == 0 or @ready_after(result - 1) < samples
 
   max(samples * @clock_rate - @now, 0).ceil_div(@sample_rate)
 }
 
 // Where a time falls, given in clocks from now, or none if it doesn't fit.
 pub inline fn Timeline.place(self, clocks: Int) -> Place? {
-  claim (result is not none) == @fits(clocks)
-  claim if result is some(place) { @ready() <= place.sample <= @capacity }
-  claim if result is some(place) {
-    place.sample * phases + place.phase == (@now + clocks * @sample_rate) * phases / @clock_rate
+  tested claim (result is not none) == @fits(clocks)
+  tested claim if result is some(place) { @ready() <= place / phases <= @capacity }
+  tested claim if result is some(place) {
+    place == (@now + clocks * @sample_rate) * phases / @clock_rate
   }
 
   ticks = try @ticks_at(clocks)
-  Place { sample: ticks / @clock_rate, phase: ticks % @clock_rate * phases / @clock_rate }
+  if u64(ticks) < @phases_per_tick.exact_below {
+    return Int(u64(ticks).mul_high(@phases_per_tick.fraction))
+  }
+
+  hint.cold_path()
+  ticks / @clock_rate * phases + ticks % @clock_rate * phases / @clock_rate
 }
 
 // The timeline some clocks later, or none if they don't fit.
 pub fn Timeline.after(self, clocks: Int) -> Timeline? {
-  claim (result is not none) == @fits(clocks)
-  claim if result is some(later) {
+  tested claim (result is not none) == @fits(clocks)
+  tested claim if result is some(later) {
     later.has_settings_of(self) and later.now == @now + clocks * @sample_rate
   }
 
-  Timeline { ..self, now: try @ticks_at(clocks) }
+  Timeline { ..self, now: try @ticks_at(clocks), spare: @spare - clocks }
 }
 
 // Forgets the oldest samples, once they have been read.
 pub fn Timeline.drop(edit self, samples: Size) {
   require samples <= @ready()
-  claim @ready() == (old self).ready() - samples
+  tested claim @ready() == (old self).ready() - samples
 
-  @now -= samples * @clock_rate
+  now = @now - samples * @clock_rate
+  self = Timeline { ..self, now, spare: (@end() - 1 - now) / @sample_rate }
 }
 
 inline fn Timeline.ticks_at(self, clocks: Int) -> Int? {
-  ticks = try clocks.checked_mul(@sample_rate)
-  if 0 <= ticks < @end() - @now { @now + ticks } else { none }
+  if 0 <= clocks <= @spare { @now + clocks * @sample_rate } else { none }
 }
 
 // The first tick at which more samples would be ready than the buffer holds.

@@ -1,9 +1,11 @@
+import random
+
 test "a time is placed by its sample, and by how far through that sample it is" {
   timeline = Timeline.new(1_000_000, 10_000, capacity: 8)
-  expect timeline.place(0) == Place { sample: 0, phase: 0 }
-  expect timeline.place(250) == Place { sample: 2, phase: phases / 2 }
+  expect timeline.place(0) == 0
+  expect timeline.place(250) == 2 * phases + phases / 2
   expect timeline.room() == 899
-  expect timeline.place(899)?.sample == 8
+  expect timeline.place(899) == 899 * phases / 100
   expect timeline.place(each(-1, 900, Int.min_value(), Int.max_value())) is none
 }
 
@@ -30,4 +32,28 @@ test "the largest and smallest rates don't overflow the largest buffer" {
 test "clocks_until stops at the clock that completes the last sample" {
   timeline = Timeline.new(1000, 300, capacity: 8)
   expect [0, 1, 2, 3].map(samples => timeline.clocks_until(samples)) == [0, 4, 7, 10]
+}
+
+// With one sample a second, a clock is a tick. Multiplying is likeliest to go wrong on the ticks on
+// either side of a new phase, and around the last one that it's used for.
+test "multiplying gives the place that dividing does" (seed: u32) {
+  var rng = random.new(seed)
+  for clock_rate in [
+    1,
+    phases,
+    phases + 1,
+    3_579_545,
+    1 << 32,
+    1 + (rng.below(1 << 32) >> rng.below(22)),
+  ] {
+    timeline = Timeline.new(clock_rate, 1, capacity: 1 << 30)
+    last = min(Int(timeline.phases_per_tick.exact_below), timeline.room())
+    for near in [last, rng.below(last + 1), rng.below(timeline.room()) >> rng.below(40)] {
+      phase_start = Int(i128(near) * phases / clock_rate * clock_rate / phases)
+      for ticks in [near - 1, near, phase_start, phase_start + 1] {
+        if not (0 <= ticks <= timeline.room()) { continue }
+        expect timeline.place(ticks) == Int(i128(ticks) * phases / clock_rate)
+      }
+    }
+  }
 }
