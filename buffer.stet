@@ -4,12 +4,9 @@
 // adds one scaled response to those rises, and reading sums them. It's all integer addition until a
 // sample leaves, so the order and grouping of the calls can't change the sound.
 
-import ./response { Response, phases, taps, unit, unit_bits }
+import ./response { unit }
+import ./rises { Delta, Rises }
 import ./timeline { Capacity, Rate, Timeline }
-
-// How far the level jumps at an edge. The largest goes from one end of a sample's range to the
-// other.
-pub type Delta = Int where -65_535 <= it <= 65_535
 
 // The time was in the past, or more than `room` clocks away.
 pub data DoesNotFit { clocks: Int, room: Int }
@@ -20,28 +17,21 @@ DoesNotFit is Shown {
   }
 }
 
-// The rises are a ring of capacity + taps cells, so a read costs nothing for the samples that it
-// leaves. Past the ring's end is an overhang of taps more, which lets a response be added in one
-// piece. The overhang joins the start of the ring when reading comes round.
 pub type Buffer {
   timeline: Timeline,
-  rises: List<Int>,
-  head: Size,  // The cell of the oldest unread sample.
-  height: Int,  // The sum of every rise that has been read, before rounding and clipping.
+  rises: Rises,
   pub readonly level: Int,  // The sum of every edge, which is where the sound will settle.
-} where rises.size == timeline.capacity + 2 * taps and head < timeline.capacity + taps
+}
   // No drift: what has been read and what's waiting always add up to exactly the edges' sum.
-  claim @height + @rises.sum() == @level * unit
+  tested claim @rises.height + @rises.cells().sum() == @level * unit
 
 // Makes a silent buffer that holds up to `capacity` unread samples. The rates are in hertz.
 pub fn Buffer.new(clock_rate: Rate, sample_rate: Rate, capacity: Capacity) -> Buffer {
-  claim result.level == 0 and result.ready() == 0 and result.is_settled()
+  tested claim result.level == 0 and result.ready() == 0 and result.is_settled()
 
   Buffer {
     timeline: Timeline.new(clock_rate, sample_rate, capacity),
-    rises: List.filled(capacity + 2 * taps, 0),
-    head: 0,
-    height: 0,
+    rises: Rises.new(capacity),
     level: 0,
   }
 }
@@ -61,27 +51,30 @@ pub fn Buffer.clocks_until(self, samples: Size) -> Int {
 
 // Whether every edge has been read out in full, so that each sample from here on is just the level.
 // It looks through the whole buffer.
-pub fn Buffer.is_settled(self) -> Bool { @rises.all(rise => rise == 0) }
+pub fn Buffer.is_settled(self) -> Bool { @rises.is_flat() }
 
 // Records that the level jumps by delta, some clocks from now. Edges can be added in any order.
-pub simd fn Buffer.add_edge(edit self, clocks: Int, delta: Delta) fails DoesNotFit {
-  claim fails == not (0 <= clocks <= (old self).room())
-  claim if fails { identical(self, old self) } else { @level == old @level + delta }
-  claim @timeline == old @timeline
+pub fn Buffer.add_edge(edit self, clocks: Int, delta: Delta) fails DoesNotFit {
+  tested claim fails == not (0 <= clocks <= (old self).room())
+  tested claim if fails { identical(self, old self) } else { @level == old @level + delta }
+  tested claim @timeline == old @timeline
   claim never allocates
 
   place = @timeline.place(clocks) else fail DoesNotFit { clocks, room: @room() }
-  ahead = @head + place / phases
-  cell = if ahead < @ring_size() { ahead } else { ahead - @ring_size() }
-  add_scaled(edit @rises[cell..cell + taps], response.at(place % phases), delta)
+  @rises.add(place, delta)
   @level += delta
 }
 
 // Moves "now" on by some clocks, which makes the samples before it ready.
 pub fn Buffer.advance(edit self, clocks: Int) fails DoesNotFit {
-  claim fails == not (0 <= clocks <= (old self).room())
-  claim if fails { identical(self, old self) } else { @timeline == (old @timeline).after(clocks) }
-  claim identical(self, Buffer { ..old self, timeline: @timeline })
+  tested claim fails == not (0 <= clocks <= (old self).room())
+  tested claim if fails {
+    identical(self, old self)
+  } else {
+    @timeline == (old @timeline).after(clocks)
+  }
+
+  tested claim identical(self, Buffer { ..old self, timeline: @timeline })
   claim never allocates
 
   @timeline = @timeline.after(clocks) else fail DoesNotFit { clocks, room: @room() }
@@ -89,92 +82,19 @@ pub fn Buffer.advance(edit self, clocks: Int) fails DoesNotFit {
 
 // Moves as many ready samples as will fit to the start of out, and returns how many that was.
 pub fn Buffer.read(edit self, edit out: [i16]) -> Size {
-  claim result == min(out.size, (old self).ready()) and @ready() == (old self).ready() - result
-  claim @timeline.now == old @timeline.now - result * @timeline.clock_rate
-  claim @timeline.has_settings_of(old @timeline)
-  claim @level == old @level
-  claim if (old self).is_settled() {
+  tested claim result == min(out.size, (old self).ready())
+    and @ready() == (old self).ready() - result
+  tested claim @timeline.now == old @timeline.now - result * @timeline.clock_rate
+  tested claim @timeline.has_settings_of(old @timeline)
+  tested claim @level == old @level
+  tested claim if (old self).is_settled() {
     @is_settled() and every at in 0..result { out[at] == @level.clamp(-32_768, 32_767) }
   }
 
   claim never allocates
 
-  prove if @is_settled() {
-    is_flat(@rises) and nearest(@height) == @level.clamp(-32_768, 32_767)
-  }
-
   count = min(out.size, @ready())
-  to_end = @ring_size() - @head
-  if count < to_end {
-    drain(edit @rises[@head..@head + count], edit @height, edit out[..count])
-    @head += count
-  } else {
-    drain(edit @rises[@head..@head + to_end], edit @height, edit out[..to_end])
-    fold_overhang(edit @rises)
-    drain(edit @rises[..count - to_end], edit @height, edit out[to_end..count])
-    @head = count - to_end
-  }
-
+  @rises.read(edit out[..count])
   @timeline.drop(count)
   count
-}
-
-fn Buffer.ring_size(self) -> Int { @rises.size - taps }
-
-inline fn add_scaled(edit rises: [Int], response: Response, delta: Delta) {
-  require rises.size == taps
-  claim rises.sum() == (old rises).sum() + response.sum() * delta
-
-  for tap in 0..taps {
-    invariant rises.sum() == (old rises).sum() + response[..tap].sum() * delta
-
-    rises[tap] += Int(response[tap]) * delta
-  }
-}
-
-// The running sum, which leaves the cells empty for the next time round.
-fn drain(edit rises: [Int], edit height: Int, edit out: [i16]) {
-  require out.size == rises.size
-  claim height == old height + (old rises).sum() and is_flat(rises)
-  claim every at in 0..out.size { out[at] == nearest(old height + (old rises)[..at + 1].sum()) }
-  claim if is_flat(old rises) {
-    every sample in out { sample == nearest(old height) }
-  }
-
-  var sum = height
-  for at in 0..rises.size {
-    sum += rises[at]
-    rises[at] = 0
-    out[at] = to_sample(sum)
-  }
-
-  height = sum
-}
-
-fn fold_overhang(edit rises: [Int]) {
-  require rises.size >= 2 * taps
-  claim rises.sum() == (old rises).sum()
-  claim if is_flat(old rises) { is_flat(rises) }
-
-  overhang = rises.size - taps
-  for tap in 0..taps {
-    rises[tap] += rises[overhang + tap]
-    rises[overhang + tap] = 0
-  }
-}
-
-// Rounds and clips. Neither is fed back into the sum, so neither can shift the level.
-fn to_sample(height: Int) -> i16 {
-  claim result == nearest(height)
-
-  i16((height.clamp(-32_768 * unit, 32_767 * unit) + unit / 2) >> unit_bits)
-}
-
-// The sample that's nearest to a height.
-spec fn nearest(height: Int) -> Int {
-  max(-32_768, min((height + unit / 2).floor_div(unit), 32_767))
-}
-
-spec fn is_flat(rises: [Int]) -> Bool {
-  every rise in rises { rise == 0 }
 }

@@ -1,3 +1,5 @@
+import ./response { taps }
+
 // A buffer in which a sample lasts 100 clocks.
 fn small_buffer(capacity: Capacity = 100) -> Buffer { Buffer.new(1_000_000, 10_000, capacity) }
 

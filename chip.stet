@@ -3,7 +3,8 @@
 //
 // Nothing happens between flips, so the simulation jumps from one to the next.
 
-import ./buffer { Buffer, Delta, DoesNotFit }
+import ./buffer { Buffer, DoesNotFit }
+import ./rises { Delta }
 
 // The chip runs from a television's color-burst crystal.
 pub const clock_rate = 3_579_545

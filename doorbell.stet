@@ -8,6 +8,7 @@ pub module
 import ./buffer
 import ./chimes
 import ./chip
+import ./rises
 import ./timeline
 
 pub type Damping = chip.Damping
@@ -15,7 +16,7 @@ pub type Damping = chip.Damping
 pub type HalfPeriod = chip.HalfPeriod
 
 pub type Buffer = buffer.Buffer
-pub type Delta = buffer.Delta
+pub type Delta = rises.Delta
 pub type DoesNotFit = buffer.DoesNotFit
 pub type Rate = timeline.Rate
 pub type Capacity = timeline.Capacity

@@ -136,3 +136,59 @@ test "after a million edges, the sound settles on exactly their sum" {
     expect read_up_to(edit buffer, 500).last() == i16(level)
   }
 }
+
+// A second plain version, which is quick enough for thousands of edges. It has a 64-bit rise for
+// every sample that there has ever been.
+data Tape { rises: List<Int> = [], height: Int = 0, samples_read: Int = 0 }
+
+fn Tape.add_edge(edit self, clock: Int, delta: Int) {
+  position = clock * 48_000 * phases / 3_579_545
+  @rises.grow_to(position / phases + taps, 0)
+  for tap, rise in response.at(position % phases) {
+    @rises[position / phases + tap] += Int(rise) * delta
+  }
+}
+
+fn Tape.read(edit self, count: Size) -> List<i16> {
+  @rises.grow_to(@samples_read + count, 0)
+  var samples = List<i16>()
+  for rise in @rises[@samples_read..@samples_read + count] {
+    @height += rise
+    samples.push(i16((@height + unit / 2).floor_div(unit).clamp(-32_768, 32_767)))
+  }
+
+  @samples_read += count
+  samples
+}
+
+// Each frame has two channels, which are anything from silent to far too loud, and which end at 0
+// so that the sound passes in and out of clipping. Some edges are repeated, to pile up on one
+// sample.
+test "busy frames of any loudness agree with the plain version" (seed: u32) {
+  var rng = random.new(seed), tape = Tape {}, now = 0
+  var buffer = Buffer.new(3_579_545, 48_000, capacity: 1 + (rng.below(400) >> rng.below(3)))
+  for _ in 0..8 {
+    clocks = rng.below(buffer.room() + 1)
+    for _ in 0..2 {
+      peak = 32_767 >> rng.below(4)
+      repeats = [1, 1, 1, 2, 9][rng.below(5)]
+      var times = List.filled_by(rng.below(120) >> rng.below(5), _ => rng.below(clocks + 1))
+      var level = 0
+      times.sort()
+      for at, time in times {
+        target = if at == times.size - 1 { 0 } else { rng.between(-peak, peak) }
+        for _ in 0..repeats {
+          buffer.add_edge(time, target - level)
+          tape.add_edge(now + time, target - level)
+        }
+
+        level = target
+      }
+    }
+
+    buffer.advance(clocks)
+    now += clocks
+    samples = read_up_to(edit buffer, buffer.ready() >> rng.below(2))
+    expect samples == tape.read(samples.size)
+  }
+}

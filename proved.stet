@@ -2,7 +2,8 @@
 //
 // Between them, the first two turn any one way of cutting time into stretches into any other.
 
-import ./buffer { Buffer, Delta }
+import ./buffer { Buffer }
+import ./rises { Delta }
 
 // Two short stretches leave the buffer exactly as one long one does.
 pub fn stretches_join(start: Buffer, first: Size, second: Size) -> ProofOnly<Bool> {
