@@ -5,17 +5,14 @@
 // The hot loops leave it out, and work on half as many bytes.
 
 import hint
-import masks
-import ./response { Phase, phases, taps, unit, unit_bits }
+import ./response { Phase, phases, taps }
+import ./row { has_negative, lanes }
+import ./running_sum
 import ./timeline { Capacity, Place }
 
 // How far the level jumps at an edge. The largest goes from one end of a sample's range to the
 // other.
 pub type Delta = Int where -65_535 <= it <= 65_535
-
-// A row fills one of the widest vectors, and a response takes two.
-const lanes = 16
-type Row = [i32; lanes]
 
 // The cells are a ring of capacity + taps, so a read costs nothing for the samples that it leaves.
 // Past the ring's end is an overhang of taps more, which lets a response be added in one piece. The
@@ -84,8 +81,6 @@ inline fn add_if_fits(edit lows: [i32], phase: Phase, delta: Delta) -> Bool {
   true
 }
 
-inline fn has_negative(row: Row) -> Bool { masks.bitmask_x16(k => row[k] < 0) != 0 }
-
 // Fills out with the oldest samples, and leaves their cells empty for the next time round.
 pub fn Rises.read(edit self, edit out: [i16]) {
   require out.size <= @ring_size()
@@ -112,31 +107,14 @@ inline fn cell_of(place: Place, head: Size, ring_size: Int) -> Int {
 // The running sum, from one cell on.
 fn Rises.drain(edit self, first: Size, edit out: [i16]) {
   if @wide_count == 0 {
-    drain_narrow(edit @lows[first..first + out.size], edit @height, edit out)
+    running_sum.drain(edit @lows[first..first + out.size], edit @height, edit out)
     return
   }
 
   for at in 0..out.size {
     @height += @take_rise(first + at)
-    out[at] = to_sample(@height)
+    out[at] = running_sum.to_sample(@height)
   }
-}
-
-fn drain_narrow(edit rises: [i32], edit height: Int, edit out: [i16]) {
-  require out.size == rises.size
-  tested claim height == old height + (old rises).sum() and rises.all(rise => rise == 0)
-  tested claim every at in 0..out.size {
-    out[at] == nearest(old height + (old rises)[..at + 1].sum())
-  }
-
-  var sum = height
-  for at in 0..rises.size {
-    sum += rises[at]
-    rises[at] = 0
-    out[at] = to_sample(sum)
-  }
-
-  height = sum
 }
 
 fn Rises.fold_overhang(edit self) {
@@ -165,16 +143,4 @@ inline fn Rises.take_rise(edit self, cell: Int) -> Int {
   rise = @rise(cell)
   @set_rise(cell, 0)
   rise
-}
-
-// Rounds and clips. Neither is fed back into the sum, so neither can shift the level.
-fn to_sample(height: Int) -> i16 {
-  claim result == nearest(height)
-
-  i16((height.clamp(-32_768 * unit, 32_767 * unit) + unit / 2) >> unit_bits)
-}
-
-// The sample that's nearest to a height.
-spec fn nearest(height: Int) -> Int {
-  max(-32_768, min((height + unit / 2).floor_div(unit), 32_767))
 }
