@@ -4,8 +4,9 @@
 // adds one scaled response to those rises, and reading sums them. It's all integer addition until a
 // sample leaves, so the order and grouping of the calls can't change the sound.
 
+import hint
 import ./response { unit }
-import ./rises { Delta, Rises }
+import ./rises { Delta, Edge, Rises }
 import ./timeline { Capacity, Rate, Timeline }
 
 // The time was in the past, or more than `room` clocks away.
@@ -17,13 +18,21 @@ DoesNotFit is Shown {
   }
 }
 
+// The most edges that are added in one batch. It's enough for a busy frame, and stays in the cache.
+const max_batch = 2048
+
+// Edges are collected, and added together when the batch is full or samples are read. That keeps a
+// caller's loop short, and lets the responses be added in the fastest order.
 pub type Buffer {
   timeline: Timeline,
   rises: Rises,
+  batch: List<Edge>,
+  batched: Size,            // How many edges at the start of the batch are waiting.
   pub readonly level: Int,  // The sum of every edge, which is where the sound will settle.
-}
+} where batched <= batch.size and batch.size >= 1
   // No drift: what has been read and what's waiting always add up to exactly the edges' sum.
-  tested claim @rises.height + @rises.cells().sum() == @level * unit
+  tested claim @rises.height + @rises.cells().sum()
+    == (@level - @waiting().sum(edge => edge.delta())) * unit
 
 // Makes a silent buffer that holds up to `capacity` unread samples. The rates are in hertz.
 pub fn Buffer.new(clock_rate: Rate, sample_rate: Rate, capacity: Capacity) -> Buffer {
@@ -32,6 +41,8 @@ pub fn Buffer.new(clock_rate: Rate, sample_rate: Rate, capacity: Capacity) -> Bu
   Buffer {
     timeline: Timeline.new(clock_rate, sample_rate, capacity),
     rises: Rises.new(capacity),
+    batch: List.filled(min(2 * capacity, max_batch), Edge.new(0, 0)),
+    batched: 0,
     level: 0,
   }
 }
@@ -51,17 +62,24 @@ pub fn Buffer.clocks_until(self, samples: Size) -> Int {
 
 // Whether every edge has been read out in full, so that each sample from here on is just the level.
 // It looks through the whole buffer.
-pub fn Buffer.is_settled(self) -> Bool { @rises.is_flat() }
+pub fn Buffer.is_settled(self) -> Bool { @rises.is_flat_with(@waiting()) }
 
 // Records that the level jumps by delta, some clocks from now. Edges can be added in any order.
-pub fn Buffer.add_edge(edit self, clocks: Int, delta: Delta) fails DoesNotFit {
+pub inline fn Buffer.add_edge(edit self, clocks: Int, delta: Delta) fails DoesNotFit {
   tested claim fails == not (0 <= clocks <= (old self).room())
   tested claim if fails { identical(self, old self) } else { @level == old @level + delta }
   tested claim @timeline == old @timeline
   claim never allocates
 
   place = @timeline.place(clocks) else fail DoesNotFit { clocks, room: @room() }
-  @rises.add(place, delta)
+  if @batched >= @batch.size {
+    hint.cold_path()
+    @rises.add(@batch)
+    @batched = 0
+  }
+
+  @batch[@batched] = Edge.new(place, delta)
+  @batched += 1
   @level += delta
 }
 
@@ -94,7 +112,17 @@ pub fn Buffer.read(edit self, edit out: [i16]) -> Size {
   claim never allocates
 
   count = min(out.size, @ready())
+  if count == 0 { return 0 }
+
+  // An edge's place is counted from the oldest unread sample, which is about to change.
+  if @batched > 0 {
+    @rises.add(@batch[..@batched])
+    @batched = 0
+  }
+
   @rises.read(edit out[..count])
   @timeline.drop(count)
   count
 }
+
+fn Buffer.waiting(self) -> [Edge] { @batch[..@batched] }

@@ -72,3 +72,19 @@ test "a buffer is settled once the tail of its last edge has been read" {
   _ = buffer.play(taps - 20)
   expect buffer.is_settled()
 }
+
+// The larger buffer is looked through in several windows, and these edges cross between two of
+// them.
+test "edges that cancel leave a buffer settled, whether or not one has left its batch" {
+  var buffer = small_buffer(capacity: each(5, 1100))
+  clocks = min(50_050, buffer.room() - 1)
+  buffer.add_edge(clocks, 700)
+  for _ in 0..each(0, 10) { buffer.add_edge(0, 0) }
+  expect not buffer.is_settled()
+
+  var late = copy buffer
+  late.add_edge(clocks + 1, -700)
+  expect not late.is_settled()
+  buffer.add_edge(clocks, -700)
+  expect buffer.is_settled()
+}

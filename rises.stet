@@ -5,7 +5,7 @@
 // The hot loops leave it out, and work on half as many bytes.
 
 import hint
-import ./response { Phase, phases, taps }
+import ./response { Phase, phases, taps, unit }
 import ./row { has_negative, lanes }
 import ./running_sum
 import ./timeline { Capacity, Place }
@@ -13,6 +13,31 @@ import ./timeline { Capacity, Place }
 // How far the level jumps at an edge. The largest goes from one end of a sample's range to the
 // other.
 pub type Delta = Int where -65_535 <= it <= 65_535
+
+const place_bits = 44
+
+type EdgeBits = Int where (-65_535 << place_bits) <= it < (65_536 << place_bits)
+
+// An edge's delta and place share one word, so that recording it takes one store.
+pub type Edge { bits: EdgeBits }
+
+pub inline fn Edge.new(place: Place, delta: Delta) -> Edge {
+  tested claim result.place() == place and result.delta() == delta
+
+  Edge { bits: (delta << place_bits) + place }
+}
+
+inline fn Edge.place(self) -> Int { @bits & ((1 << place_bits) - 1) }
+
+pub inline fn Edge.delta(self) -> Delta { @bits >> place_bits }
+
+inline fn Edge.phase(self) -> Phase { @bits & (phases - 1) }
+
+// Where the edge's response starts, in a ring whose oldest unread sample is at head.
+inline fn Edge.cell(self, head: Size, ring_size: Int) -> Int {
+  ahead = head + @place() / phases
+  if ahead < ring_size { ahead } else { ahead - ring_size }
+}
 
 // The cells are a ring of capacity + taps, so a read costs nothing for the samples that it leaves.
 // Past the ring's end is an overhang of taps more, which lets a response be added in one piece. The
@@ -41,31 +66,110 @@ pub spec fn Rises.cells(self) -> List<Int> {
   range_list(0, @lows.size).map(cell => @highs[cell] * (1 << 32) + @lows[cell])
 }
 
-pub fn Rises.is_flat(self) -> Bool { @wide_count == 0 and @lows.all(low => low == 0) }
+// Whether every rise would be 0, if these edges were added.
+pub fn Rises.is_flat_with(self, edges: [Edge]) -> Bool {
+  if edges.is_empty() { return @wide_count == 0 and @lows.all(low => low == 0) }
 
-// Adds the response to an edge.
-pub simd fn Rises.add(edit self, place: Place, delta: Delta) {
-  cell = cell_of(place, @head, @ring_size())
-  if not add_if_fits(edit @lows[cell..cell + taps], place % phases, delta) {
-    @add_with_carries(cell, place % phases, delta)
+  // The sums are worked out for a window of cells at a time, so that they take little memory.
+  var window = [0; 512]
+  for start in 0..@lows.size by window.size {
+    end = min(start + window.size, @lows.size)
+    for cell in start..end { window[cell - start] = @rise(cell) }
+    for edge in edges {
+      first = edge.cell(@head, @ring_size())
+      if first + taps <= start or first >= end { continue }
+      steps = response.at(edge.phase())
+      for cell in max(first, start)..min(first + taps, end) {
+        window[cell - start] += Int(steps[cell - first]) * edge.delta()
+      }
+    }
+
+    if window[..end - start].any(rise => rise != 0) { return false }
+  }
+
+  true
+}
+
+// Adds each edge's response.
+pub simd fn Rises.add(edit self, edges: [Edge]) {
+  tested claim @cells().sum() == (old self).cells().sum() + edges.sum(edge => edge.delta()) * unit
+
+  // Testing the whole batch once is cheaper than testing each edge, and nearly always passes.
+  if are_small(edges) {
+    if add_wrapping(edit @lows, @head, edges, 1) { return }
+    _ = add_wrapping(edit @lows, @head, edges, -1)
+  }
+
+  each_apart(edges, edge => {
+    cell = edge.cell(@head, @ring_size())
+    if not add_if_fits(edit @lows[cell..cell + taps], edge) { @add_with_carries(cell, edge) }
+  })
+}
+
+// Adds the responses to the low words, or with a sign of -1 takes them away again, which is exact
+// even if they wrapped. The edges have to be small, so that no rise is beyond 2^30 either way.
+// Returns true if no low word was either, since then none of the sums can have wrapped.
+inline fn add_wrapping(edit lows: [i32], head: Size, edges: [Edge], sign: i32) -> Bool {
+  require lows.size > 2 * taps
+
+  var large_lows = [i32(0); lanes]
+  each_apart(edges, edge => {
+    cell = edge.cell(head, lows.size - taps)
+    edit cells = lows[cell..cell + taps]
+    steps = response.at(edge.phase())
+    var sums = [[i32(0); lanes]; 2]
+    for half in 0..2 {
+      for k in 0..lanes {
+        low = cells[half * lanes + k]
+        sums[half][k] = low +% i32(steps[half * lanes + k]) * (i32(edge.delta()) * sign)
+        large_lows[k] |= low +% (1 << 30)
+      }
+    }
+
+    for half in 0..2 {
+      for k in 0..lanes { cells[half * lanes + k] = sums[half][k] }
+    }
+  })
+
+  not has_negative(large_lows)
+}
+
+// Whether every delta fits in 16 bits.
+inline fn are_small(edges: [Edge]) -> Bool {
+  var all_bits = 0
+  for edge in edges { all_bits |= edge.delta() + 32_768 }
+  0 <= all_bits < 65_536
+}
+
+// Visits the edges in an order that keeps neighbors apart. A response that partly overlaps a recent
+// one has to wait for that one's stores to reach the cache, which takes several times as long as
+// adding it. If a channel has a frame's worth of edges, those a stride apart don't overlap.
+inline fn each_apart(edges: [Edge], visit: fn(Edge)) {
+  stride = edges.size / 24 + 1
+  for first in 0..min(stride, edges.size) {
+    var at: Size = first
+    while at < edges.size {
+      visit(edges[at])
+      at += stride
+    }
   }
 }
 
-fn Rises.add_with_carries(edit self, cell: Int, phase: Phase, delta: Delta) {
+fn Rises.add_with_carries(edit self, cell: Int, edge: Edge) {
   hint.no_inline()
-  for tap, step in response.at(phase) { @add_rise(cell + tap, Int(step) * delta) }
+  for tap, step in response.at(edge.phase()) { @add_rise(cell + tap, Int(step) * edge.delta()) }
 }
 
 // Adds a response to the low words, unless one of them would overflow.
-inline fn add_if_fits(edit lows: [i32], phase: Phase, delta: Delta) -> Bool {
+inline fn add_if_fits(edit lows: [i32], edge: Edge) -> Bool {
   require lows.size == taps
 
-  steps = response.at(phase)
+  steps = response.at(edge.phase())
   var sums = [[i32(0); lanes]; 2], overflows = [i32(0); lanes]
   for half in 0..2 {
     for k in 0..lanes {
       low = lows[half * lanes + k]
-      rise = i32(steps[half * lanes + k]) * i32(delta)
+      rise = i32(steps[half * lanes + k]) * i32(edge.delta())
       sums[half][k] = low +% rise
 
       // A sum has overflowed if its sign differs from that of both its terms.
@@ -99,11 +203,6 @@ pub fn Rises.read(edit self, edit out: [i16]) {
 
 fn Rises.ring_size(self) -> Int { @lows.size - taps }
 
-inline fn cell_of(place: Place, head: Size, ring_size: Int) -> Int {
-  ahead = head + place / phases
-  if ahead < ring_size { ahead } else { ahead - ring_size }
-}
-
 // The running sum, from one cell on.
 fn Rises.drain(edit self, first: Size, edit out: [i16]) {
   if @wide_count == 0 {
@@ -119,7 +218,7 @@ fn Rises.drain(edit self, first: Size, edit out: [i16]) {
 
 fn Rises.fold_overhang(edit self) {
   tested claim @cells().sum() == (old self).cells().sum()
-  tested claim if (old self).is_flat() { @is_flat() }
+  tested claim if (old self).is_flat_with([]) { @is_flat_with([]) }
 
   for tap in 0..taps { @add_rise(tap, @take_rise(@ring_size() + tap)) }
 }

@@ -7,11 +7,31 @@ test "a cell holds any sum of rises" (terms: List<(i32, i8)>) {
   }
 }
 
+// The first delta takes the path for small edges, until its sums wrap and have to be taken back.
 test "rises that need both words cancel exactly, wherever the ring has got to" {
   var rises = Rises.new(40), out = [i16(0); 40]
   for _ in 0..7 * each(0..=10) { rises.read(edit out[..1]) }
-  for _ in 0..100 { rises.add(5 * phases + 77, 65_535) }
-  expect rises.highs.any(high => high != 0) and not rises.is_flat()
-  for _ in 0..100 { rises.add(5 * phases + 77, -65_535) }
-  expect rises.is_flat()
+  delta = each(32_767, -65_535)
+  ups = List.filled(100, Edge.new(5 * phases + 77, delta))
+  downs = List.filled(100, Edge.new(5 * phases + 77, -delta))
+  rises.add(ups)
+  expect rises.wide_count > 0 and not rises.is_flat_with([]) and rises.is_flat_with(downs)
+  rises.add(downs)
+  expect rises.is_flat_with([])
+}
+
+test "a small edge carries out of a low word that's nearly full" {
+  var rises = Rises.new(40)
+  start = each(-1, 1) * each((1 << 30) - 1, 1 << 30, 3 << 29, (1 << 31) - 1, 1 << 31, 1 << 32)
+  delta = each(-32_769, -32_768, -1, 1, 32_767, 32_768, 65_535)
+  for cell in 0..taps { rises.set_rise(cell, start) }
+  rises.add([Edge.new(0, delta)])
+  for cell, step in response.at(0) { expect rises.rise(cell) == start + Int(step) * delta }
+}
+
+test "an edge keeps the farthest place and the largest deltas" {
+  place = each(0, ((1 << 30) + 1) * phases - 1)
+  delta = each(-65_535, -1, 0, 65_535)
+  edge = Edge.new(place, delta)
+  expect edge.place() == place and edge.delta() == delta and edge.phase() == place % phases
 }
