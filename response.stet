@@ -29,31 +29,42 @@ const taper = 9.2
 pub type Phase = Int where 0 <= it < phases
 pub type Response = [i16; taps]
 
-const responses: List<Response> = tabulate()
+const half_taps = taps / 2
+type Half = [i16; half_taps]
+
+// The filter is symmetric, so a response's second half is the first half of the opposite phase's,
+// backward. The table is most of a program's memory, and so it only holds first halves.
+const first_halves: List<Half> = tabulate()
 
 // The response to an edge that comes phase / phases of the way through a sample.
-pub fn at(phase: Phase) -> read Response {
-  claim result.sum() == unit
+pub inline fn at(phase: Phase) -> Response {
+  tested claim result.sum() == unit
 
-  responses[phase]
+  front = first_halves[phase]
+  back = first_halves[phases - phase]
+  var response = [i16(0); taps]
+  for tap in 0..half_taps { response[tap] = front[tap] }
+  for tap in 0..half_taps { response[half_taps + tap] = back[half_taps - 1 - tap] }
+  response
 }
 
-fn tabulate() -> List<Response> {
+fn tabulate() -> List<Half> {
   heights = step_heights()
-  List.filled_by(phases, phase => sample_step(heights, phase))
+  List.filled_by(phases + 1, phase => first_half(heights, phase))
 }
 
-// Takes the differences of heights that are already rounded, so they add up to the last height,
-// which is one unit. Rounding each difference by itself would leave an error in the total.
-fn sample_step(heights: [Int], phase: Phase) -> Response {
-  var response = [i16(0); taps], previous = 0
-  for tap in 0..taps {
-    height = if tap == taps - 1 { unit } else { heights[(tap + 1) * phases - phase] }
-    response[tap] = i16(height - previous)
+// Takes the differences of heights that are already rounded, so they add up to the last height.
+// That and the opposite phase's make one unit. Rounding each difference by itself would leave an
+// error in the total.
+fn first_half(heights: [Int], phase: Int) -> Half {
+  var half = [i16(0); half_taps], previous = 0
+  for tap in 0..half_taps {
+    height = heights[(tap + 1) * phases - phase]
+    half[tap] = i16(height - previous)
     previous = height
   }
 
-  response
+  half
 }
 
 // The height of the filtered step at each phase of its span, from 0 to one unit. It's the area

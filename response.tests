@@ -1,8 +1,24 @@
 import math { tau }
 
 test "every response adds up to exactly one unit" {
-  expect responses.size == phases
-  expect responses.all(response => response.sum(tap => Int(tap)) == unit)
+  for phase in 0..phases { expect at(phase).sum(tap => Int(tap)) == unit }
+}
+
+// A whole response, with no use of the filter's symmetry.
+fn plain_response(heights: [Int], phase: Phase) -> Response {
+  var response = [i16(0); taps], previous = 0
+  for tap in 0..taps {
+    height = if tap == taps - 1 { unit } else { heights[(tap + 1) * phases - phase] }
+    response[tap] = i16(height - previous)
+    previous = height
+  }
+
+  response
+}
+
+test "every response that's put together from two halves equals the plain one" {
+  heights = step_heights()
+  for phase in 0..phases { expect at(phase) == plain_response(heights, phase) }
 }
 
 // The table, read as one curve: the step's height at each phase of each sample, in order of time.
