@@ -26,15 +26,17 @@ pub type Timeline {
   tested claim @phases_per_tick == Ratio.new(@clock_rate)
 
 // The ratio phases / clock_rate, rounded up to 64 binary places so that an edge takes no division.
-// Multiplying by it overshoots by at most ticks / 2^64. Below `exact_below` ticks, that's less than
-// 1 / clock_rate, which is the nearest that a true product comes to the next whole phase.
-data Ratio { fraction: u64, exact_below: u64 }
+// Multiplying by it overshoots by at most ticks / 2^64, and a true product is at least
+// 1 / clock_rate short of the next whole phase. So it gives the right place until
+// ticks * clock_rate reaches 2^64, which is never before the place `exact_below`.
+data Ratio { fraction: u64, exact_below: Place }
 
 fn Ratio.new(clock_rate: Rate) -> Ratio {
   if clock_rate <= phases { return Ratio { fraction: 0, exact_below: 0 } }
 
   (fraction, _) = u64(phases).div_wide(0, u64(clock_rate))
-  Ratio { fraction: fraction + 1, exact_below: u64.max_value() / u64(clock_rate) }
+  samples = Int(u64.max_value() / u64(clock_rate)) / clock_rate
+  Ratio { fraction: fraction + 1, exact_below: min(samples, 1 << 30) * phases }
 }
 
 pub fn Timeline.new(clock_rate: Rate, sample_rate: Rate, capacity: Capacity) -> Timeline {
@@ -80,9 +82,8 @@ pub inline fn Timeline.place(self, clocks: Int) -> Place? {
   }
 
   ticks = try @ticks_at(clocks)
-  if u64(ticks) < @phases_per_tick.exact_below {
-    return Int(u64(ticks).mul_high(@phases_per_tick.fraction))
-  }
+  estimate = u64(ticks).mul_high(@phases_per_tick.fraction)
+  if estimate < u64(@phases_per_tick.exact_below) { return Int(estimate) }
 
   hint.cold_path()
   ticks / @clock_rate * phases + ticks % @clock_rate * phases / @clock_rate

@@ -47,7 +47,7 @@ test "multiplying gives the place that dividing does" (seed: u32) {
     1 + (rng.below(1 << 32) >> rng.below(22)),
   ] {
     timeline = Timeline.new(clock_rate, 1, capacity: 1 << 30)
-    last = min(Int(timeline.phases_per_tick.exact_below), timeline.room())
+    last = timeline.phases_per_tick.exact_below / phases * clock_rate
     for near in [last, rng.below(last + 1), rng.below(timeline.room()) >> rng.below(40)] {
       phase_start = Int(i128(near) * phases / clock_rate * clock_rate / phases)
       for ticks in [near - 1, near, phase_start, phase_start + 1] {
