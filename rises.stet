@@ -33,6 +33,14 @@ pub inline fn Edge.delta(self) -> Delta { @bits >> place_bits }
 
 inline fn Edge.phase(self) -> Phase { @bits & (phases - 1) }
 
+// The edge's response, scaled by its delta.
+inline fn Edge.rises(self) -> [i32; taps] {
+  steps = response.at(@phase())
+  var rises = [i32(0); taps]
+  for tap in 0..taps { rises[tap] = i32(steps[tap]) * i32(@delta()) }
+  rises
+}
+
 // Where the edge's response starts, in a ring whose oldest unread sample is at head.
 inline fn Edge.cell(self, head: Size, ring_size: Int) -> Int {
   ahead = head + @place() / phases
@@ -78,9 +86,9 @@ pub fn Rises.is_flat_with(self, edges: [Edge]) -> Bool {
     for edge in edges {
       first = edge.cell(@head, @ring_size())
       if first + taps <= start or first >= end { continue }
-      steps = response.at(edge.phase())
+      rises = edge.rises()
       for cell in max(first, start)..min(first + taps, end) {
-        window[cell - start] += Int(steps[cell - first]) * edge.delta()
+        window[cell - start] += rises[cell - first]
       }
     }
 
@@ -102,7 +110,9 @@ pub simd fn Rises.add(edit self, edges: [Edge]) {
 
   each_apart(edges, edge => {
     cell = edge.cell(@head, @ring_size())
-    if not add_if_fits(edit @lows[cell..cell + taps], edge) { @add_with_carries(cell, edge) }
+    if not add_if_fits(edit @lows[cell..cell + taps], edge.rises()) {
+      @add_with_carries(cell, edge)
+    }
   })
 }
 
@@ -157,19 +167,18 @@ inline fn each_apart(edges: [Edge], visit: fn(Edge)) {
 
 fn Rises.add_with_carries(edit self, cell: Int, edge: Edge) {
   hint.no_inline()
-  for tap, step in response.at(edge.phase()) { @add_rise(cell + tap, Int(step) * edge.delta()) }
+  for tap, rise in edge.rises() { @add_rise(cell + tap, rise) }
 }
 
-// Adds a response to the low words, unless one of them would overflow.
-inline fn add_if_fits(edit lows: [i32], edge: Edge) -> Bool {
-  require lows.size == taps
+// Adds to the low words, unless one of them would overflow.
+inline fn add_if_fits(edit lows: [i32], rises: [i32]) -> Bool {
+  require lows.size == taps and rises.size == taps
 
-  steps = response.at(edge.phase())
   var sums = [[i32(0); lanes]; 2], overflows = [i32(0); lanes]
   for half in 0..2 {
     for k in 0..lanes {
       low = lows[half * lanes + k]
-      rise = i32(steps[half * lanes + k]) * i32(edge.delta())
+      rise = rises[half * lanes + k]
       sums[half][k] = low +% rise
 
       // A sum has overflowed if its sign differs from that of both its terms.
@@ -216,11 +225,17 @@ fn Rises.drain(edit self, first: Size, edit out: [i16]) {
   }
 }
 
-fn Rises.fold_overhang(edit self) {
+simd fn Rises.fold_overhang(edit self) {
   tested claim @cells().sum() == (old self).cells().sum()
   tested claim if (old self).is_flat_with([]) { @is_flat_with([]) }
 
-  for tap in 0..taps { @add_rise(tap, @take_rise(@ring_size() + tap)) }
+  overhang = @ring_size()
+  if @wide_count == 0 and add_if_fits(edit @lows[..overhang][..taps], @lows[overhang..]) {
+    @lows[overhang..].fill(0)
+    return
+  }
+
+  for tap in 0..taps { @add_rise(tap, @take_rise(overhang + tap)) }
 }
 
 inline fn Rises.rise(self, cell: Int) -> Int { (Int(@highs[cell]) << 32) + @lows[cell] }
@@ -235,10 +250,15 @@ inline fn Rises.set_rise(edit self, cell: Int, rise: Int) {
   }
 }
 
-inline fn Rises.add_rise(edit self, cell: Int, rise: Int) { @set_rise(cell, @rise(cell) + rise) }
+// This is only for the loudest sound, and a copy for each tap would be a tenth of a program's code.
+fn Rises.add_rise(edit self, cell: Int, rise: Int) {
+  hint.no_inline()
+  @set_rise(cell, @rise(cell) + rise)
+}
 
 // Empties a cell, and returns what it held.
-inline fn Rises.take_rise(edit self, cell: Int) -> Int {
+fn Rises.take_rise(edit self, cell: Int) -> Int {
+  hint.no_inline()
   rise = @rise(cell)
   @set_rise(cell, 0)
   rise
