@@ -30,13 +30,11 @@ pub type Buffer {
   batched: Size,            // How many edges at the start of the batch are waiting.
   pub readonly level: Int,  // The sum of every edge, which is where the sound will settle.
 } where batched <= batch.size and batch.size >= 1
-  // No drift: what has been read and what's waiting always add up to exactly the edges' sum.
-  tested claim @rises.height + @rises.cells().sum()
-    == (@level - @waiting().sum(edge => edge.delta())) * unit
 
 // Makes a silent buffer that holds up to `capacity` unread samples. The rates are in hertz.
 pub fn Buffer.new(clock_rate: Rate, sample_rate: Rate, capacity: Capacity) -> Buffer {
-  tested claim result.level == 0 and result.ready() == 0 and result.is_settled()
+  claim result.level == 0 and result.ready() == 0 and result.is_settled()
+  claim result.drift() == 0
 
   Buffer {
     timeline: Timeline.new(clock_rate, sample_rate, capacity),
@@ -66,9 +64,10 @@ pub fn Buffer.is_settled(self) -> Bool { @rises.is_flat_with(@waiting()) }
 
 // Records that the level jumps by delta, some clocks from now. Edges can be added in any order.
 pub inline fn Buffer.add_edge(edit self, clocks: Int, delta: Delta) fails DoesNotFit {
-  tested claim fails == not (0 <= clocks <= (old self).room())
-  tested claim if fails { identical(self, old self) } else { @level == old @level + delta }
-  tested claim @timeline == old @timeline
+  claim fails == not (0 <= clocks <= (old self).room())
+  claim if fails { identical(self, old self) } else { @level == old @level + delta }
+  claim @timeline == old @timeline
+  tested claim @drift() == (old self).drift()
   claim never allocates
 
   place = @timeline.place(clocks) else fail DoesNotFit { clocks, room: @room() }
@@ -85,14 +84,10 @@ pub inline fn Buffer.add_edge(edit self, clocks: Int, delta: Delta) fails DoesNo
 
 // Moves "now" on by some clocks, which makes the samples before it ready.
 pub fn Buffer.advance(edit self, clocks: Int) fails DoesNotFit {
-  tested claim fails == not (0 <= clocks <= (old self).room())
-  tested claim if fails {
-    identical(self, old self)
-  } else {
-    @timeline == (old @timeline).after(clocks)
-  }
+  claim fails == not (0 <= clocks <= (old self).room())
+  claim if fails { identical(self, old self) } else { @timeline == (old @timeline).after(clocks) }
 
-  tested claim identical(self, Buffer { ..old self, timeline: @timeline })
+  claim identical(self, Buffer { ..old self, timeline: @timeline })
   claim never allocates
 
   @timeline = @timeline.after(clocks) else fail DoesNotFit { clocks, room: @room() }
@@ -100,11 +95,11 @@ pub fn Buffer.advance(edit self, clocks: Int) fails DoesNotFit {
 
 // Moves as many ready samples as will fit to the start of out, and returns how many that was.
 pub fn Buffer.read(edit self, edit out: [i16]) -> Size {
-  tested claim result == min(out.size, (old self).ready())
-    and @ready() == (old self).ready() - result
-  tested claim @timeline.now == old @timeline.now - result * @timeline.clock_rate
-  tested claim @timeline.has_settings_of(old @timeline)
-  tested claim @level == old @level
+  claim result == min(out.size, (old self).ready()) and @ready() == (old self).ready() - result
+  claim @timeline.now == old @timeline.now - result * @timeline.clock_rate
+  claim @timeline.has_settings_of(old @timeline)
+  claim @level == old @level
+  tested claim @drift() == (old self).drift()
   tested claim if (old self).is_settled() {
     @is_settled() and every at in 0..result { out[at] == @level.clamp(-32_768, 32_767) }
   }
@@ -126,3 +121,9 @@ pub fn Buffer.read(edit self, edit out: [i16]) -> Size {
 }
 
 fn Buffer.waiting(self) -> [Edge] { @batch[..@batched] }
+
+// How far what has been read and what's waiting are from adding up to the edges' sum. It starts at
+// 0, and no call changes it.
+spec fn Buffer.drift(self) -> Int {
+  @rises.height + @rises.cells().sum() + (@waiting().sum(edge => edge.delta()) - @level) * unit
+}

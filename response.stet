@@ -38,7 +38,7 @@ const first_halves: List<Half> = tabulate()
 
 // The response to an edge that comes phase / phases of the way through a sample.
 pub inline fn at(phase: Phase) -> Response {
-  tested claim result.sum() == unit
+  claim result.sum() == unit
 
   front = first_halves[phase]
   back = first_halves[phases - phase]

@@ -22,7 +22,7 @@ type EdgeBits = Int where (-65_535 << place_bits) <= it < (65_536 << place_bits)
 pub type Edge { bits: EdgeBits }
 
 pub inline fn Edge.new(place: Place, delta: Delta) -> Edge {
-  tested claim result.place() == place and result.delta() == delta
+  claim result.place() == place and result.delta() == delta
 
   Edge { bits: (delta << place_bits) + place }
 }
@@ -58,7 +58,7 @@ pub type Rises {
   // The sum of every rise that has been read, before rounding and clipping.
   pub readonly height: Int,
 } where highs.size == lows.size and lows.size > 2 * taps and head < lows.size - taps
-  tested claim @wide_count == @highs.count(high => high != 0)
+  claim @wide_count == @highs.count(high => high != 0)
 
 pub fn Rises.new(capacity: Capacity) -> Rises {
   Rises {

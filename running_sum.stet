@@ -33,10 +33,8 @@ pub simd fn drain(edit rises: [i32], edit height: Int, edit out: [i16]) {
 
 inline fn plain_drain(edit rises: [i32], edit height: Int, edit out: [i16]) {
   require out.size == rises.size
-  tested claim height == old height + (old rises).sum() and rises.all(rise => rise == 0)
-  tested claim every at in 0..out.size {
-    out[at] == nearest(old height + (old rises)[..at + 1].sum())
-  }
+  claim height == old height + (old rises).sum() and rises.all(rise => rise == 0)
+  claim every at in 0..out.size { out[at] == nearest(old height + (old rises)[..at + 1].sum()) }
 
   for at in 0..rises.size {
     height += rises[at]

@@ -22,8 +22,8 @@ pub type Timeline {
   spare: Int,             // The room, which every edge is checked against.
   phases_per_tick: Ratio,
 } where 0 <= now and 0 <= spare and now + spare * sample_rate < (capacity + 1) * clock_rate
-  tested claim @now + (@spare + 1) * @sample_rate >= (@capacity + 1) * @clock_rate
-  tested claim @phases_per_tick == Ratio.new(@clock_rate)
+  claim @now + (@spare + 1) * @sample_rate >= (@capacity + 1) * @clock_rate
+  claim @phases_per_tick == Ratio.new(@clock_rate)
 
 // The ratio phases / clock_rate, rounded up to 64 binary places so that an edge takes no division.
 // Multiplying by it overshoots by at most ticks / 2^64, and a true product is at least
@@ -39,6 +39,22 @@ fn Ratio.new(clock_rate: Rate) -> Ratio {
   Ratio { fraction: fraction + 1, exact_below: min(samples, 1 << 30) * phases }
 }
 
+// An estimate that's below a Ratio's `exact_below` is the true place.
+proof fn is_exact(ticks: Int, clock_rate: Rate, fraction: u64, estimate: u64) {
+  require ticks >= 0
+  require phases * (1 << 64) < fraction * clock_rate <= phases * (1 << 64) + clock_rate
+  require estimate == ticks * fraction / (1 << 64)
+  require estimate < ((1 << 64) - 1) / clock_rate / clock_rate * phases
+  claim estimate == ticks * phases / clock_rate
+
+  prove ticks * phases * (1 << 64) <= ticks * fraction * clock_rate
+  prove ticks * phases < (estimate + 1) * clock_rate
+  prove ticks < ((1 << 64) - 1) / clock_rate / clock_rate * clock_rate
+  prove ticks * clock_rate < (1 << 64)
+  prove ticks * fraction * clock_rate < (ticks * phases + 1) * (1 << 64)
+  prove estimate * clock_rate <= ticks * phases
+}
+
 pub fn Timeline.new(clock_rate: Rate, sample_rate: Rate, capacity: Capacity) -> Timeline {
   Timeline {
     clock_rate,
@@ -52,14 +68,14 @@ pub fn Timeline.new(clock_rate: Rate, sample_rate: Rate, capacity: Capacity) -> 
 
 // How many samples lie wholly in the past.
 pub fn Timeline.ready(self) -> Size {
-  tested claim result <= @capacity
+  claim result <= @capacity
 
   @now / @clock_rate
 }
 
 // The most clocks that can pass before a sample has to be read.
 pub fn Timeline.room(self) -> Int {
-  tested claim @fits(result) and not @fits(result + 1)
+  claim @fits(result) and not @fits(result + 1)
 
   @spare
 }
@@ -67,23 +83,28 @@ pub fn Timeline.room(self) -> Int {
 // The fewest clocks that have to pass for this many samples to be ready.
 pub fn Timeline.clocks_until(self, samples: Size) -> Int {
   require samples <= @capacity
-  tested claim result >= 0 and @ready_after(result) >= samples
-  tested claim result == 0 or @ready_after(result - 1) < samples
+  claim result >= 0 and @ready_after(result) >= samples
+  claim result == 0 or @ready_after(result - 1) < samples
 
   max(samples * @clock_rate - @now, 0).ceil_div(@sample_rate)
 }
 
 // Where a time falls, given in clocks from now, or none if it doesn't fit.
 pub inline fn Timeline.place(self, clocks: Int) -> Place? {
-  tested claim (result is not none) == @fits(clocks)
-  tested claim if result is some(place) { @ready() <= place / phases <= @capacity }
-  tested claim if result is some(place) {
+  claim (result is not none) == @fits(clocks)
+  claim if result is some(place) { @ready() <= place / phases <= @capacity }
+  claim if result is some(place) {
     place == (@now + clocks * @sample_rate) * phases / @clock_rate
   }
 
   ticks = try @ticks_at(clocks)
+  prove ticks * phases / @clock_rate / phases == ticks / @clock_rate
+  prove @ready() <= ticks / @clock_rate <= @capacity
   estimate = u64(ticks).mul_high(@phases_per_tick.fraction)
-  if estimate < u64(@phases_per_tick.exact_below) { return Int(estimate) }
+  if estimate < u64(@phases_per_tick.exact_below) {
+    proof is_exact(ticks, @clock_rate, @phases_per_tick.fraction, estimate)
+    return Int(estimate)
+  }
 
   hint.cold_path()
   ticks / @clock_rate * phases + ticks % @clock_rate * phases / @clock_rate
@@ -91,8 +112,8 @@ pub inline fn Timeline.place(self, clocks: Int) -> Place? {
 
 // The timeline some clocks later, or none if they don't fit.
 pub fn Timeline.after(self, clocks: Int) -> Timeline? {
-  tested claim (result is not none) == @fits(clocks)
-  tested claim if result is some(later) {
+  claim (result is not none) == @fits(clocks)
+  claim if result is some(later) {
     later.has_settings_of(self) and later.now == @now + clocks * @sample_rate
   }
 
@@ -102,7 +123,7 @@ pub fn Timeline.after(self, clocks: Int) -> Timeline? {
 // Forgets the oldest samples, once they have been read.
 pub fn Timeline.drop(edit self, samples: Size) {
   require samples <= @ready()
-  tested claim @ready() == (old self).ready() - samples
+  claim @ready() == (old self).ready() - samples
 
   now = @now - samples * @clock_rate
   self = Timeline { ..self, now, spare: (@end() - 1 - now) / @sample_rate }
