@@ -4,7 +4,6 @@
 // adds one scaled response to those rises, and reading sums them. It's all integer addition until a
 // sample leaves, so the order and grouping of the calls can't change the sound.
 
-import hint
 import ./response { unit }
 import ./rises { Delta, Edge, Rises }
 import ./timeline { Capacity, Rate, Timeline }
@@ -71,14 +70,13 @@ pub inline fn Buffer.add_edge(edit self, clocks: Int, delta: Delta) fails DoesNo
   claim never allocates
 
   place = @timeline.place(clocks) else fail DoesNotFit { clocks, room: @room() }
-  if @batched >= @batch.size {
-    hint.cold_path()
+  slot = @free_slot() catch _ {
     @rises.add(@batch)
-    @batched = 0
+    0
   }
 
-  @batch[@batched] = Edge.new(place, delta)
-  @batched += 1
+  @batch[slot] = Edge.new(place, delta)
+  @batched = slot + 1
   @level += delta
 }
 
@@ -118,6 +116,15 @@ pub fn Buffer.read(edit self, edit out: [i16]) -> Size {
   @rises.read(edit out[..count])
   @timeline.drop(count)
   count
+}
+
+data BatchIsFull {}
+
+// This fails, and doesn't return none, because the compiler takes a failure to be rare. It then
+// keeps the buffer's fields in registers in a loop that adds edges.
+inline fn Buffer.free_slot(self) -> Size fails BatchIsFull {
+  if @batched >= @batch.size { fail BatchIsFull {} }
+  @batched
 }
 
 fn Buffer.waiting(self) -> [Edge] { @batch[..@batched] }

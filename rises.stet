@@ -4,7 +4,7 @@
 // high word is 0 unless the sound leaps by more than its full range from one sample to the next.
 // The hot loops leave it out, and work on half as many bytes.
 
-import hint
+import masks
 import ./response { Phase, phases, taps, unit }
 import ./row { has_negative, lanes }
 import ./running_sum
@@ -108,12 +108,7 @@ pub simd fn Rises.add(edit self, edges: [Edge]) {
     _ = add_wrapping(edit @lows, @head, edges, -1)
   }
 
-  each_apart(edges, edge => {
-    cell = edge.cell(@head, @ring_size())
-    if not add_if_fits(edit @lows[cell..cell + taps], edge.rises()) {
-      @add_with_carries(cell, edge)
-    }
-  })
+  each_apart(edges, edge => @add_with_carries(edge.cell(@head, @ring_size()), edge.rises()))
 }
 
 // Adds the responses to the low words, or with a sign of -1 takes them away again, which is exact
@@ -165,48 +160,35 @@ inline fn each_apart(edges: [Edge], visit: fn(Edge)) {
   }
 }
 
-fn Rises.add_with_carries(edit self, cell: Int, edge: Edge) {
-  hint.no_inline()
-  for tap, rise in edge.rises() { @add_rise(cell + tap, rise) }
-}
+// Adds to the cells from `first` on. A low word that wraps carries into its high word.
+inline fn Rises.add_with_carries(edit self, first: Int, rises: [i32; taps]) {
+  edit lows = @lows[first..first + taps]
+  var sums = [i32(0); taps]
+  for tap in 0..taps { sums[tap] = lows[tap] +% rises[tap] }
 
-// Adds to the low words, unless one of them would overflow.
-inline fn add_if_fits(edit lows: [i32], rises: [i32]) -> Bool {
-  require lows.size == taps and rises.size == taps
-
-  var sums = [[i32(0); lanes]; 2], overflows = [i32(0); lanes]
-  for half in 0..2 {
-    for k in 0..lanes {
-      low = lows[half * lanes + k]
-      rise = rises[half * lanes + k]
-      sums[half][k] = low +% rise
-
-      // A sum has overflowed if its sign differs from that of both its terms.
-      overflows[k] |= (sums[half][k] ^ low) & (sums[half][k] ^ rise)
-    }
+  // A sum has wrapped if its sign differs from that of both its terms.
+  var wrapped = masks.bitmask_x32(tap => (sums[tap] ^ lows[tap]) & (sums[tap] ^ rises[tap]) < 0)
+  for tap in 0..taps { lows[tap] = sums[tap] }
+  while wrapped != 0 {
+    cell = first + masks.first_set_bit(wrapped)
+    @set_high(cell, @highs[cell] + if @lows[cell] < 0 { 1 } else { -1 })
+    wrapped &= wrapped - 1
   }
-
-  if has_negative(overflows) { return false }
-  for half in 0..2 {
-    for k in 0..lanes { lows[half * lanes + k] = sums[half][k] }
-  }
-
-  true
 }
 
 // Fills out with the oldest samples, and leaves their cells empty for the next time round.
 pub fn Rises.read(edit self, edit out: [i16]) {
-  require out.size <= @ring_size()
-
-  to_end = @ring_size() - @head
-  if out.size < to_end {
-    @drain(@head, edit out)
-    @head += out.size
-  } else {
-    @drain(@head, edit out[..to_end])
-    @fold_overhang()
-    @drain(0, edit out[to_end..])
-    @head = out.size - to_end
+  var done: Size = 0
+  while done < out.size {
+    count = min(out.size - done, @ring_size() - @head)
+    @drain(@head, edit out[done..done + count])
+    done += count
+    if @head + count < @ring_size() {
+      @head += count
+    } else {
+      @fold_overhang()
+      @head = 0
+    }
   }
 }
 
@@ -220,7 +202,9 @@ fn Rises.drain(edit self, first: Size, edit out: [i16]) {
   }
 
   for at in 0..out.size {
-    @height += @take_rise(first + at)
+    @height += @rise(first + at)
+    @lows[first + at] = 0
+    @set_high(first + at, 0)
     out[at] = running_sum.to_sample(@height)
   }
 }
@@ -230,36 +214,25 @@ simd fn Rises.fold_overhang(edit self) {
   tested claim if (old self).is_flat_with([]) { @is_flat_with([]) }
 
   overhang = @ring_size()
-  if @wide_count == 0 and add_if_fits(edit @lows[..overhang][..taps], @lows[overhang..]) {
-    @lows[overhang..].fill(0)
-    return
-  }
+  var rises = [i32(0); taps]
+  for tap in 0..taps { rises[tap] = replace(edit @lows[overhang + tap], 0) }
+  @add_with_carries(0, rises)
 
-  for tap in 0..taps { @add_rise(tap, @take_rise(overhang + tap)) }
-}
-
-inline fn Rises.rise(self, cell: Int) -> Int { (Int(@highs[cell]) << 32) + @lows[cell] }
-
-inline fn Rises.set_rise(edit self, cell: Int, rise: Int) {
-  low = i32.wrap(rise)
-  high = i32((rise - low) >> 32)
-  @lows[cell] = low
-  if high != @highs[cell] {
-    @wide_count += Int(high != 0) - Int(@highs[cell] != 0)
-    @highs[cell] = high
+  var wide = masks.bitmask_x32(tap => @highs[overhang + tap] != 0)
+  while wide != 0 {
+    tap = masks.first_set_bit(wide)
+    @set_high(tap, @highs[tap] + @highs[overhang + tap])
+    @set_high(overhang + tap, 0)
+    wide &= wide - 1
   }
 }
 
-// This is only for the loudest sound, and a copy for each tap would be a tenth of a program's code.
-fn Rises.add_rise(edit self, cell: Int, rise: Int) {
-  hint.no_inline()
-  @set_rise(cell, @rise(cell) + rise)
-}
+fn Rises.rise(self, cell: Int) -> Int { (Int(@highs[cell]) << 32) + @lows[cell] }
 
-// Empties a cell, and returns what it held.
-fn Rises.take_rise(edit self, cell: Int) -> Int {
-  hint.no_inline()
-  rise = @rise(cell)
-  @set_rise(cell, 0)
-  rise
+// A word that's already right isn't written, so that the high words take no memory until they're
+// used.
+fn Rises.set_high(edit self, cell: Int, high: i32) {
+  if high == @highs[cell] { return }
+  @wide_count += Int(high != 0) - Int(@highs[cell] != 0)
+  @highs[cell] = high
 }

@@ -1,9 +1,11 @@
-test "a cell holds any sum of rises" (terms: List<(i32, i8)>) {
+fn Rises.add_to_first_cells(edit self, rise: i32) { @add_with_carries(0, [rise; taps]) }
+
+test "a cell holds any sum of rises" (terms: List<i32>) {
   var rises = Rises.new(1), total = 0
-  for (term, scale) in terms {
-    rises.add_rise(7, Int(term) * scale)
-    total += Int(term) * scale
-    expect rises.rise(7) == total and rises.wide_count == Int(i32.of(total) is none)
+  for term in terms {
+    rises.add_to_first_cells(term)
+    total += term
+    expect rises.rise(7) == total and rises.wide_count == taps * Int(i32.of(total) is none)
   }
 }
 
@@ -24,7 +26,7 @@ test "a small edge carries out of a low word that's nearly full" {
   var rises = Rises.new(40)
   start = each(-1, 1) * each((1 << 30) - 1, 1 << 30, 3 << 29, (1 << 31) - 1, 1 << 31, 1 << 32)
   delta = each(-32_769, -32_768, -1, 1, 32_767, 32_768, 65_535)
-  for cell in 0..taps { rises.set_rise(cell, start) }
+  for part in 0..4 { rises.add_to_first_cells(i32((start + part).floor_div(4))) }
   rises.add([Edge.new(0, delta)])
   for cell, step in response.at(0) { expect rises.rise(cell) == start + Int(step) * delta }
 }
@@ -34,4 +36,21 @@ test "an edge keeps the farthest place and the largest deltas" {
   delta = each(-65_535, -1, 0, 65_535)
   edge = Edge.new(place, delta)
   expect edge.place() == place and edge.delta() == delta and edge.phase() == place % phases
+}
+
+test "wide rises in the overhang join wide ones at the start of the ring" {
+  var rises = Rises.new(40)
+  first = each(-2_000_000_000, 0, 2_000_000_000)
+  second = each(-1_900_000_000, 5, 2_000_000_000)
+  for _ in 0..3 {
+    rises.add_to_first_cells(i32(first))
+    rises.add_with_carries(rises.ring_size(), [i32(second); taps])
+  }
+
+  rises.fold_overhang()
+  for tap in 0..taps {
+    expect rises.rise(tap) == 3 * (first + second) and rises.rise(rises.ring_size() + tap) == 0
+  }
+
+  expect rises.wide_count == rises.highs.count(high => high != 0)
 }

@@ -4,7 +4,6 @@
 // are each a whole number of ticks, so no rounding is ever carried from one stretch of time to the
 // next.
 
-import hint
 import ./response { phases }
 
 // These two limits keep a full buffer's ticks within an Int.
@@ -37,6 +36,15 @@ fn Ratio.new(clock_rate: Rate) -> Ratio {
   (fraction, _) = u64(phases).div_wide(0, u64(clock_rate))
   samples = Int(u64.max_value() / u64(clock_rate)) / clock_rate
   Ratio { fraction: fraction + 1, exact_below: min(samples, 1 << 30) * phases }
+}
+
+data MayBeInexact {}
+
+// The compiler takes a failure to be rare, and so moves what handles it out of a caller's hot loop.
+inline fn Ratio.times(self, ticks: Int) -> Place fails MayBeInexact {
+  estimate = u64(ticks).mul_high(@fraction)
+  if estimate >= u64(@exact_below) { fail MayBeInexact {} }
+  Int(estimate)
 }
 
 // An estimate that's below a Ratio's `exact_below` is the true place.
@@ -100,14 +108,12 @@ pub inline fn Timeline.place(self, clocks: Int) -> Place? {
   ticks = try @ticks_at(clocks)
   prove ticks * phases / @clock_rate / phases == ticks / @clock_rate
   prove @ready() <= ticks / @clock_rate <= @capacity
-  estimate = u64(ticks).mul_high(@phases_per_tick.fraction)
-  if estimate < u64(@phases_per_tick.exact_below) {
-    proof is_exact(ticks, @clock_rate, @phases_per_tick.fraction, estimate)
-    return Int(estimate)
+  place = @phases_per_tick.times(ticks) catch _ {
+    return ticks / @clock_rate * phases + ticks % @clock_rate * phases / @clock_rate
   }
 
-  hint.cold_path()
-  ticks / @clock_rate * phases + ticks % @clock_rate * phases / @clock_rate
+  proof is_exact(ticks, @clock_rate, @phases_per_tick.fraction, u64(place))
+  place
 }
 
 // The timeline some clocks later, or none if they don't fit.
