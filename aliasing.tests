@@ -79,8 +79,11 @@ test "from there to 20 kHz they're 75 dB down" {
   expect leftovers(each(301, 211, 149, 113, 90), each(44_100, 48_000, 96_000)) < -75.0
 }
 
+// The half periods are a loop, since each run of a test spends a while on the tested claims.
 test "a wave that's too high to be sampled at all leaves something 55 dB down" {
-  expect leftovers(each(1..=37), each(44_100, 48_000, 96_000)) < -55.0
+  set_time_limit(120s)
+  sample_rate = each(44_100, 48_000, 96_000)
+  for half_period in 1..=37 { expect leftovers(half_period, sample_rate) < -55.0 }
 }
 
 test "the note itself comes through at its own pitch and at full strength" {

@@ -192,3 +192,23 @@ test "busy frames of any loudness agree with the plain version" (seed: u32) {
     expect samples == tape.read(samples.size)
   }
 }
+
+// Seven frames take the ring all the way round, and each has more edges than one batch holds.
+test "an emulator's frames agree with the plain version, at their real size" {
+  var rng = random.new(1), tape = Tape {}, buffer = Buffer.new(3_579_545, 48_000, capacity: 4096)
+  var levels = [0; 4]
+  for frame in 0..7 {
+    for channel, period in [4068, 450, 108, 32] {
+      for time in 0..59_659 by period {
+        target = rng.between(-7000, 7000)
+        buffer.add_edge(time, target - levels[channel])
+        tape.add_edge(frame * 59_659 + time, target - levels[channel])
+        levels[channel] = target
+      }
+    }
+
+    buffer.advance(59_659)
+    samples = read_up_to(edit buffer, 1024)
+    expect samples.size >= 799 and samples == tape.read(samples.size)
+  }
+}
