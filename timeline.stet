@@ -55,10 +55,8 @@ proof fn is_exact(ticks: Int, clock_rate: Rate, fraction: u64, estimate: u64) {
   require estimate < ((1 << 64) - 1) / clock_rate / clock_rate * phases
   claim estimate == ticks * phases / clock_rate
 
-  prove ticks * phases * (1 << 64) <= ticks * fraction * clock_rate
   prove ticks * phases < (estimate + 1) * clock_rate
   prove ticks < ((1 << 64) - 1) / clock_rate / clock_rate * clock_rate
-  prove ticks * clock_rate < (1 << 64)
   prove ticks * fraction * clock_rate < (ticks * phases + 1) * (1 << 64)
   prove estimate * clock_rate <= ticks * phases
 }
