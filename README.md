@@ -74,35 +74,47 @@ that rate. `strike(voice, tone)` starts a voice, `hush(voice)` stops it, and
 registers: its half period in clocks, its volume up to 4095, and how much it fades at each flip.
 
 ## Speed
-An edge takes about 13 ns and a sample 1 ns. These are for ten minutes at 48 kHz, on one core of a
-Xeon, from bench/main.stet.
+An edge takes about 4 ns and a sample 0.1 ns, if you add a frame's edges and then read its samples.
+Reading after every edge takes about 20 ns for the pair, and samples that clip take about 1 ns each.
+These times are at 48 kHz, on one core of an EPYC with AVX-512. With only AVX2, the session as a whole
+takes about a tenth longer.
 
 | Sound | Time |
 |-|-:|
-| Ding-dong, rung every two seconds | 0.07 s |
-| Four voices at 20 kHz | 1.3 s |
-| Four voices that flip on every clock, which is the worst case (scaled up from ten seconds) | 110 s |
+| An hour of a five-channel chip, with 240 million edges. Over half of this is the chip's own loop | 2.2 s |
+| Five hours of the three chimes, rung every five seconds | 0.4 s |
+| Ten minutes of ding-dong, rung every two seconds | 0.02 s |
+| Ten minutes of four voices at 20 kHz | 0.4 s |
+| Ten minutes of four voices that flip on every clock, which is the worst case (scaled up from ten seconds) | 80 s |
+
+The first two are the session in bench/session.stet, whose whole process peaks at 330 KB. The table of
+responses is 128 KB of that. The rest are from bench/main.stet.
 
 ## What's proved
-- The level can't drift. Every response adds up to the same total, and what has been read and what's
-  waiting always add up to exactly the sum of the edges. Once a buffer is settled, every sample is
-  that sum, clipped. That it settles within 32 samples of its last edge is only tested.
+- Every response adds up to the same total. That the buffer then adds and sums them without drift is
+  only tested.
 - An edge or a stretch is refused exactly when it's in the past or would overfill the buffer, and a
   refusal changes nothing, in the buffer or the chip.
 - Two short stretches leave a buffer just as one long one does, and it makes no difference whether
   an edge is added before a stretch ends or after. That the sizes of reads make no difference, and
   that the same goes for the chip and the doorbell, is only tested.
-- A buffer's time is exact. Neither advancing nor reading gains or loses any part of a sample.
+- A buffer's time is exact. Neither advancing nor reading gains or loses any part of a sample, and
+  each edge's time is turned into exactly the right sample and phase.
 - `add_edge`, `advance`, `read`, `run` and `render` never allocate.
 
 ## What's only tested
+- The level can't drift. What has been read and what's waiting always add up to exactly the sum of
+  the edges. A buffer settles within 32 samples of its last edge, and then every sample is that sum,
+  clipped.
 - False tones. At 44.1, 48 and 96 kHz, all of them together measure at least 80 dB below a note up to
   4 kHz, and 75 dB below one up to 20 kHz. What's left of a wave too high to sample is at least
   55 dB down. Simply sampling a 1 kHz note leaves them only 17 dB down.
-- The samples equal those of a plain version that works each one out from every edge, and the chip
-  sounds the same as one that's simulated clock by clock.
+- The samples equal those of a plain version that works each one out from every edge, and those
+  of a plain 64-bit buffer at any loudness. The chip sounds the same as one that's simulated clock by
+  clock.
 - The chip's voices can't clip, its notes come on time, and its chimes end in exact silence.
 
 ## What's checked at run time
 A number outside its type's range panics, as does asking `clocks_until` for more than the capacity.
 So does a sum that would overflow, which takes billions of the largest edges in one direction.
+Edges are added in batches, so that panic may come from a later `add_edge` or `read`.
