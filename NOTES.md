@@ -20,7 +20,7 @@
    seconds.
 
 ## Other rules
-- Rates go from 1 Hz to 2^32 Hz, and a buffer holds up to 2^30 samples, and those limits keep its
+- Rates go from 1 Hz to 2^32 Hz, and a buffer holds up to 2^30 samples. Those limits keep its
   time exact in 64 bits. It reserves 8 bytes a sample, and up to 16 KB for edges that are waiting to
   be added. Half of those 8 are only written for a leap of more than a sample's whole range.
 - A clock may be slower than the sample rate. The buffer then has to hold the samples of one clock,

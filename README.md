@@ -99,7 +99,8 @@ responses is 128 KB of that. The rest are from bench/main.stet.
   an edge is added before a stretch ends or after. That the sizes of reads make no difference, and
   that the same goes for the chip and the doorbell, is only tested.
 - A buffer's time is exact. Neither advancing nor reading gains or loses any part of a sample, and
-  each edge's time is turned into exactly the right sample and phase.
+  the place that's worked out for a time is exact. That an edge's response is added at that place is
+  only tested.
 - `add_edge`, `advance`, `read`, `run` and `render` never allocate.
 
 ## What's only tested
