@@ -5,6 +5,7 @@
 // The hot loops leave it out, and work on half as many bytes.
 
 import masks
+import ./apart { Apart }
 import ./response { Phase, phases, taps, unit }
 import ./row { has_negative, lanes }
 import ./running_sum
@@ -108,7 +109,9 @@ pub simd fn Rises.add(edit self, edges: [Edge]) {
     _ = add_wrapping(edit @lows, @head, edges, -1)
   }
 
-  each_apart(edges, edge => @add_with_carries(edge.cell(@head, @ring_size()), edge.rises()))
+  for edge in Apart.new(edges) {
+    @add_with_carries(edge.cell(@head, @ring_size()), edge.rises())
+  }
 }
 
 // Adds the responses to the low words, or with a sign of -1 takes them away again, which is exact
@@ -118,7 +121,7 @@ inline fn add_wrapping(edit lows: [i32], head: Size, edges: [Edge], sign: i32) -
   require lows.size > 2 * taps
 
   var large_lows = [i32(0); lanes]
-  each_apart(edges, edge => {
+  for edge in Apart.new(edges) {
     cell = edge.cell(head, lows.size - taps)
     edit cells = lows[cell..cell + taps]
     steps = response.at(edge.phase())
@@ -134,7 +137,7 @@ inline fn add_wrapping(edit lows: [i32], head: Size, edges: [Edge], sign: i32) -
     for half in 0..2 {
       for k in 0..lanes { cells[half * lanes + k] = sums[half][k] }
     }
-  })
+  }
 
   not has_negative(large_lows)
 }
@@ -144,20 +147,6 @@ inline fn are_small(edges: [Edge]) -> Bool {
   var all_bits = 0
   for edge in edges { all_bits |= edge.delta() + 32_768 }
   0 <= all_bits < 65_536
-}
-
-// Visits the edges in an order that keeps neighbors apart. A response that partly overlaps a recent
-// one has to wait for that one's stores to reach the cache, which takes several times as long as
-// adding it. If a channel has a frame's worth of edges, those a stride apart don't overlap.
-inline fn each_apart(edges: [Edge], visit: fn(Edge)) {
-  stride = edges.size / 24 + 1
-  for first in 0..min(stride, edges.size) {
-    var at: Size = first
-    while at < edges.size {
-      visit(edges[at])
-      at += stride
-    }
-  }
 }
 
 // Adds to the cells from `first` on. A low word that wraps carries into its high word.
