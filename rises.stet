@@ -4,11 +4,13 @@
 // high word is 0 unless the sound leaps by more than its full range from one sample to the next.
 // The hot loops leave it out, and work on half as many bytes.
 
+part proofs/rises
+
 import masks
 import ./apart { Apart }
 import ./response { Phase, phases, taps, unit }
-import ./row { has_negative, lanes }
-import ./running_sum
+import ./row { has_negative, lanes, wrapped, wrapping_adds }
+import ./running_sum { climb, climbs_by, nearest }
 import ./timeline { Capacity, Place }
 
 // How far the level jumps at an edge. The largest goes from one end of a sample's range to the
@@ -73,6 +75,23 @@ pub fn Rises.new(capacity: Capacity) -> Rises {
 
 pub spec fn Rises.cells(self) -> List<Int> {
   range_list(0, @lows.size).map(cell => @highs[cell] * (1 << 32) + @lows[cell])
+}
+
+// What a cell holds, or 0 if there's no such cell.
+spec fn Rises.cell(self, cell: Int) -> Int {
+  if 0 <= cell < @lows.size { @highs[cell] * (1 << 32) + @lows[cell] } else { 0 }
+}
+
+// The rise to an unread sample, where the oldest is number 0. Past the end of the ring, part of it
+// is in the overhang and part at the ring's start.
+pub spec fn Rises.ahead(self, sample: Int) -> Int {
+  @cell(@head + sample)
+    + if sample < @ring_size() { @cell(@head + sample - @ring_size()) } else { 0 }
+}
+
+// The height once some more samples have been read, if no edge is added first.
+pub spec fn Rises.height_after(self, samples: Int) -> Int {
+  if samples <= 0 { @height } else { @height_after(samples - 1) + @ahead(samples - 1) }
 }
 
 // Whether every rise would be 0, if these edges were added.
@@ -151,26 +170,71 @@ inline fn are_small(edges: [Edge]) -> Bool {
 
 // Adds to the cells from `first` on. A low word that wraps carries into its high word.
 inline fn Rises.add_with_carries(edit self, first: Int, rises: [i32; taps]) {
+  require 0 <= first <= @ring_size()
+  claim @has_shape_of(old self) and @height == old @height
+  claim every cell in 0..@lows.size {
+    @cell(cell)
+      == (old self).cell(cell)
+        + if first <= cell < first + taps { Int(rises[cell - first]) } else { 0 }
+  }
+
   edit lows = @lows[first..first + taps]
   var sums = [i32(0); taps]
   for tap in 0..taps { sums[tap] = lows[tap] +% rises[tap] }
 
-  // A sum has wrapped if its sign differs from that of both its terms.
-  var wrapped = masks.bitmask_x32(tap => (sums[tap] ^ lows[tap]) & (sums[tap] ^ rises[tap]) < 0)
-  for tap in 0..taps { lows[tap] = sums[tap] }
-  while wrapped != 0 {
-    cell = first + masks.first_set_bit(wrapped)
-    @set_high(cell, @highs[cell] + if @lows[cell] < 0 { 1 } else { -1 })
-    wrapped &= wrapped - 1
+  var carries = masks.bitmask_x32(tap => has_wrapped(lows[tap], rises[tap], sums[tap]))
+  prove every tap in 0..taps {
+    lows[tap] + rises[tap]
+      == sums[tap] + if has_bit(carries, tap) { carry(sums[tap]) << 32 } else { 0 }
+  } by {
+    prove has_bit(carries, tap) == has_wrapped(lows[tap], rises[tap], sums[tap])
+    carry_is_exact(lows[tap], rises[tap])
   }
+
+  for tap in 0..taps { lows[tap] = sums[tap] }
+  while carries != 0 {
+    invariant @has_shape_of(old self) and @height == old @height
+    invariant every cell in 0..@lows.size {
+      if first <= cell < first + taps {
+        (old self).cell(cell) + rises[cell - first]
+          == @cell(cell) + if has_bit(carries, cell - first) { carry(@lows[cell]) << 32 } else { 0 }
+      } else {
+        @cell(cell) == (old self).cell(cell)
+      }
+    }
+
+    cell = first + masks.first_set_bit(carries)
+    @set_high(cell, @highs[cell] + i32(carry(@lows[cell])))
+    carries = u32(masks.clear_first_set_bit(carries))
+  }
+}
+
+// A sum has wrapped if its sign differs from that of both its terms.
+inline fn has_wrapped(a: i32, b: i32, sum: i32) -> Bool { (sum ^ a) & (sum ^ b) < 0 }
+
+// What a sum that has wrapped carries into its high word.
+inline fn carry(sum: i32) -> Int {
+  if sum < 0 { 1 } else { -1 }
 }
 
 // Fills out with the oldest samples, and leaves their cells empty for the next time round.
 pub fn Rises.read(edit self, edit out: [i16]) {
+  claim every at in 0..out.size { out[at] == nearest((old self).height_after(at + 1)) }
+  claim every samples: Size {
+    @height_after(samples) == (old self).height_after(out.size + samples)
+  }
+
+  claim @lows.size == old @lows.size
+
   var done: Size = 0
   while done < out.size {
+    invariant done <= out.size and @follows(old self, done)
+    invariant every at in 0..done { out[at] == nearest((old self).height_after(at + 1)) }
+
+    spec before = self
+    proof heights_follow(self, old self, done)
     count = min(out.size - done, @ring_size() - @head)
-    @drain(@head, edit out[done..done + count])
+    @drain(edit out[done..done + count])
     done += count
     if @head + count < @ring_size() {
       @head += count
@@ -178,19 +242,31 @@ pub fn Rises.read(edit self, edit out: [i16]) {
       @fold_overhang()
       @head = 0
     }
+
+    prove @follows(before, count)
+    proof follows_on(self, before, old self, count, done - count)
   }
+
+  proof heights_follow(self, old self, done)
 }
 
 fn Rises.ring_size(self) -> Int { @lows.size - taps }
 
-// The running sum, from one cell on.
-fn Rises.drain(edit self, first: Size, edit out: [i16]) {
+// The running sum, from the head to no further than the ring's end. It doesn't move the head.
+fn Rises.drain(edit self, edit out: [i16]) {
+  require @head + out.size <= @ring_size()
+  claim @has_drained(old self, out, out.size)
+
+  first = @head
   if @wide_count == 0 {
+    proof narrow_heights(self, @lows[first..first + out.size])
     running_sum.drain(edit @lows[first..first + out.size], edit @height, edit out)
     return
   }
 
   for at in 0..out.size {
+    invariant @has_drained(old self, out, at)
+
     @height += @rise(first + at)
     @lows[first + at] = 0
     @set_high(first + at, 0)
@@ -199,20 +275,49 @@ fn Rises.drain(edit self, first: Size, edit out: [i16]) {
 }
 
 simd fn Rises.fold_overhang(edit self) {
+  claim @has_shape_of(old self) and @height == old @height
+  claim every cell in 0..@lows.size {
+    @cell(cell)
+      == if cell < taps {
+        (old self).cell(cell) + (old self).cell(@ring_size() + cell)
+      } else if cell < @ring_size() {
+        (old self).cell(cell)
+      } else {
+        0
+      }
+  }
+
   tested claim @cells().sum() == (old self).cells().sum()
   tested claim if (old self).is_flat_with([]) { @is_flat_with([]) }
 
   overhang = @ring_size()
   var rises = [i32(0); taps]
-  for tap in 0..taps { rises[tap] = replace(edit @lows[overhang + tap], 0) }
+  for tap in 0..taps {
+    invariant @lows.size == old @lows.size
+    invariant every k in 0..tap { rises[k] == old @lows[overhang + k] }
+    invariant every cell in 0..@lows.size {
+      @lows[cell] == if overhang <= cell < overhang + tap { 0 } else { old @lows[cell] }
+    }
+
+    rises[tap] = replace(edit @lows[overhang + tap], 0)
+  }
+
   @add_with_carries(0, rises)
 
   var wide = masks.bitmask_x32(tap => @highs[overhang + tap] != 0)
   while wide != 0 {
+    invariant @has_shape_of(old self) and @height == old @height
+    invariant every k in 0..taps { has_bit(wide, k) == (@highs[overhang + k] != 0) }
+    invariant every cell in overhang..@lows.size { @lows[cell] == 0 }
+    invariant every cell in taps..overhang { @cell(cell) == (old self).cell(cell) }
+    invariant every k in 0..taps {
+      @cell(k) + @cell(overhang + k) == (old self).cell(k) + (old self).cell(overhang + k)
+    }
+
     tap = masks.first_set_bit(wide)
     @set_high(tap, @highs[tap] + @highs[overhang + tap])
     @set_high(overhang + tap, 0)
-    wide &= wide - 1
+    wide = u32(masks.clear_first_set_bit(wide))
   }
 }
 
@@ -221,6 +326,9 @@ fn Rises.rise(self, cell: Int) -> Int { (Int(@highs[cell]) << 32) + @lows[cell] 
 // A word that's already right isn't written, so that the high words take no memory until they're
 // used.
 fn Rises.set_high(edit self, cell: Int, high: i32) {
+  require 0 <= cell < @highs.size
+  claim @highs == (old @highs).with_item_at(cell, high)
+
   if high == @highs[cell] { return }
   @wide_count += Int(high != 0) - Int(@highs[cell] != 0)
   @highs[cell] = high
