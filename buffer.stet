@@ -4,7 +4,7 @@
 // adds one scaled response to those rises, and reading sums them. It's all integer addition until a
 // sample leaves, so the order and grouping of the calls can't change the sound.
 
-import ./response { unit }
+import ./response { taps, unit }
 import ./rises { Delta, Edge, Rises }
 import ./timeline { Capacity, Rate, Timeline }
 
@@ -29,6 +29,8 @@ pub type Buffer {
   batched: Size,            // How many edges at the start of the batch are waiting.
   pub readonly level: Int,  // The sum of every edge, which is where the sound will settle.
 } where batched <= batch.size and batch.size >= 1
+  claim @rises.size() == @timeline.capacity + 2 * taps
+  claim @rises.has_room_for(@batch[..@batched])
 
 // Makes a silent buffer that holds up to `capacity` unread samples. The rates are in hertz.
 pub fn Buffer.new(clock_rate: Rate, sample_rate: Rate, capacity: Capacity) -> Buffer {

@@ -39,6 +39,7 @@ const first_halves: List<Half> = tabulate()
 // The response to an edge that comes phase / phases of the way through a sample.
 pub inline fn at(phase: Phase) -> Response {
   claim result.sum() == unit
+  claim every tap in 0..taps { result[tap] == slope(phase, tap) }
 
   front = first_halves[phase]
   back = first_halves[phases - phase]
@@ -46,6 +47,38 @@ pub inline fn at(phase: Phase) -> Response {
   for tap in 0..half_taps { response[tap] = front[tap] }
   for tap in 0..half_taps { response[half_taps + tap] = back[half_taps - 1 - tap] }
   response
+}
+
+// How far a response climbs at one tap. It's flat before its first, and after its last.
+pub spec fn slope(phase: Phase, tap: Int) -> Int {
+  opaque
+
+  claim -32_768 <= result <= 32_767
+  claim if not (0 <= tap < taps) { result == 0 }
+
+  if not (0 <= tap < taps) { return 0 }
+  if tap < half_taps {
+    first_halves[phase][tap]
+  } else {
+    first_halves[phases - phase][taps - 1 - tap]
+  }
+}
+
+// How far a response has climbed after its first few taps.
+pub spec fn climbed(phase: Phase, count: Int) -> Int {
+  if count <= 0 { 0 } else { climbed(phase, count - 1) + slope(phase, count - 1) }
+}
+
+// A step has finished rising by its last tap, and then stays at exactly one unit.
+pub proof fn settles(phase: Phase, count: Int) {
+  require count >= taps
+  claim climbed(phase, count) == unit
+
+  if count > taps {
+    settles(phase, count - 1)
+  } else {
+    prove every tap in 0..taps + 1 { climbed(phase, tap) == at(phase)[..tap].sum() }
+  }
 }
 
 fn tabulate() -> List<Half> {

@@ -9,7 +9,7 @@ part proofs/rises
 import masks
 import ./apart { Apart }
 import ./response { Phase, phases, taps, unit }
-import ./row { has_negative, lanes, wrapped, wrapping_adds }
+import ./row { Row, has_negative, lanes, wrapped, wrapping_adds, wraps_once }
 import ./running_sum { climb, climbs_by, nearest }
 import ./timeline { Capacity, Place }
 
@@ -30,17 +30,44 @@ pub inline fn Edge.new(place: Place, delta: Delta) -> Edge {
   Edge { bits: (delta << place_bits) + place }
 }
 
-inline fn Edge.place(self) -> Int { @bits & ((1 << place_bits) - 1) }
+pub inline fn Edge.place(self) -> Int { @bits & ((1 << place_bits) - 1) }
 
 pub inline fn Edge.delta(self) -> Delta { @bits >> place_bits }
 
-inline fn Edge.phase(self) -> Phase { @bits & (phases - 1) }
+inline fn Edge.phase(self) -> Phase {
+  claim result == @place() % phases
+
+  @bits & (phases - 1)
+}
+
+// What the edge adds to a sample's rise, where the sample that it falls in is number 0.
+spec fn Edge.slope(self, tap: Int) -> Int {
+  opaque
+
+  claim if not (0 <= tap < taps) { result == 0 }
+
+  response.slope(@phase(), tap) * @delta()
+}
+
+// What an edge of this size and place adds to the height, once some samples have been read.
+pub spec fn step(place: Int, delta: Int, samples: Int) -> Int {
+  opaque
+
+  delta * response.climbed(place.floor_mod(phases), samples - place.floor_div(phases))
+}
+
+// What some edges add to the height, once some samples have been read.
+pub spec fn steps(edges: [Edge], samples: Int) -> Int {
+  edges.sum(edge => step(edge.place(), edge.delta(), samples))
+}
 
 // The edge's response, scaled by its delta.
 inline fn Edge.rises(self) -> [i32; taps] {
-  steps = response.at(@phase())
+  claim every tap in 0..taps { result[tap] == @slope(tap) }
+
+  slopes = response.at(@phase())
   var rises = [i32(0); taps]
-  for tap in 0..taps { rises[tap] = i32(steps[tap]) * i32(@delta()) }
+  for tap in 0..taps { rises[tap] = i32(slopes[tap]) * i32(@delta()) }
   rises
 }
 
@@ -94,6 +121,12 @@ pub spec fn Rises.height_after(self, samples: Int) -> Int {
   if samples <= 0 { @height } else { @height_after(samples - 1) + @ahead(samples - 1) }
 }
 
+// How many cells there are.
+pub spec fn Rises.size(self) -> Int { @lows.size }
+
+// Whether each edge's response ends before the ring comes back round to its head.
+pub spec fn Rises.has_room_for(self, edges: [Edge]) -> Bool { all_fit(edges, @ring_size()) }
+
 // Whether every rise would be 0, if these edges were added.
 pub fn Rises.is_flat_with(self, edges: [Edge]) -> Bool {
   if edges.is_empty() { return @wide_count == 0 and @lows.all(low => low == 0) }
@@ -120,15 +153,37 @@ pub fn Rises.is_flat_with(self, edges: [Edge]) -> Bool {
 
 // Adds each edge's response.
 pub simd fn Rises.add(edit self, edges: [Edge]) {
+  proved require @has_room_for(edges)
+  claim every samples: Size {
+    @height_after(samples) == (old self).height_after(samples) + steps(edges, samples)
+  } by {
+    heights_add(self, old self, edges, samples)
+  }
+
+  claim @lows.size == old @lows.size
   tested claim @cells().sum() == (old self).cells().sum() + edges.sum(edge => edge.delta()) * unit
 
   // Testing the whole batch once is cheaper than testing each edge, and nearly always passes.
   if are_small(edges) {
     if add_wrapping(edit @lows, @head, edges, 1) { return }
+    spec added = @lows
     _ = add_wrapping(edit @lows, @head, edges, -1)
+    prove every cell in 0..@lows.size { @lows[cell] == old @lows[cell] } by {
+      spec total = in_cell(edges, @head, @ring_size(), cell)
+      wraps_once(old @lows[cell] + total, -total)
+    }
   }
 
-  for edge in Apart.new(edges) {
+  order = Apart.new(edges)
+  proof any_order(order.remaining(), edges, @head, @ring_size())
+  for edge in order {
+    invariant @has_shape_of(old self) and @height == old @height
+    invariant @has_room_for(_rest.remaining())
+    invariant every cell in 0..@lows.size {
+      @cell(cell) + in_cell(_rest.remaining(), @head, @ring_size(), cell)
+        == (old self).cell(cell) + in_cell(edges, @head, @ring_size(), cell)
+    }
+
     @add_with_carries(edge.cell(@head, @ring_size()), edge.rises())
   }
 }
@@ -137,34 +192,97 @@ pub simd fn Rises.add(edit self, edges: [Edge]) {
 // even if they wrapped. The edges have to be small, so that no rise is beyond 2^30 either way.
 // Returns true if no low word was either, since then none of the sums can have wrapped.
 inline fn add_wrapping(edit lows: [i32], head: Size, edges: [Edge], sign: i32) -> Bool {
+  spec ring_size = old lows.size - taps
   require lows.size > 2 * taps
+  proved require head < ring_size and all_fit(edges, ring_size)
+  proved require (sign == 1 or sign == -1) and all_small(edges)
+  claim every cell in 0..lows.size {
+    spec exact = old lows[cell] + signed(sign, in_cell(edges, head, ring_size, cell))
+    lows[cell] == wrapped(exact) and (lows[cell] == exact or not result or sign == -1)
+  }
 
   var large_lows = [i32(0); lanes]
-  for edge in Apart.new(edges) {
-    cell = edge.cell(head, lows.size - taps)
-    edit cells = lows[cell..cell + taps]
-    steps = response.at(edge.phase())
-    var sums = [[i32(0); lanes]; 2]
-    for half in 0..2 {
-      for k in 0..lanes {
-        low = cells[half * lanes + k]
-        sums[half][k] = low +% i32(steps[half * lanes + k]) * (i32(edge.delta()) * sign)
-        large_lows[k] |= low +% (1 << 30)
-      }
+  order = Apart.new(edges)
+  proof any_order(order.remaining(), edges, head, ring_size)
+  for edge in order {
+    invariant all_fit(_rest.remaining(), ring_size) and all_small(_rest.remaining())
+    invariant every cell in 0..lows.size {
+      spec done =
+        in_cell(edges, head, ring_size, cell) - in_cell(_rest.remaining(), head, ring_size, cell)
+      spec exact = old lows[cell] + signed(sign, done)
+      lows[cell] == wrapped(exact)
+        and (lows[cell] == exact or has_negative(large_lows) or sign == -1)
     }
 
-    for half in 0..2 {
-      for k in 0..lanes { cells[half * lanes + k] = sums[half][k] }
-    }
+    first = edge.cell(head, lows.size - taps)
+    add_response(edit lows[first..first + taps], edge, sign, edit large_lows)
   }
 
   not has_negative(large_lows)
 }
 
+// A lane of large_lows turns negative if one of its cells was beyond 2^30 either way.
+inline fn add_response(edit cells: [i32], edge: Edge, sign: i32, edit large_lows: Row) {
+  require cells.size == taps
+  proved require (sign == 1 or sign == -1) and is_small(edge)
+  claim every tap in 0..taps {
+    cells[tap] == wrapped(old cells[tap] + signed(sign, edge.slope(tap)))
+  }
+
+  claim if not has_negative(large_lows) and sign == 1 {
+    not has_negative(old large_lows)
+      and every tap in 0..taps { cells[tap] == old cells[tap] + edge.slope(tap) }
+  }
+
+  slopes = response.at(edge.phase())
+  var sums = [i32(0); taps]
+  for tap in 0..taps {
+    invariant every k in 0..tap { sums[k] == wrapped(cells[k] + signed(sign, edge.slope(k))) }
+
+    rise = i32(slopes[tap]) * (i32(edge.delta()) * sign)
+    proof small_rise(edge, tap, sign)
+    proof wrapping_adds(cells[tap], rise, cells[tap], rise)
+    sums[tap] = cells[tap] +% rise
+  }
+
+  for k in 0..lanes {
+    invariant every j in 0..lanes {
+      (large_lows[j] >= 0)
+        == (old large_lows[j] >= 0
+          and (j >= k or is_modest(cells[j]) and is_modest(cells[lanes + j])))
+    }
+
+    large_lows[k] |= (cells[k] +% (1 << 30)) | (cells[lanes + k] +% (1 << 30))
+  }
+
+  prove if not has_negative(large_lows) {
+    every tap in 0..taps { is_modest(cells[tap]) }
+  } by {
+    prove every k in 0..lanes {
+      large_lows[k] >= 0 and is_modest(cells[k]) and is_modest(cells[lanes + k])
+    }
+
+    prove every tap in lanes..taps { large_lows[tap - lanes] >= 0 and is_modest(cells[tap]) }
+  }
+
+  prove every tap in 0..taps { -(1 << 30) <= edge.slope(tap) <= 1 << 30 } by {
+    small_rise(edge, tap, 1)
+  }
+
+  for tap in 0..taps { cells[tap] = sums[tap] }
+}
+
 // Whether every delta fits in 16 bits.
 inline fn are_small(edges: [Edge]) -> Bool {
+  claim if result { all_small(edges) }
+
   var all_bits = 0
-  for edge in edges { all_bits |= edge.delta() + 32_768 }
+  for at, edge in edges {
+    invariant if 0 <= all_bits < 65_536 { all_small(edges[..at]) }
+
+    all_bits |= edge.delta() + 32_768
+  }
+
   0 <= all_bits < 65_536
 }
 

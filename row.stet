@@ -27,3 +27,6 @@ pub proof fn wrapping_adds(a: i32, b: i32, exact_a: Int, exact_b: Int) {
   claim a +% b == wrapped(exact_a + exact_b)
   claim a -% b == wrapped(exact_a - exact_b)
 }
+
+// Nor does it if a sum wraps on the way to its end.
+pub proof fn wraps_once(a: Int, b: Int) { claim wrapped(wrapped(a) + b) == wrapped(a + b) }
