@@ -134,5 +134,5 @@ fn Buffer.waiting(self) -> [Edge] { @batch[..@batched] }
 // How far what has been read and what's waiting are from adding up to the edges' sum. It starts at
 // 0, and no call changes it.
 spec fn Buffer.drift(self) -> Int {
-  @rises.height + @rises.cells().sum() + (@waiting().sum(edge => edge.delta()) - @level) * unit
+  @rises.height + @rises.total() + (@waiting().sum(edge => edge.delta()) - @level) * unit
 }

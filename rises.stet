@@ -100,8 +100,15 @@ pub fn Rises.new(capacity: Capacity) -> Rises {
   }
 }
 
-pub spec fn Rises.cells(self) -> List<Int> {
-  range_list(0, @lows.size).map(cell => @highs[cell] * (1 << 32) + @lows[cell])
+// The sum of all the cells.
+pub spec fn Rises.total(self) -> Int { @total_before(@lows.size) }
+
+spec fn Rises.total_before(self, cell: Int) -> Int {
+  if cell <= 0 { 0 } else { @total_before(cell - 1) + @cell(cell - 1) }
+}
+
+spec fn Rises.is_empty(self) -> Bool {
+  every cell in 0..@lows.size { @cell(cell) == 0 }
 }
 
 // What a cell holds, or 0 if there's no such cell.
@@ -121,6 +128,11 @@ pub spec fn Rises.height_after(self, samples: Int) -> Int {
   if samples <= 0 { @height } else { @height_after(samples - 1) + @ahead(samples - 1) }
 }
 
+// Whether the height would never change again, if these edges were added.
+pub spec fn Rises.stays_flat(self, edges: [Edge]) -> Bool {
+  every samples: Size { @height_after(samples) + steps(edges, samples) == @height }
+}
+
 // How many cells there are.
 pub spec fn Rises.size(self) -> Int { @lows.size }
 
@@ -129,26 +141,65 @@ pub spec fn Rises.has_room_for(self, edges: [Edge]) -> Bool { all_fit(edges, @ri
 
 // Whether every rise would be 0, if these edges were added.
 pub fn Rises.is_flat_with(self, edges: [Edge]) -> Bool {
-  if edges.is_empty() { return @wide_count == 0 and @lows.all(low => low == 0) }
+  proved require @has_room_for(edges)
+  claim result == @stays_flat(edges)
 
-  // The sums are worked out for a window of cells at a time, so that they take little memory.
-  var window = [0; 512]
-  for start in 0..@lows.size by window.size {
-    end = min(start + window.size, @lows.size)
-    for cell in start..end { window[cell - start] = @rise(cell) }
-    for edge in edges {
-      first = edge.cell(@head, @ring_size())
-      if first + taps <= start or first >= end { continue }
-      rises = edge.rises()
-      for cell in max(first, start)..min(first + taps, end) {
-        window[cell - start] += rises[cell - first]
-      }
+  if edges.is_empty() and @wide_count == 0 and @lows[@ring_size()..].all(low => low == 0) {
+    proof flat_cells(self)
+    proof flat_rises(self, edges)
+    return @lows.all(low => low == 0)
+  }
+
+  proof flat_rises(self, edges)
+
+  // The sums are worked out for a window of samples at a time, so that they take little memory.
+  var window = [i128(0); 256], start: Size = 0
+  while start < @lows.size {
+    invariant start <= @lows.size and @cancels(edges, start)
+
+    count = min(window.size, @lows.size - start)
+    @sum_window(edges, start, edit window[..count])
+    if window[..count].any(rise => rise != 0) { return false }
+    prove every sample in start..start + count {
+      window[sample - start] == 0 and @ahead(sample) + in_rise(edges, sample) == 0
     }
 
-    if window[..end - start].any(rise => rise != 0) { return false }
+    start += count
   }
 
   true
+}
+
+// Works out the rises from one unread sample on, as they'd be if these edges were added.
+fn Rises.sum_window(self, edges: [Edge], start: Size, edit window: [i128]) {
+  require start + window.size <= @lows.size
+  claim every at in 0..window.size {
+    window[at] == @ahead(start + at) + in_rise(edges, start + at)
+  }
+
+  for at in 0..window.size {
+    invariant every k in 0..at { window[k] == @ahead(start + k) }
+
+    window[at] = @rise_to(start + at)
+  }
+
+  for done, edge in edges {
+    invariant every k in 0..window.size {
+      window[k] == @ahead(start + k) + in_rise(edges[..done], start + k)
+    }
+
+    first = edge.place() / phases - start
+    if first + taps <= 0 or first >= window.size { continue }
+    rises = edge.rises()
+    spec before = window
+    for at in max(first, 0)..min(first + taps, window.size) {
+      invariant every k in 0..window.size {
+        window[k] == before[k] + if k < at { edge.slope(k - first) } else { 0 }
+      }
+
+      window[at] += rises[at - first]
+    }
+  }
 }
 
 // Adds each edge's response.
@@ -161,7 +212,11 @@ pub simd fn Rises.add(edit self, edges: [Edge]) {
   }
 
   claim @lows.size == old @lows.size
-  tested claim @cells().sum() == (old self).cells().sum() + edges.sum(edge => edge.delta()) * unit
+  claim @total() == (old self).total() + edges.sum(edge => edge.delta()) * unit by {
+    total_is_last_height(self)
+    total_is_last_height(old self)
+    steps_settle(edges, @ring_size(), @lows.size)
+  }
 
   // Testing the whole batch once is cheaper than testing each edge, and nearly always passes.
   if are_small(edges) {
@@ -385,7 +440,7 @@ fn Rises.drain(edit self, edit out: [i16]) {
   for at in 0..out.size {
     invariant @has_drained(old self, out, at)
 
-    @height += @rise(first + at)
+    @height = Int(@height + @rise(first + at))
     @lows[first + at] = 0
     @set_high(first + at, 0)
     out[at] = running_sum.to_sample(@height)
@@ -393,20 +448,9 @@ fn Rises.drain(edit self, edit out: [i16]) {
 }
 
 simd fn Rises.fold_overhang(edit self) {
-  claim @has_shape_of(old self) and @height == old @height
-  claim every cell in 0..@lows.size {
-    @cell(cell)
-      == if cell < taps {
-        (old self).cell(cell) + (old self).cell(@ring_size() + cell)
-      } else if cell < @ring_size() {
-        (old self).cell(cell)
-      } else {
-        0
-      }
-  }
-
-  tested claim @cells().sum() == (old self).cells().sum()
-  tested claim if (old self).is_flat_with([]) { @is_flat_with([]) }
+  claim @is_folded(old self)
+  claim @total() == (old self).total() by { folding_keeps_total(self, old self, @lows.size) }
+  claim if (old self).is_empty() { @is_empty() }
 
   overhang = @ring_size()
   var rises = [i32(0); taps]
@@ -439,7 +483,20 @@ simd fn Rises.fold_overhang(edit self) {
   }
 }
 
-fn Rises.rise(self, cell: Int) -> Int { (Int(@highs[cell]) << 32) + @lows[cell] }
+fn Rises.rise(self, cell: Int) -> i128 {
+  require 0 <= cell < @lows.size
+  claim result == @cell(cell)
+
+  (i128(@highs[cell]) << 32) + @lows[cell]
+}
+
+fn Rises.rise_to(self, sample: Size) -> i128 {
+  claim result == @ahead(sample)
+
+  cell = @head + sample
+  straight = if cell < @lows.size { @rise(cell) } else { 0 }
+  if sample < @ring_size() <= cell { straight + @rise(cell - @ring_size()) } else { straight }
+}
 
 // A word that's already right isn't written, so that the high words take no memory until they're
 // used.

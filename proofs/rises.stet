@@ -177,3 +177,125 @@ proof fn heights_add(after: Rises, before: Rises, edges: [Edge], samples: Int) {
     cells_make_rise(edges, before.head, before.ring_size(), samples - 1)
   }
 }
+
+// Whether these edges would cancel the rises to the first few unread samples.
+spec fn Rises.cancels(self, edges: [Edge], count: Int) -> Bool {
+  every sample in 0..count { @ahead(sample) + in_rise(edges, sample) == 0 }
+}
+
+// With nothing in the overhang, no two cells can cancel.
+proof fn flat_cells(rises: Rises) {
+  require rises.wide_count == 0, rises.lows[rises.ring_size()..].all(low => low == 0)
+  claim rises.cancels([], rises.lows.size) == rises.lows.all(low => low == 0)
+
+  prove every high in rises.highs { high == 0 }
+  prove every cell in rises.ring_size()..rises.lows.size { rises.lows[cell] == 0 }
+  prove every cell in 0..rises.ring_size() {
+    rises.lows[cell]
+      == rises.ahead(cell - rises.head + if cell < rises.head { rises.ring_size() } else { 0 })
+  }
+}
+
+proof fn no_rise_beyond(edges: [Edge], ring_size: Int, sample: Int) {
+  require all_fit(edges, ring_size), sample >= ring_size
+  claim in_rise(edges, sample) == 0
+
+  if edges.size > 0 { no_rise_beyond(edges[..edges.size - 1], ring_size, sample) }
+}
+
+proof fn height_stays(rises: Rises, edges: [Edge], samples: Int) {
+  require rises.has_room_for(edges), rises.cancels(edges, rises.lows.size), samples >= 0
+  claim rises.height_after(samples) + steps(edges, samples) == rises.height
+
+  steps_climb(edges, samples - 1)
+  if samples > 0 { height_stays(rises, edges, samples - 1) }
+  if samples > rises.lows.size { no_rise_beyond(edges, rises.ring_size(), samples - 1) }
+}
+
+proof fn flat_rises(rises: Rises, edges: [Edge]) {
+  require rises.has_room_for(edges), rises.lows.size < 1 << 56
+  claim rises.stays_flat(edges) == rises.cancels(edges, rises.lows.size)
+
+  if rises.cancels(edges, rises.lows.size) {
+    prove every samples: Size {
+      rises.height_after(samples) + steps(edges, samples) == rises.height
+    } by {
+      height_stays(rises, edges, samples)
+    }
+  }
+
+  if rises.stays_flat(edges) {
+    prove every sample in 0..rises.lows.size {
+      rises.ahead(sample) + in_rise(edges, sample) == 0
+    } by {
+      steps_climb(edges, sample)
+      prove rises.height_after(sample + 1) + steps(edges, sample + 1) == rises.height
+    }
+  }
+}
+
+// An edge adds nothing before its own sample, and exactly its delta from 32 samples later on.
+pub proof fn step_settles(place: Int, delta: Int, samples: Int) {
+  claim if samples <= place.floor_div(phases) { step(place, delta, samples) == 0 }
+  claim if samples >= place.floor_div(phases) + taps { step(place, delta, samples) == delta * unit }
+
+  unfold step(place, delta, samples)
+  if samples >= place.floor_div(phases) + taps {
+    response.settles(place.floor_mod(phases), samples - place.floor_div(phases))
+  }
+}
+
+proof fn steps_settle(edges: [Edge], ring_size: Int, samples: Int) {
+  require all_fit(edges, ring_size), samples >= ring_size
+  claim steps(edges, samples) == edges.sum(edge => edge.delta()) * unit
+
+  if edges.last() is some(last) {
+    steps_settle(edges[..edges.size - 1], ring_size, samples)
+    step_settles(last.place(), last.delta(), samples)
+  }
+}
+
+proof fn height_by_totals(rises: Rises, samples: Int) {
+  require samples >= 0
+  claim rises.height_after(samples)
+    == rises.height
+      + rises.total_before(min(rises.head + samples, rises.lows.size))
+      - rises.total_before(rises.head)
+      + rises.total_before(rises.head + min(samples - rises.ring_size(), 0))
+
+  if samples > 0 { height_by_totals(rises, samples - 1) }
+}
+
+// Every cell is read once on the way round.
+proof fn total_is_last_height(rises: Rises) {
+  claim rises.height_after(rises.lows.size) == rises.height + rises.total()
+
+  height_by_totals(rises, rises.lows.size)
+}
+
+proof fn folding_keeps_total(after: Rises, before: Rises, cell: Int) {
+  spec ring_size = before.ring_size()
+
+  require after.is_folded(before), 0 <= cell <= after.lows.size
+
+  claim after.total_before(cell)
+    == before.total_before(min(cell, ring_size))
+      + before.total_before(ring_size + min(cell, taps))
+      - before.total_before(ring_size)
+
+  if cell > 0 { folding_keeps_total(after, before, cell - 1) }
+}
+
+// Whether the overhang has been added to the start of the ring, and cleared.
+spec fn Rises.is_folded(self, before: Rises) -> Bool {
+  @has_shape_of(before) and @height == before.height and every cell in 0..@lows.size {
+    @cell(cell)
+      == if cell < taps {
+        before.cell(cell) + before.cell(@ring_size() + cell)
+      } else if cell < @ring_size() {
+        before.cell(cell)
+      } else {
+        0
+      }
+  }
+}
