@@ -4,8 +4,11 @@
 // adds one scaled response to those rises, and reading sums them. It's all integer addition until a
 // sample leaves, so the order and grouping of the calls can't change the sound.
 
-import ./response { taps, unit }
-import ./rises { Delta, Edge, Rises }
+import ./response { phases, taps, unit }
+import ./rises {
+  Delta, Edge, Rises, ends_at_total, step, step_settles, steps, steps_start_flat, steps_settle,
+}
+import ./running_sum { nearest }
 import ./timeline { Capacity, Rate, Timeline }
 
 // The time was in the past, or more than `room` clocks away.
@@ -31,11 +34,14 @@ pub type Buffer {
 } where batched <= batch.size and batch.size >= 1
   claim @rises.size() == @timeline.capacity + 2 * taps
   claim @rises.has_room_for(@batch[..@batched])
+  // No drift: what has been read and what's waiting always add up to exactly the edges' sum.
+  claim @rises.height + @rises.total() + @batch[..@batched].sum(edge => edge.delta()) * unit
+    == @level * unit
 
 // Makes a silent buffer that holds up to `capacity` unread samples. The rates are in hertz.
 pub fn Buffer.new(clock_rate: Rate, sample_rate: Rate, capacity: Capacity) -> Buffer {
   claim result.level == 0 and result.ready() == 0 and result.is_settled()
-  claim result.drift() == 0
+  claim result.time() == Timeline.new(clock_rate, sample_rate, capacity)
 
   Buffer {
     timeline: Timeline.new(clock_rate, sample_rate, capacity),
@@ -61,14 +67,39 @@ pub fn Buffer.clocks_until(self, samples: Size) -> Int {
 
 // Whether every edge has been read out in full, so that each sample from here on is just the level.
 // It looks through the whole buffer.
-pub fn Buffer.is_settled(self) -> Bool { @rises.is_flat_with(@waiting()) }
+pub fn Buffer.is_settled(self) -> Bool {
+  claim result == @is_settled_after(0)
+  claim never panics
+  claim terminates
+
+  proof ends_at_level(self, @rises.size())
+  prove @height_after(0) == @rises.height by { steps_start_flat(@waiting()) }
+  @rises.is_flat_with(@waiting())
+}
 
 // Records that the level jumps by delta, some clocks from now. Edges can be added in any order.
 pub inline fn Buffer.add_edge(edit self, clocks: Int, delta: Delta) fails DoesNotFit {
   claim fails == not (0 <= clocks <= (old self).room())
   claim if fails { identical(self, old self) } else { @level == old @level + delta }
   claim @timeline == old @timeline
-  tested claim @drift() == (old self).drift()
+
+  // The sound to come gains one step, of this size and at this time, and doesn't otherwise change.
+  claim if succeeds {
+    every samples: Size {
+      @height_after(samples)
+        == (old self).height_after(samples) + step(@timeline.exact_place(clocks), delta, samples)
+    }
+  }
+
+  // That step is over 32 samples after the start of the one that it falls in.
+  claim if succeeds {
+    every samples: Size {
+      if samples >= @timeline.ready_after(clocks) + taps and (old self).is_settled_after(samples) {
+        @is_settled_after(samples)
+      }
+    }
+  }
+
   claim never allocates
 
   place = @timeline.place(clocks) else fail DoesNotFit { clocks, room: @room() }
@@ -80,6 +111,12 @@ pub inline fn Buffer.add_edge(edit self, clocks: Int, delta: Delta) fails DoesNo
   @batch[slot] = Edge.new(place, delta)
   @batched = slot + 1
   @level += delta
+  prove identical(@batch[..@batched], @batch[..slot] + [Edge.new(place, delta)])
+  prove every samples: Size {
+    samples < place / phases + taps or step(place, delta, samples) == delta * unit
+  } by {
+    step_settles(place, delta, samples)
+  }
 }
 
 // Moves "now" on by some clocks, which makes the samples before it ready.
@@ -99,8 +136,18 @@ pub fn Buffer.read(edit self, edit out: [i16]) -> Size {
   claim @timeline.now == old @timeline.now - result * @timeline.clock_rate
   claim @timeline.has_settings_of(old @timeline)
   claim @level == old @level
-  tested claim @drift() == (old self).drift()
-  tested claim if (old self).is_settled() {
+
+  // Each sample is the nearest to its height, and the sound that's left is as it was.
+  claim every at in 0..out.size {
+    out[at] == if at < result { nearest((old self).height_after(at + 1)) } else { old out[at] }
+  }
+
+  claim every samples: Size {
+    @height_after(samples) == (old self).height_after(result + samples)
+  }
+
+  claim if (old self).is_settled_after(result) { @is_settled() }
+  claim if (old self).is_settled() {
     @is_settled() and every at in 0..result { out[at] == @level.clamp(-32_768, 32_767) }
   }
 
@@ -115,8 +162,26 @@ pub fn Buffer.read(edit self, edit out: [i16]) -> Size {
     @batched = 0
   }
 
+  spec added = @rises
   @rises.read(edit out[..count])
   @timeline.drop(count)
+  prove every samples: Size {
+    added.height_after(count + samples) == (old self).height_after(count + samples)
+  } by {
+    if count + samples >= added.size() {
+      ends_at_total(added, count + samples)
+      ends_at_level(old self, count + samples)
+    }
+  }
+
+  prove if (old self).is_settled_after(count) {
+    every samples: Size { @height_after(samples) == @level * unit }
+  } by {
+    prove every samples: Size { (old self).height_after(count + samples) == @level * unit } by {
+      if count + samples >= added.size() { ends_at_level(old self, count + samples) }
+    }
+  }
+
   count
 }
 
@@ -131,8 +196,48 @@ inline fn Buffer.free_slot(self) -> Size fails BatchIsFull {
 
 fn Buffer.waiting(self) -> [Edge] { @batch[..@batched] }
 
-// How far what has been read and what's waiting are from adding up to the edges' sum. It starts at
-// 0, and no call changes it.
-spec fn Buffer.drift(self) -> Int {
-  @rises.height + @rises.total() + (@waiting().sum(edge => edge.delta()) - @level) * unit
+internal spec fn Buffer.time(self) -> Timeline { @timeline }
+
+// The exact height of the sound, in units, once some more samples have been read. With the time and
+// the level, that's all that decides what a buffer does.
+pub spec fn Buffer.height_after(self, samples: Int) -> Int {
+  @rises.height_after(samples) + steps(@batch[..@batched], samples)
+}
+
+// Whether the sound is exactly the level, from some samples ahead on.
+pub spec fn Buffer.is_settled_after(self, first: Int) -> Bool {
+  every samples: Size { samples < first or @height_after(samples) == @level * unit }
+}
+
+// Whether two buffers have the same time, level and sound to come, however they store them.
+pub spec fn Buffer.sounds_like(self, other: Buffer) -> Bool {
+  @timeline == other.timeline
+    and @level == other.level
+    and every samples: Size { @height_after(samples) == other.height_after(samples) }
+}
+
+// Whatever has been done to a buffer, its sound ends on exactly the sum of its edges.
+pub proof fn ends_at_level(buffer: Buffer, samples: Int) {
+  require samples >= buffer.time().capacity + 2 * taps
+  claim buffer.height_after(samples) == buffer.level * unit
+
+  ends_at_total(buffer.rises, samples)
+  steps_settle(buffer.rises, buffer.waiting(), samples)
+}
+
+// Buffers only have to be compared as far as they hold sound.
+pub proof fn alike_throughout(one: Buffer, other: Buffer) {
+  spec size = one.time().capacity + 2 * taps
+
+  require one.time() == other.time(), one.level == other.level
+  require every samples in 0..size { one.height_after(samples) == other.height_after(samples) }
+
+  claim one.sounds_like(other)
+
+  prove every samples: Size { one.height_after(samples) == other.height_after(samples) } by {
+    if samples >= size {
+      ends_at_level(one, samples)
+      ends_at_level(other, samples)
+    }
+  }
 }

@@ -2,7 +2,8 @@
 //
 // Between them, the first two turn any one way of cutting time into stretches into any other.
 
-import ./buffer { Buffer }
+import ./buffer { Buffer, alike_throughout }
+import ./response { taps }
 import ./rises { Delta }
 
 // Two short stretches leave the buffer exactly as one long one does.
@@ -33,4 +34,81 @@ pub fn edge_crosses_stretch(
   after.advance(stretch)
   after.add_edge(clocks, delta)
   proof_only(identical(before, after))
+}
+
+// Two short reads give the samples that one long one does, and leave the same sound to come.
+pub fn reads_join(start: Buffer, first: Size, second: Size) -> ProofOnly<Bool> {
+  claim result
+
+  var apart = copy start, together = copy start
+  var front = List.filled(first, i16(0)), back = List.filled(second, i16(0))
+  var whole = List.filled(first + second, i16(0))
+  front_count = apart.read(edit front)
+  back_count = apart.read(edit back)
+  count = together.read(edit whole)
+  proof alike_throughout(apart, together)
+
+  proof_only(
+    front[..front_count] + back[..back_count] == whole[..count] and apart.sounds_like(together)
+  )
+}
+
+// Buffers that sound alike can't be told apart by anything that's done to them later.
+pub fn alike_stay_alike(
+  one: Buffer,
+  other: Buffer,
+  clocks: Size,
+  delta: Delta,
+  stretch: Size,
+  count: Size,
+) -> ProofOnly<Bool> {
+  proved require one.sounds_like(other)
+  require clocks <= one.room() and stretch <= one.room()
+  claim succeeds and result
+
+  var a = copy one, b = copy other
+  var from_a = List.filled(count, i16(0)), from_b = List.filled(count, i16(0))
+  a.add_edge(clocks, delta)
+  b.add_edge(clocks, delta)
+  a.advance(stretch)
+  b.advance(stretch)
+  prove a.sounds_like(b)
+  a_count = a.read(edit from_a)
+  b_count = b.read(edit from_b)
+  proof alike_throughout(a, b)
+
+  proof_only(a_count == b_count and from_a == from_b and a.sounds_like(b))
+}
+
+// A buffer settles on exactly its level within 32 samples of the last edge,
+// which here is the last of some that come in any order.
+pub fn edges_settle(
+  start: Buffer,
+  edges: [(Size, Delta)],
+  last: Size,
+  stretch: Size,
+  edit out: [i16],
+) -> ProofOnly<Bool> {
+  proved require start.is_settled_after(0)
+  require last <= start.room() and stretch <= start.room()
+  require edges.all(edge => edge.0 <= last)
+  claim succeeds and result
+
+  spec settled = start.time().ready_after(last) + taps
+  var buffer = copy start
+  for at, (clocks, delta) in edges {
+    invariant buffer.time() == start.time() and buffer.is_settled_after(settled)
+    invariant buffer.level == start.level + edges[..at].sum(edge => edge.1)
+
+    prove start.time().ready_after(clocks) <= start.time().ready_after(last)
+    buffer.add_edge(clocks, delta)
+  }
+
+  buffer.advance(stretch)
+  count = buffer.read(edit out)
+  spec level = start.level + edges.sum(edge => edge.1)
+  proof_only(
+    (count < settled or buffer.is_settled_after(0))
+      and every at in settled - 1..count { out[at] == level.clamp(-32_768, 32_767) }
+  )
 }

@@ -44,6 +44,7 @@ inline fn Edge.phase(self) -> Phase {
 spec fn Edge.slope(self, tap: Int) -> Int {
   opaque
 
+  claim result.abs() < 1 << 31
   claim if not (0 <= tap < taps) { result == 0 }
 
   response.slope(@phase(), tap) * @delta()
@@ -91,6 +92,9 @@ pub type Rises {
   claim @wide_count == @highs.count(high => high != 0)
 
 pub fn Rises.new(capacity: Capacity) -> Rises {
+  claim result.size() == capacity + 2 * taps and result.height == 0
+  claim result.total() == 0 and result.stays_flat([]) by { empty_is_flat(result) }
+
   Rises {
     lows: List.filled(capacity + 2 * taps, i32(0)),
     highs: List.filled(capacity + 2 * taps, i32(0)),
@@ -188,6 +192,8 @@ fn Rises.sum_window(self, edges: [Edge], start: Size, edit window: [i128]) {
       window[k] == @ahead(start + k) + in_rise(edges[..done], start + k)
     }
 
+    invariant every k in 0..window.size { window[k].abs() <= (1 << 65) + (done << 31) }
+
     first = edge.place() / phases - start
     if first + taps <= 0 or first >= window.size { continue }
     rises = edge.rises()
@@ -211,11 +217,11 @@ pub simd fn Rises.add(edit self, edges: [Edge]) {
     heights_add(self, old self, edges, samples)
   }
 
-  claim @lows.size == old @lows.size
+  claim @lows.size == old @lows.size and @height == old @height
   claim @total() == (old self).total() + edges.sum(edge => edge.delta()) * unit by {
-    total_is_last_height(self)
-    total_is_last_height(old self)
-    steps_settle(edges, @ring_size(), @lows.size)
+    ends_at_total(self, @lows.size)
+    ends_at_total(old self, @lows.size)
+    steps_settle(old self, edges, @lows.size)
   }
 
   // Testing the whole batch once is cheaper than testing each edge, and nearly always passes.
@@ -398,6 +404,10 @@ pub fn Rises.read(edit self, edit out: [i16]) {
   }
 
   claim @lows.size == old @lows.size
+  claim @height + @total() == old @height + (old self).total() by {
+    ends_at_total(self, @lows.size)
+    ends_at_total(old self, out.size + @lows.size)
+  }
 
   var done: Size = 0
   while done < out.size {

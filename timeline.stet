@@ -99,9 +99,8 @@ pub fn Timeline.clocks_until(self, samples: Size) -> Int {
 pub inline fn Timeline.place(self, clocks: Int) -> Place? {
   claim (result is not none) == @fits(clocks)
   claim if result is some(place) { @ready() <= place / phases <= @capacity }
-  claim if result is some(place) {
-    place == (@now + clocks * @sample_rate) * phases / @clock_rate
-  }
+  claim if result is some(place) { place == @exact_place(clocks) }
+  claim if result is some(place) { place / phases == @ready_after(clocks) }
 
   ticks = try @ticks_at(clocks)
   prove ticks * phases / @clock_rate / phases == ticks / @clock_rate
@@ -142,6 +141,11 @@ fn Timeline.end(self) -> Int { (@capacity + 1) * @clock_rate }
 
 pub spec fn Timeline.ready_after(self, clocks: Int) -> Int {
   (@now + clocks * @sample_rate) / @clock_rate
+}
+
+// Where a time falls, in phases since the start of the oldest unread sample.
+pub spec fn Timeline.exact_place(self, clocks: Int) -> Int {
+  ((@now + clocks * @sample_rate) * phases).floor_div(@clock_rate)
 }
 
 // A time fits if it isn't in the past, and the buffer can hold every sample that comes before it.

@@ -162,6 +162,12 @@ proof fn steps_climb(edges: [Edge], samples: Int) {
   }
 }
 
+pub proof fn steps_start_flat(edges: [Edge]) {
+  claim steps(edges, 0) == 0
+
+  steps_climb(edges, 0)
+}
+
 proof fn heights_add(after: Rises, before: Rises, edges: [Edge], samples: Int) {
   require after.has_shape_of(before), after.height == before.height, samples >= 0
   require before.has_room_for(edges)
@@ -245,12 +251,12 @@ pub proof fn step_settles(place: Int, delta: Int, samples: Int) {
   }
 }
 
-proof fn steps_settle(edges: [Edge], ring_size: Int, samples: Int) {
-  require all_fit(edges, ring_size), samples >= ring_size
+pub proof fn steps_settle(rises: Rises, edges: [Edge], samples: Int) {
+  require rises.has_room_for(edges), samples >= rises.size()
   claim steps(edges, samples) == edges.sum(edge => edge.delta()) * unit
 
   if edges.last() is some(last) {
-    steps_settle(edges[..edges.size - 1], ring_size, samples)
+    steps_settle(rises, edges[..edges.size - 1], samples)
     step_settles(last.place(), last.delta(), samples)
   }
 }
@@ -267,10 +273,20 @@ proof fn height_by_totals(rises: Rises, samples: Int) {
 }
 
 // Every cell is read once on the way round.
-proof fn total_is_last_height(rises: Rises) {
-  claim rises.height_after(rises.lows.size) == rises.height + rises.total()
+pub proof fn ends_at_total(rises: Rises, samples: Int) {
+  require samples >= rises.size()
+  claim rises.height_after(samples) == rises.height + rises.total()
 
-  height_by_totals(rises, rises.lows.size)
+  height_by_totals(rises, samples)
+}
+
+proof fn empty_is_flat(rises: Rises) {
+  require rises.is_empty()
+  claim rises.total() == 0 and rises.stays_flat([])
+
+  flat_rises(rises, [])
+  ends_at_total(rises, rises.lows.size)
+  prove rises.height_after(rises.lows.size) + steps([], rises.lows.size) == rises.height
 }
 
 proof fn folding_keeps_total(after: Rises, before: Rises, cell: Int) {
