@@ -200,17 +200,17 @@ internal spec fn Buffer.time(self) -> Timeline { @timeline }
 
 // The exact height of the sound, in units, once some more samples have been read. With the time and
 // the level, that's all that decides what a buffer does.
-pub spec fn Buffer.height_after(self, samples: Int) -> Int {
+internal spec fn Buffer.height_after(self, samples: Int) -> Int {
   @rises.height_after(samples) + steps(@batch[..@batched], samples)
 }
 
 // Whether the sound is exactly the level, from some samples ahead on.
-pub spec fn Buffer.is_settled_after(self, first: Int) -> Bool {
+internal spec fn Buffer.is_settled_after(self, first: Int) -> Bool {
   every samples: Size { samples < first or @height_after(samples) == @level * unit }
 }
 
 // Whether two buffers have the same time, level and sound to come, however they store them.
-pub spec fn Buffer.sounds_like(self, other: Buffer) -> Bool {
+internal spec fn Buffer.sounds_like(self, other: Buffer) -> Bool {
   @timeline == other.timeline
     and @level == other.level
     and every samples: Size { @height_after(samples) == other.height_after(samples) }

@@ -3,8 +3,12 @@
 //
 // Nothing happens between flips, so the simulation jumps from one to the next.
 
+part proofs/chip
+
 import ./buffer { Buffer, DoesNotFit }
-import ./rises { Delta }
+import ./rises { Delta, step, steps_add }
+import ./sound { follows, sound }
+import ./timeline { Timeline }
 
 // The chip runs from a television's color-burst crystal.
 pub const clock_rate = 3_579_545
@@ -80,33 +84,137 @@ pub fn Chip.is_sounding(self) -> Bool { @voices.any(voice => voice.is_sounding()
 pub fn Chip.run(edit self, clocks: Int, edit buffer: Buffer) fails DoesNotFit {
   claim fails == not (0 <= clocks <= (old buffer).room())
   claim if fails { identical(self, old self) and identical(buffer, old buffer) }
+
+  // It comes to the same as running one clock at a time.
+  claim if succeeds {
+    self == (old self).after(clocks) and follows(buffer, old buffer, (old self).jumps(clocks), 0)
+  }
+
   claim never allocates
 
   room = buffer.room()
   if not (0 <= clocks <= room) { fail DoesNotFit { clocks, room } }
 
-  for edit voice in @voices { voice.run(clocks, edit buffer) }
+  spec time = buffer.time()
+  for number in 0..voice_count {
+    invariant buffer.time() == time
+    invariant every k in 0..voice_count {
+      @voices[k] == if k < number { old @voices[k].after(clocks) } else { old @voices[k] }
+    }
+
+    invariant buffer.level == old buffer.level + @level() - (old self).level()
+    invariant every samples: Size {
+      buffer.height_after(samples)
+        == (old buffer).height_after(samples) + mix(old self, number, clocks, time, samples)
+    }
+
+    @voices[number].run(clocks, edit buffer)
+  }
+
+  prove every samples: Size {
+    mix(old self, voice_count, clocks, time, samples)
+      == sound((old self).jumps(clocks), time, samples)
+  } by {
+    voices_mix(old self, clocks, time, samples)
+  }
+
   buffer.advance(clocks)
 }
 
 fn Voice.is_sounding(self) -> Bool { @level != 0 or @strength >= whole }
 
 fn Voice.run(edit self, clocks: Int, edit buffer: Buffer) fails DoesNotFit {
+  spec time = (old buffer).time()
+  require 0 <= clocks <= buffer.room()
+  claim succeeds and self == (old self).after(clocks) and buffer.time() == time
+  claim buffer.level == old buffer.level + @level - old @level
+  claim every samples: Size {
+    buffer.height_after(samples)
+      == (old buffer).height_after(samples) + (old self).sound(clocks, time, samples)
+  }
+
+  if not @is_sounding() {
+    proof waits(self, 0, clocks, time)
+    return
+  }
+
   var next_flip = @countdown
+  spec var done = 0
   while next_flip < clocks and @is_sounding() {
+    invariant 0 <= done <= clocks
+      and done <= next_flip <= done + @half_period
+      and buffer.time() == time
+    invariant (old self).after(done)
+      == Voice { ..self, countdown: if @is_sounding() { next_flip - done } else { 0 } }
+    invariant buffer.level == old buffer.level + @level - old @level
+    invariant every samples: Size {
+      buffer.height_after(samples)
+        == (old buffer).height_after(samples) + (old self).sound(done, time, samples)
+    }
+
+    proof waits(old self, done, next_flip, time)
     buffer.add_edge(next_flip, @flip())
+    spec done = next_flip + 1
     next_flip += @half_period
   }
 
+  proof waits(old self, done, clocks, time)
   @countdown = if @is_sounding() { next_flip - clocks } else { 0 }
 }
 
 // Starts the next half of the wave, and returns how far the level jumps.
 fn Voice.flip(edit self) -> Delta {
+  claim self == (old self).flipped() and result == @level - old @level
+
   before = @level
   volume = @strength >> fraction_bits
   @level = if @rises_next { volume } else { -volume }
   @rises_next = not @rises_next
   @strength = (@strength * (whole - @damping)) >> fraction_bits
   @level - before
+}
+
+// The rest is the chip as its hardware would run, one clock at a time.
+
+spec fn Voice.flipped(self) -> Voice {
+  Voice {
+    ..self,
+    level: if @rises_next { @strength / whole } else { -(@strength / whole) },
+    rises_next: not @rises_next,
+    strength: @strength * (whole - @damping) / whole,
+  }
+}
+
+spec fn Voice.tick(self) -> Voice {
+  if not @is_sounding() { return self }
+  if @countdown > 0 { return Voice { ..self, countdown: @countdown - 1 } }
+  next = @flipped()
+  Voice { ..next, countdown: if next.is_sounding() { @half_period - 1 } else { 0 } }
+}
+
+spec fn Voice.after(self, clocks: Int) -> Voice {
+  if clocks <= 0 { self } else { @after(clocks - 1).tick() }
+}
+
+internal spec fn Chip.after(self, clocks: Int) -> Chip {
+  Chip {
+    voices: [
+      @voices[0].after(clocks),
+      @voices[1].after(clocks),
+      @voices[2].after(clocks),
+      @voices[3].after(clocks),
+    ],
+  }
+}
+
+internal spec fn Chip.level(self) -> Int {
+  @voices[0].level + @voices[1].level + @voices[2].level + @voices[3].level
+}
+
+// How far the level jumps on each of the next clocks.
+internal spec fn Chip.jumps(self, clocks: Int) -> [Int] {
+  claim result.size == max(clocks, 0) and result.sum() == @after(clocks).level() - @level()
+
+  if clocks <= 0 { return [] }
+  @jumps(clocks - 1) + [@after(clocks).level() - @after(clocks - 1).level()]
 }

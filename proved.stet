@@ -3,6 +3,8 @@
 // Between them, the first two turn any one way of cutting time into stretches into any other.
 
 import ./buffer { Buffer, alike_throughout }
+import ./chip { Chip, chip_runs_on }
+import ./sound { followers_are_alike, follows_on }
 import ./response { taps }
 import ./rises { Delta }
 
@@ -111,4 +113,24 @@ pub fn edges_settle(
     (count < settled or buffer.is_settled_after(0))
       and every at in settled - 1..count { out[at] == level.clamp(-32_768, 32_767) }
   )
+}
+
+// Two short runs of the chip leave it, and the sound, as one long one does.
+pub fn runs_join(chip: Chip, buffer: Buffer, first: Size, second: Size) -> ProofOnly<Bool> {
+  require first + second <= buffer.room()
+  claim succeeds and result
+
+  var chip_apart = copy chip, apart = copy buffer
+  var chip_together = copy chip, together = copy buffer
+  chip_apart.run(first, edit apart)
+  spec between = apart
+  chip_apart.run(second, edit apart)
+  chip_together.run(first + second, edit together)
+  proof {
+    chip_runs_on(chip, first, second)
+    follows_on(apart, between, buffer, chip.jumps(first), 0, chip.after(first).jumps(second), 0)
+    followers_are_alike(apart, together, buffer, chip.jumps(first + second), 0)
+  }
+
+  proof_only(chip_apart == chip_together and apart.sounds_like(together))
 }

@@ -158,3 +158,27 @@ pub spec fn Timeline.has_settings_of(self, other: Timeline) -> Bool {
     and @sample_rate == other.sample_rate
     and @capacity == other.capacity
 }
+
+// Whether this is what the other becomes, once some clocks have passed and some samples are read.
+pub spec fn Timeline.is_later(self, other: Timeline, clocks: Int, samples: Int) -> Bool {
+  @has_settings_of(other) and @now == other.now + clocks * @sample_rate - samples * @clock_rate
+}
+
+pub proof fn later_place(later: Timeline, time: Timeline, clocks: Int, samples: Int, more: Int) {
+  require later.is_later(time, clocks, samples), clocks >= 0, more >= 0
+  claim time.exact_place(clocks + more) == later.exact_place(more) + samples * phases
+  claim time.ready_after(clocks + more) == later.ready_after(more) + samples
+  claim later.ready_after(0) <= later.capacity
+}
+
+pub proof fn place_is_in_sample(time: Timeline, clocks: Int, more_clocks: Int) {
+  require 0 <= clocks <= more_clocks
+  claim time.exact_place(clocks).floor_div(phases) == time.ready_after(clocks)
+  claim time.exact_place(more_clocks).floor_div(phases) == time.ready_after(more_clocks)
+  claim time.ready_after(clocks) <= time.ready_after(more_clocks)
+}
+
+pub proof fn later_timelines_agree(one: Timeline, other: Timeline) {
+  require one.has_settings_of(other), one.now == other.now
+  claim one == other
+}

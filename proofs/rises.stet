@@ -315,3 +315,13 @@ spec fn Rises.is_folded(self, before: Rises) -> Bool {
       }
   }
 }
+
+pub proof fn step_moves(place: Int, delta: Int, samples: Int, count: Int) {
+  claim step(place + count * phases, delta, count + samples) == step(place, delta, samples)
+}
+
+pub proof fn steps_add(place: Int, delta: Int, other_delta: Int, samples: Int) {
+  claim step(place, delta + other_delta, samples)
+    == step(place, delta, samples) + step(place, other_delta, samples)
+  claim step(place, 0, samples) == 0
+}

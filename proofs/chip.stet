@@ -1,0 +1,83 @@
+// Why jumping from flip to flip, a voice at a time, is the same as running every clock.
+
+part of chip
+
+// What one voice adds to the height, once some samples have been read.
+spec fn Voice.sound(self, clocks: Int, time: Timeline, samples: Int) -> Int {
+  if clocks <= 0 { return 0 }
+  jump = @after(clocks).level - @after(clocks - 1).level
+  @sound(clocks - 1, time, samples) + step(time.exact_place(clocks - 1), jump, samples)
+}
+
+// What the first few voices add.
+spec fn mix(chip: Chip, count: Int, clocks: Int, time: Timeline, samples: Int) -> Int {
+  require count <= voice_count
+
+  if count <= 0 { return 0 }
+  mix(chip, count - 1, clocks, time, samples) + chip.voices[count - 1].sound(clocks, time, samples)
+}
+
+// Until its next flip, a voice only counts down.
+proof fn waits(start: Voice, from: Int, to: Int, time: Timeline) {
+  spec voice = start.after(from)
+
+  require 0 <= from <= to, not voice.is_sounding() or to - from <= voice.countdown
+
+  claim start.after(to)
+    == if voice.is_sounding() {
+      Voice { ..voice, countdown: voice.countdown - (to - from) }
+    } else {
+      voice
+    }
+
+  claim every samples: Size {
+    start.sound(to, time, samples) == start.sound(from, time, samples)
+  } by {
+    if to > from {
+      waits(start, from, to - 1, time)
+      steps_add(time.exact_place(to - 1), 0, 0, samples)
+    }
+  }
+
+  if to > from { waits(start, from, to - 1, time) }
+}
+
+proof fn voices_mix(chip: Chip, clocks: Int, time: Timeline, samples: Int) {
+  claim mix(chip, voice_count, clocks, time, samples) == sound(chip.jumps(clocks), time, samples)
+
+  unfold mix(chip, voice_count, clocks, time, samples) 5
+  if clocks > 0 {
+    voices_mix(chip, clocks - 1, time, samples)
+    unfold mix(chip, voice_count, clocks - 1, time, samples) 5
+    place = time.exact_place(clocks - 1)
+    a = chip.voices[0].after(clocks).level - chip.voices[0].after(clocks - 1).level
+    b = chip.voices[1].after(clocks).level - chip.voices[1].after(clocks - 1).level
+    c = chip.voices[2].after(clocks).level - chip.voices[2].after(clocks - 1).level
+    d = chip.voices[3].after(clocks).level - chip.voices[3].after(clocks - 1).level
+    steps_add(place, a, b, samples)
+    steps_add(place, a + b, c, samples)
+    steps_add(place, a + b + c, d, samples)
+    prove chip.jumps(clocks) == chip.jumps(clocks - 1) + [a + b + c + d]
+  }
+}
+
+proof fn voice_runs_on(voice: Voice, clocks: Int, more: Int) {
+  require clocks >= 0, more >= 0
+  claim voice.after(clocks).after(more) == voice.after(clocks + more)
+
+  if more > 0 { voice_runs_on(voice, clocks, more - 1) }
+}
+
+pub proof fn chip_runs_on(chip: Chip, clocks: Int, more: Int) {
+  require clocks >= 0, more >= 0
+  claim chip.after(clocks).after(more) == chip.after(clocks + more)
+  claim chip.jumps(clocks) + chip.after(clocks).jumps(more) == chip.jumps(clocks + more)
+
+  prove every k in 0..voice_count {
+    chip.voices[k].after(clocks).after(more) == chip.voices[k].after(clocks + more)
+  } by {
+    voice_runs_on(chip.voices[k], clocks, more)
+  }
+
+  if more > 0 { chip_runs_on(chip, clocks, more - 1) }
+}
