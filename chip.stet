@@ -64,6 +64,8 @@ pub fn Chip.new() -> Chip { Chip { voices: [Voice {}; voice_count] } }
 
 // Starts a tone on the very next clock, in place of what the voice was playing.
 pub fn Chip.strike(edit self, voice: VoiceNumber, tone: Tone) {
+  claim self == (old self).struck(voice, tone)
+
   @voices[voice] = Voice {
     half_period: tone.half_period,
     damping: tone.damping,
@@ -84,6 +86,8 @@ pub fn Chip.is_sounding(self) -> Bool { @voices.any(voice => voice.is_sounding()
 pub fn Chip.run(edit self, clocks: Int, edit buffer: Buffer) fails DoesNotFit {
   claim fails == not (0 <= clocks <= (old buffer).room())
   claim if fails { identical(self, old self) and identical(buffer, old buffer) }
+
+  claim if succeeds { buffer.room() == (old buffer).room() - clocks }
 
   // It comes to the same as running one clock at a time.
   claim if succeeds {
@@ -194,6 +198,23 @@ spec fn Voice.tick(self) -> Voice {
 
 spec fn Voice.after(self, clocks: Int) -> Voice {
   if clocks <= 0 { self } else { @after(clocks - 1).tick() }
+}
+
+// A struck voice keeps its level until the next clock, and then starts high.
+internal spec fn Chip.struck(self, number: VoiceNumber, tone: Tone) -> Chip {
+  claim result.level() == @level()
+
+  var voices = @voices
+  voices[number] = Voice {
+    half_period: tone.half_period,
+    damping: tone.damping,
+    strength: tone.volume * whole,
+    rises_next: true,
+    countdown: 0,
+    level: @voices[number].level,
+  }
+
+  Chip { voices }
 }
 
 internal spec fn Chip.after(self, clocks: Int) -> Chip {

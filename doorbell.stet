@@ -8,6 +8,7 @@ pub module
 import ./buffer
 import ./chimes
 import ./chip
+import ./player { Player }
 import ./rises
 import ./timeline
 
@@ -34,36 +35,17 @@ pub type Note = chimes.Note
 // It stays in the processor's cache, and still holds the samples of one clock at the highest Rate.
 const buffer_capacity = 2048
 
-pub type Doorbell {
-  chip: Chip,
-  buffer: Buffer,
-  notes: List<Note>,
-  next_note: Size,
-  countdown: Size,  // The clocks until the next note is struck.
-} where next_note <= notes.size
+pub type Doorbell { player: Player, buffer: Buffer }
 
 pub fn Doorbell.new(sample_rate: Rate) -> Doorbell {
-  Doorbell {
-    chip: Chip.new(),
-    buffer: Buffer.new(clock_rate, sample_rate, buffer_capacity),
-    notes: [],
-    next_note: 0,
-    countdown: 0,
-  }
+  Doorbell { player: Player.new(), buffer: Buffer.new(clock_rate, sample_rate, buffer_capacity) }
 }
 
 // Starts a tune, in place of what's left of the last one. Voices that are ringing go on fading.
-pub fn Doorbell.ring(edit self, notes: [Note]) {
-  @next_note = 0
-  @notes.clear()
-  @notes.extend(notes)
-  @countdown = 0
-}
+pub fn Doorbell.ring(edit self, notes: [Note]) { @player.start(notes) }
 
 // Whether there's sound still to come. Once there isn't, every sample is 0 until the next `ring`.
-pub fn Doorbell.is_ringing(self) -> Bool {
-  @next_note < @notes.size or @chip.is_sounding() or not @buffer.is_settled()
-}
+pub fn Doorbell.is_ringing(self) -> Bool { @player.is_playing() or not @buffer.is_settled() }
 
 // Fills out with the next samples.
 pub fn Doorbell.render(edit self, edit out: [i16]) {
@@ -74,28 +56,7 @@ pub fn Doorbell.render(edit self, edit out: [i16]) {
     // The chip runs no further than these samples need, so that the moment of the next `ring`
     // doesn't depend on the sizes of the calls.
     needed = @buffer.clocks_until(min(out.size - filled, buffer_capacity))
-    @play(min(needed, @buffer.room()))
+    @player.play(min(needed, @buffer.room()), edit @buffer)
     filled += @buffer.read(edit out[filled..])
   }
-}
-
-// Runs the chip, and strikes each note on its clock.
-fn Doorbell.play(edit self, clocks: Int) {
-  var left = clocks
-  while @next_note < @notes.size and @countdown < left {
-    @run_chip(@countdown)
-    left -= @countdown
-
-    note = @notes[@next_note]
-    @chip.strike(note.voice, note.tone)
-    @countdown = Int(note.wait_ms) * clock_rate / 1000
-    @next_note += 1
-  }
-
-  @run_chip(left)
-  if @next_note < @notes.size { @countdown -= left }
-}
-
-fn Doorbell.run_chip(edit self, clocks: Int) {
-  @chip.run(clocks, edit @buffer) catch _ { panic("render only asks for clocks that fit") }
 }

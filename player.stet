@@ -1,0 +1,141 @@
+// Plays a tune on a chip, by striking each note on its clock.
+
+part proofs/player
+
+import ./buffer { Buffer }
+import ./chimes { Note }
+import ./chip { Chip, chip_runs_on, clock_rate }
+import ./sound { follows, follows_on }
+
+pub type Player {
+  chip: Chip,
+  notes: List<Note>,
+  next_note: Size,
+  countdown: Size,  // The clocks until the next note is struck.
+} where next_note <= notes.size
+
+pub fn Player.new() -> Player {
+  Player { chip: Chip.new(), notes: [], next_note: 0, countdown: 0 }
+}
+
+// Starts a tune, in place of what's left of the last one.
+pub fn Player.start(edit self, notes: [Note]) {
+  claim @notes == notes and @next_note == 0 and @countdown == 0 and @chip == old @chip
+
+  @next_note = 0
+  @notes.clear()
+  @notes.extend(notes)
+  @countdown = 0
+}
+
+pub fn Player.is_playing(self) -> Bool { @has_notes() or @chip.is_sounding() }
+
+// Runs the chip, and strikes each note on its clock.
+pub fn Player.play(edit self, clocks: Size, edit buffer: Buffer) {
+  require clocks <= buffer.room()
+  claim self == (old self).after(clocks)
+    and follows(buffer, old buffer, (old self).jumps(clocks), 0)
+
+  var left = clocks
+  while @has_notes() and @countdown < left {
+    invariant left <= clocks and left <= buffer.room()
+    invariant @after(left) == (old self).after(clocks)
+    invariant (old self).jumps(clocks - left) + @jumps(left) == (old self).jumps(clocks)
+    invariant follows(buffer, old buffer, (old self).jumps(clocks - left), 0)
+
+    spec (before, earlier, wait) = (self, buffer, @countdown)
+    left -= @countdown
+    @wait(@countdown, edit buffer)
+    proof {
+      runs_on(before, wait, left)
+      runs_on(old self, clocks - left, left)
+      strikes_first(self, left)
+      follows_on(
+        buffer,
+        earlier,
+        old buffer,
+        (old self).jumps(clocks - left - wait),
+        0,
+        before.jumps(wait),
+        0,
+      )
+      same_start(
+        (old self).jumps(clocks - left),
+        (old self).after(clocks - left).jumps(left),
+        (old self).jumps(clocks - left - wait) + before.jumps(wait),
+        @jumps(left),
+      )
+    }
+
+    note = @notes[@next_note]
+    spec due = self
+    @chip.strike(note.voice, note.tone)
+    @countdown = Int(note.wait_ms) * clock_rate / 1000
+    @next_note += 1
+    prove self == due.struck()
+  }
+
+  spec (before, earlier) = (self, buffer)
+  @wait(left, edit buffer)
+  proof follows_on(
+    buffer,
+    earlier,
+    old buffer,
+    (old self).jumps(clocks - left),
+    0,
+    before.jumps(left),
+    0,
+  )
+}
+
+fn Player.has_notes(self) -> Bool { @next_note < @notes.size }
+
+// Runs the chip, no further than the next note.
+fn Player.wait(edit self, clocks: Size, edit buffer: Buffer) {
+  require clocks <= buffer.room() and (clocks <= @countdown or not @has_notes())
+  claim self == (old self).after(clocks)
+    and follows(buffer, old buffer, (old self).jumps(clocks), 0)
+  claim buffer.room() == (old buffer).room() - clocks
+  claim @notes == old @notes and @next_note == old @next_note
+  claim if @has_notes() { @countdown == old @countdown - clocks }
+
+  proof waits(self, clocks)
+  @chip.run(clocks, edit buffer) catch _ { never }
+  if @has_notes() { @countdown -= clocks }
+}
+
+// The rest is the player as it would run one clock at a time.
+
+spec fn Player.is_due(self) -> Bool { @has_notes() and @countdown == 0 }
+
+spec fn Player.struck(self) -> Player {
+  require @has_notes()
+
+  note = @notes[@next_note]
+  Player {
+    ..self,
+    chip: @chip.struck(note.voice, note.tone),
+    next_note: @next_note + 1,
+    countdown: note.wait_ms * clock_rate / 1000,
+  }
+}
+
+// Strikes every note that's due, and then runs the chip for one clock.
+spec fn Player.tick(self) -> Player {
+  decreases @notes.size - @next_note
+
+  if @is_due() { return @struck().tick() }
+  Player { ..self, chip: @chip.after(1), countdown: @countdown - Int(@has_notes()) }
+}
+
+pub spec fn Player.after(self, clocks: Int) -> Player {
+  if clocks <= 0 { self } else { @after(clocks - 1).tick() }
+}
+
+// How far the chip's level jumps on each of the next clocks.
+pub spec fn Player.jumps(self, clocks: Int) -> [Int] {
+  claim result.size == max(clocks, 0)
+
+  if clocks <= 0 { return [] }
+  @jumps(clocks - 1) + [@after(clocks).chip.level() - @after(clocks - 1).chip.level()]
+}
