@@ -61,6 +61,8 @@ pub fn Buffer.room(self) -> Int { @timeline.room() }
 // The fewest clocks to advance by for this many samples to be ready, up to the buffer's capacity.
 pub fn Buffer.clocks_until(self, samples: Size) -> Int {
   require samples <= @timeline.capacity
+  claim result >= 0 and @timeline.ready_after(result) >= samples
+  claim result == 0 or @timeline.ready_after(result - 1) < samples
 
   @timeline.clocks_until(samples)
 }

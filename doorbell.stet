@@ -5,12 +5,19 @@
 
 pub module
 
+part proofs/doorbell
+
 import ./buffer
 import ./chimes
 import ./chip
-import ./player { Player }
+import ./player { Player, runs_on, stays_silent }
+import ./running_sum { nearest }
+import ./sound {
+  followers_are_alike, sounds_join, follows, follows_anywhere, follows_on, past_is_fixed, silence,
+  sound,
+}
 import ./rises
-import ./timeline
+import ./timeline { later_place }
 
 pub type Damping = chip.Damping
 
@@ -36,27 +43,99 @@ pub type Note = chimes.Note
 const buffer_capacity = 2048
 
 pub type Doorbell { player: Player, buffer: Buffer }
+  claim @buffer.time().clock_rate == clock_rate and @buffer.time().capacity == buffer_capacity
+  // The sound settles on exactly what the voices put out.
+  claim @buffer.level == @player.level()
 
 pub fn Doorbell.new(sample_rate: Rate) -> Doorbell {
+  claim result.is_at_rest() and result.buffer.time().sample_rate == sample_rate
+
   Doorbell { player: Player.new(), buffer: Buffer.new(clock_rate, sample_rate, buffer_capacity) }
 }
 
 // Starts a tune, in place of what's left of the last one. Voices that are ringing go on fading.
-pub fn Doorbell.ring(edit self, notes: [Note]) { @player.start(notes) }
+pub fn Doorbell.ring(edit self, notes: [Note]) {
+  claim @player == (old @player).started(notes) and identical(@buffer, old @buffer)
+
+  @player.start(notes)
+}
 
 // Whether there's sound still to come. Once there isn't, every sample is 0 until the next `ring`.
-pub fn Doorbell.is_ringing(self) -> Bool { @player.is_playing() or not @buffer.is_settled() }
+pub fn Doorbell.is_ringing(self) -> Bool {
+  claim result == not @is_at_rest()
+
+  @player.is_playing() or not @buffer.is_settled()
+}
 
 // Fills out with the next samples.
 pub fn Doorbell.render(edit self, edit out: [i16]) {
+  spec clocks = (old self).clocks_for(out.size)
+  claim every at in 0..out.size { out[at] == (old self).sample(at) }
+  claim @has_played(old self, clocks, out.size)
+  claim if (old self).is_at_rest() {
+    @is_at_rest() and every at in 0..out.size { out[at] == 0 }
+  } by {
+    if (old self).is_at_rest() { rests(self, old self, clocks, out.size) }
+  }
+
   claim never allocates
+  claim terminates
 
   var filled = @buffer.read(edit out)
+  spec var played = 0
+  proof first_samples(old self, filled)
   while filled < out.size {
+    invariant filled <= out.size and (filled == out.size or @buffer.ready() == 0)
+    invariant 0 <= played <= clocks and @has_played(old self, played, filled)
+    invariant every at in 0..filled { out[at] == (old self).sample(at) }
+    decreases clocks - played
+
     // The chip runs no further than these samples need, so that the moment of the next `ring`
     // doesn't depend on the sizes of the calls.
     needed = @buffer.clocks_until(min(out.size - filled, buffer_capacity))
-    @player.play(min(needed, @buffer.room()), edit @buffer)
-    filled += @buffer.read(edit out[filled..])
+    stretch = min(needed, @buffer.room())
+    spec before = self
+    proof makes_progress(self, old self, played, filled, out.size, needed)
+    @player.play(stretch, edit @buffer)
+    spec unread = self
+    proof plays_on(self, before, old self, played, filled, stretch, 0)
+    spec played += stretch
+    count = @buffer.read(edit out[filled..])
+    proof plays_on(self, unread, old self, played, filled, 0, count)
+    prove every at in filled..filled + count { out[at] == (old self).sample(at) } by {
+      ready_sample(unread, old self, played, filled, at - filled)
+    }
+
+    filled += count
   }
+
+  proof has_enough(self, old self, played, out.size)
+}
+
+spec fn Doorbell.is_at_rest(self) -> Bool {
+  not @player.is_playing() and @buffer.is_settled_after(0)
+}
+
+// The fewest clocks that make this many samples.
+internal spec fn Doorbell.clocks_for(self, samples: Int) -> Int {
+  max(samples * clock_rate - @buffer.time().now, 0).ceil_div(@buffer.time().sample_rate)
+}
+
+// One of the samples to come, if the bell isn't rung again first. It's the sound that's waiting,
+// plus a step for each clock until then.
+internal spec fn Doorbell.sample(self, at: Int) -> Int {
+  jumps = @player.jumps(@clocks_for(at + 1))
+  nearest(@buffer.height_after(at + 1) + sound(jumps, @buffer.time(), at + 1))
+}
+
+// Whether this is what `before` becomes, once some clocks are played and some samples are read.
+internal spec fn Doorbell.has_played(self, before: Doorbell, clocks: Int, samples: Int) -> Bool {
+  clocks >= 0
+    and @player == before.player.after(clocks)
+    and follows(@buffer, before.buffer, before.player.jumps(clocks), samples)
+}
+
+// Whether two doorbells are at the same point of the same tune, with the same sound waiting.
+internal spec fn Doorbell.sounds_like(self, other: Doorbell) -> Bool {
+  @player == other.player and @buffer.sounds_like(other.buffer)
 }

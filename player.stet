@@ -4,7 +4,7 @@ part proofs/player
 
 import ./buffer { Buffer }
 import ./chimes { Note }
-import ./chip { Chip, chip_runs_on, clock_rate }
+import ./chip { Chip, chip_runs_on, chip_stays_silent, clock_rate }
 import ./sound { follows, follows_on }
 
 pub type Player {
@@ -20,7 +20,7 @@ pub fn Player.new() -> Player {
 
 // Starts a tune, in place of what's left of the last one.
 pub fn Player.start(edit self, notes: [Note]) {
-  claim @notes == notes and @next_note == 0 and @countdown == 0 and @chip == old @chip
+  claim self == (old self).started(notes)
 
   @next_note = 0
   @notes.clear()
@@ -106,6 +106,12 @@ fn Player.wait(edit self, clocks: Size, edit buffer: Buffer) {
 
 // The rest is the player as it would run one clock at a time.
 
+pub spec fn Player.level(self) -> Int { @chip.level() }
+
+pub spec fn Player.started(self, notes: [Note]) -> Player {
+  Player { chip: @chip, notes, next_note: 0, countdown: 0 }
+}
+
 spec fn Player.is_due(self) -> Bool { @has_notes() and @countdown == 0 }
 
 spec fn Player.struck(self) -> Player {
@@ -134,8 +140,8 @@ pub spec fn Player.after(self, clocks: Int) -> Player {
 
 // How far the chip's level jumps on each of the next clocks.
 pub spec fn Player.jumps(self, clocks: Int) -> [Int] {
-  claim result.size == max(clocks, 0)
+  claim result.size == max(clocks, 0) and result.sum() == @after(clocks).level() - @level()
 
   if clocks <= 0 { return [] }
-  @jumps(clocks - 1) + [@after(clocks).chip.level() - @after(clocks - 1).chip.level()]
+  @jumps(clocks - 1) + [@after(clocks).level() - @after(clocks - 1).level()]
 }

@@ -5,6 +5,7 @@
 import ./buffer { Buffer, alike_throughout }
 import ./chip { Chip, chip_runs_on }
 import ./sound { followers_are_alike, follows_on }
+import ./doorbell { Doorbell, Note, later_sample, play_alike, plays_on, stands_in }
 import ./response { taps }
 import ./rises { Delta }
 
@@ -133,4 +134,66 @@ pub fn runs_join(chip: Chip, buffer: Buffer, first: Size, second: Size) -> Proof
   }
 
   proof_only(chip_apart == chip_together and apart.sounds_like(together))
+}
+
+// Two short renders give the samples that one long one does, and leave the doorbell sounding alike.
+pub fn renders_join(start: Doorbell, first: Size, second: Size) -> ProofOnly<Bool> {
+  claim result
+
+  var apart = copy start, together = copy start
+  var front = List.filled(first, i16(0)), back = List.filled(second, i16(0))
+  var whole = List.filled(first + second, i16(0))
+  apart.render(edit front)
+  spec between = apart
+  apart.render(edit back)
+  together.render(edit whole)
+  proof {
+    later_sample(between, start, first, second - 1)
+    plays_on(
+      apart,
+      between,
+      start,
+      start.clocks_for(first),
+      first,
+      between.clocks_for(second),
+      second,
+    )
+    play_alike(apart, together, start, start.clocks_for(first + second), first + second)
+  }
+
+  prove every at in 0..second { back[at] == whole[first + at] } by {
+    later_sample(between, start, first, at)
+  }
+
+  proof_only(front + back == whole and apart.sounds_like(together))
+}
+
+// Doorbells that sound alike give the same samples and stay alike, whether or not they're rung
+// again.
+pub fn bells_stay_alike(
+  one: Doorbell,
+  other: Doorbell,
+  rings: Bool,
+  notes: [Note],
+  count: Size,
+) -> ProofOnly<Bool> {
+  proved require one.sounds_like(other)
+  claim result
+
+  var a = copy one, b = copy other
+  var from_a = List.filled(count, i16(0)), from_b = List.filled(count, i16(0))
+  if rings {
+    a.ring(notes)
+    b.ring(notes)
+  }
+
+  spec (rung_a, rung_b) = (a, b)
+  a.render(edit from_a)
+  b.render(edit from_b)
+  proof {
+    stands_in(rung_a, rung_b, b, count)
+    play_alike(a, b, rung_a, rung_a.clocks_for(count), count)
+  }
+
+  proof_only(from_a == from_b and a.sounds_like(b))
 }

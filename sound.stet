@@ -5,7 +5,7 @@
 
 import ./buffer { Buffer, ends_at_level }
 import ./response { taps, unit }
-import ./rises { step, step_moves, step_settles }
+import ./rises { step, step_moves, step_settles, steps_add }
 import ./timeline { Timeline, later_place, later_timelines_agree, place_is_in_sample }
 
 // What the jumps add to the height once some samples have been read, if the first of them is now.
@@ -125,5 +125,15 @@ pub proof fn past_is_fixed(jumps: [Int], more: [Int], time: Timeline, samples: I
     place_is_in_sample(time, jumps.size, clock)
     step_settles(time.exact_place(clock), last, samples)
     prove (jumps + more)[..clock] == jumps + more[..more.size - 1]
+  }
+}
+
+pub proof fn silence(jumps: [Int], time: Timeline, samples: Int) {
+  require every jump in jumps { jump == 0 }
+  claim sound(jumps, time, samples) == 0
+
+  if jumps.size > 0 {
+    silence(jumps[..jumps.size - 1], time, samples)
+    steps_add(time.exact_place(jumps.size - 1), 0, 0, samples)
   }
 }

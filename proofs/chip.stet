@@ -81,3 +81,8 @@ pub proof fn chip_runs_on(chip: Chip, clocks: Int, more: Int) {
 
   if more > 0 { chip_runs_on(chip, clocks, more - 1) }
 }
+
+pub proof fn chip_stays_silent(chip: Chip) {
+  require not chip.is_sounding()
+  claim chip.after(1) == chip and chip.level() == 0
+}

@@ -40,3 +40,12 @@ proof fn same_start(start: [Int], rest: [Int], other_start: [Int], other_rest: [
   require start + rest == other_start + other_rest, start.size == other_start.size
   claim start == other_start
 }
+
+pub proof fn stays_silent(player: Player, clocks: Int) {
+  require not player.is_playing()
+  claim player.after(clocks) == player and player.level() == 0
+  claim every jump in player.jumps(clocks) { jump == 0 }
+
+  chip_stays_silent(player.chip)
+  if clocks > 0 { stays_silent(player, clocks - 1) }
+}
