@@ -4,9 +4,11 @@
 // adds one scaled response to those rises, and reading sums them. It's all integer addition until a
 // sample leaves, so the order and grouping of the calls can't change the sound.
 
+import ./overflow { too_loud }
 import ./response { phases, taps, unit }
 import ./rises {
-  Delta, Edge, Rises, ends_at_total, step, step_settles, steps, steps_start_flat, steps_settle,
+  Delta, Edge, Rises, ends_at_total, max_batch, step, step_settles, steps, steps_start_flat,
+  steps_settle,
 }
 import ./running_sum { nearest }
 import ./timeline { Capacity, Rate, Timeline }
@@ -20,9 +22,6 @@ DoesNotFit is Shown {
   }
 }
 
-// The most edges that are added in one batch. It's enough for a busy frame, and stays in the cache.
-const max_batch = 2048
-
 // Edges are collected, and added together when the batch is full or samples are read. That keeps a
 // caller's loop short, and lets the responses be added in the fastest order.
 pub type Buffer {
@@ -31,7 +30,7 @@ pub type Buffer {
   batch: List<Edge>,
   batched: Size,            // How many edges at the start of the batch are waiting.
   pub readonly level: Int,  // The sum of every edge, which is where the sound will settle.
-} where batched <= batch.size and batch.size >= 1
+} where batched <= batch.size and 1 <= batch.size <= max_batch
   claim @rises.size() == @timeline.capacity + 2 * taps
   claim @rises.has_room_for(@batch[..@batched])
   // No drift: what has been read and what's waiting always add up to exactly the edges' sum.
@@ -103,6 +102,7 @@ pub inline fn Buffer.add_edge(edit self, clocks: Int, delta: Delta) fails DoesNo
   }
 
   claim never allocates
+  claim never panics except [too_loud]
 
   place = @timeline.place(clocks) else fail DoesNotFit { clocks, room: @room() }
   slot = @free_slot() catch _ {
@@ -112,7 +112,7 @@ pub inline fn Buffer.add_edge(edit self, clocks: Int, delta: Delta) fails DoesNo
 
   @batch[slot] = Edge.new(place, delta)
   @batched = slot + 1
-  @level += delta
+  @level = @level.checked_add(delta) else too_loud()
   prove identical(@batch[..@batched], @batch[..slot] + [Edge.new(place, delta)])
   prove every samples: Size {
     samples < place / phases + taps or step(place, delta, samples) == delta * unit
@@ -128,6 +128,7 @@ pub fn Buffer.advance(edit self, clocks: Int) fails DoesNotFit {
 
   claim identical(self, Buffer { ..old self, timeline: @timeline })
   claim never allocates
+  claim never panics
 
   @timeline = @timeline.after(clocks) else fail DoesNotFit { clocks, room: @room() }
 }
@@ -154,6 +155,7 @@ pub fn Buffer.read(edit self, edit out: [i16]) -> Size {
   }
 
   claim never allocates
+  claim never panics except [too_loud]
 
   count = min(out.size, @ready())
   if count == 0 { return 0 }

@@ -17,6 +17,8 @@ pub fn Chime.notes(self) -> [Note] {
 }
 
 // Pitches, as MIDI numbers them.
+type Pitch = Int where 0 <= it <= 127
+
 const b4 = 71
 const c5 = 72
 const e5 = 76
@@ -49,14 +51,17 @@ const westminster: List<Note> = [
 const trill: List<Note> = [note(0, e6, 40ms, wait_ms: 55), note(1, c6, 40ms, wait_ms: 55)].repeat(9)
   + [note(0, e6, 40ms, wait_ms: 55), note(1, c6, 160ms, wait_ms: 0)]
 
+// This stops the build, and can't reach a caller.
+data Unplayable { pitch: Pitch }
+
 fn note(
   voice: VoiceNumber,
-  pitch: Int,
+  pitch: Pitch,
   half_life: Duration,
   wait_ms: u32,
   volume: Volume = max_volume,
 ) -> Note {
   hertz = 440.0 * F64(2.0).pow(F64(pitch - 69) / 12.0)
-  tone = Tone.of(hertz, volume, half_life) else panic("the chip can play every built-in note")
+  tone = Tone.of(hertz, volume, half_life) else fail Unplayable { pitch }
   Note { voice, tone, wait_ms }
 }

@@ -6,6 +6,7 @@
 part proofs/chip
 
 import ./buffer { Buffer, DoesNotFit }
+import ./overflow { too_loud }
 import ./rises { Delta, step, steps_add }
 import ./sound { follows, sound }
 import ./timeline { Timeline }
@@ -95,6 +96,7 @@ pub fn Chip.run(edit self, clocks: Int, edit buffer: Buffer) fails DoesNotFit {
   }
 
   claim never allocates
+  claim never panics except [too_loud]
 
   room = buffer.room()
   if not (0 <= clocks <= room) { fail DoesNotFit { clocks, room } }

@@ -5,11 +5,15 @@
 
 pub module
 
+must only panic explicitly
+must terminate
+
 part proofs/doorbell
 
 import ./buffer
 import ./chimes
 import ./chip
+import ./overflow { too_loud }
 import ./player { Player, runs_on, stays_silent }
 import ./running_sum { nearest }
 import ./sound {
@@ -80,6 +84,7 @@ pub fn Doorbell.render(edit self, edit out: [i16]) {
 
   claim never allocates
   claim terminates
+  claim never panics except [too_loud]
 
   var filled = @buffer.read(edit out)
   spec var played = 0

@@ -81,6 +81,10 @@ pub proof fn settles(phase: Phase, count: Int) {
   }
 }
 
+// The filter has no area, or a tap that's too large. That stops the build, and can't reach a
+// caller.
+data BadFilter {}
+
 fn tabulate() -> List<Half> {
   heights = step_heights()
   List.filled_by(phases + 1, phase => first_half(heights, phase))
@@ -90,10 +94,12 @@ fn tabulate() -> List<Half> {
 // That and the opposite phase's make one unit. Rounding each difference by itself would leave an
 // error in the total.
 fn first_half(heights: [Int], phase: Int) -> Half {
+  require heights.size > half_taps * phases and 0 <= phase <= phases
+
   var half = [i16(0); half_taps], previous = 0
   for tap in 0..half_taps {
     height = heights[(tap + 1) * phases - phase]
-    half[tap] = i16(height - previous)
+    half[tap] = i16.of(i128(height) - previous) else fail BadFilter {}
     previous = height
   }
 
@@ -103,15 +109,15 @@ fn first_half(heights: [Int], phase: Int) -> Half {
 // The height of the filtered step at each phase of its span, from 0 to one unit. It's the area
 // under the filter's impulse response so far.
 fn step_heights() -> List<Int> {
+  claim if succeeds { result.size == span * phases + 1 }
+
   var areas: List<F64> = [0.0], total = 0.0
   for slice in 0..span * phases {
     total += impulse((F64(slice) + 0.5) / F64(phases) - F64(span) / 2.0)
     areas.push(total)
   }
 
-  areas.map(
-    area => (area / total * F64(unit)).round().to_int() else panic("the filter has no area")
-  )
+  areas.map(area => (area / total * F64(unit)).round().to_int() else fail BadFilter {})
 }
 
 // A windowed sinc, at a distance in samples from its middle. That's never 0, since each slice is

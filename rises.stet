@@ -8,6 +8,7 @@ part proofs/rises
 
 import masks
 import ./apart { Apart }
+import ./overflow { too_loud }
 import ./response { Phase, phases, taps, unit }
 import ./row { Row, has_negative, lanes, wrapped, wrapping_adds, wraps_once }
 import ./running_sum { climb, climbs_by, nearest }
@@ -16,6 +17,9 @@ import ./timeline { Capacity, Place }
 // How far the level jumps at an edge. The largest goes from one end of a sample's range to the
 // other.
 pub type Delta = Int where -65_535 <= it <= 65_535
+
+// The most edges that are added in one batch. It's enough for a busy frame, and stays in the cache.
+pub const max_batch = 2048
 
 const place_bits = 44
 
@@ -145,6 +149,7 @@ pub spec fn Rises.has_room_for(self, edges: [Edge]) -> Bool { all_fit(edges, @ri
 
 // Whether every rise would be 0, if these edges were added.
 pub fn Rises.is_flat_with(self, edges: [Edge]) -> Bool {
+  require edges.size <= max_batch
   proved require @has_room_for(edges)
   claim result == @stays_flat(edges)
 
@@ -156,16 +161,17 @@ pub fn Rises.is_flat_with(self, edges: [Edge]) -> Bool {
 
   proof flat_rises(self, edges)
 
-  // The sums are worked out for a window of samples at a time, so that they take little memory.
-  var window = [i128(0); 256], start: Size = 0
+  // The edges are summed for a window of samples at a time, so that they take little memory.
+  var window = [0; 512], start: Size = 0
   while start < @lows.size {
     invariant start <= @lows.size and @cancels(edges, start)
 
     count = min(window.size, @lows.size - start)
-    @sum_window(edges, start, edit window[..count])
-    if window[..count].any(rise => rise != 0) { return false }
-    prove every sample in start..start + count {
-      window[sample - start] == 0 and @ahead(sample) + in_rise(edges, sample) == 0
+    sum_window(edges, start, edit window[..count])
+    for at in 0..count {
+      invariant @cancels(edges, start + at)
+
+      if @rise_to(start + at) != -i128(window[at]) { return false }
     }
 
     start += count
@@ -174,25 +180,16 @@ pub fn Rises.is_flat_with(self, edges: [Edge]) -> Bool {
   true
 }
 
-// Works out the rises from one unread sample on, as they'd be if these edges were added.
-fn Rises.sum_window(self, edges: [Edge], start: Size, edit window: [i128]) {
-  require start + window.size <= @lows.size
-  claim every at in 0..window.size {
-    window[at] == @ahead(start + at) + in_rise(edges, start + at)
-  }
+// Works out what the edges add to the rises, from one unread sample on.
+fn sum_window(edges: [Edge], start: Size, edit window: [Int]) {
+  require edges.size <= max_batch
+  claim every at in 0..window.size { window[at] == in_rise(edges, start + at) }
 
-  for at in 0..window.size {
-    invariant every k in 0..at { window[k] == @ahead(start + k) }
-
-    window[at] = @rise_to(start + at)
-  }
-
+  for edit rise in window { rise = 0 }
   for done, edge in edges {
     invariant every k in 0..window.size {
-      window[k] == @ahead(start + k) + in_rise(edges[..done], start + k)
+      window[k] == in_rise(edges[..done], start + k) and window[k].abs() <= done << 31
     }
-
-    invariant every k in 0..window.size { window[k].abs() <= (1 << 65) + (done << 31) }
 
     first = edge.place() / phases - start
     if first + taps <= 0 or first >= window.size { continue }
@@ -383,7 +380,7 @@ inline fn Rises.add_with_carries(edit self, first: Int, rises: [i32; taps]) {
     }
 
     cell = first + masks.first_set_bit(carries)
-    @set_high(cell, @highs[cell] + i32(carry(@lows[cell])))
+    @set_high(cell, i32.of(carry(@lows[cell]) + @highs[cell]) else too_loud())
     carries = u32(masks.clear_first_set_bit(carries))
   }
 }
@@ -450,7 +447,7 @@ fn Rises.drain(edit self, edit out: [i16]) {
   for at in 0..out.size {
     invariant @has_drained(old self, out, at)
 
-    @height = Int(@height + @rise(first + at))
+    @height = Int.of(@height + @rise(first + at)) else too_loud()
     @lows[first + at] = 0
     @set_high(first + at, 0)
     out[at] = running_sum.to_sample(@height)
@@ -487,7 +484,7 @@ simd fn Rises.fold_overhang(edit self) {
     }
 
     tap = masks.first_set_bit(wide)
-    @set_high(tap, @highs[tap] + @highs[overhang + tap])
+    @set_high(tap, @highs[tap].checked_add(@highs[overhang + tap]) else too_loud())
     @set_high(overhang + tap, 0)
     wide = u32(masks.clear_first_set_bit(wide))
   }
@@ -495,13 +492,13 @@ simd fn Rises.fold_overhang(edit self) {
 
 fn Rises.rise(self, cell: Int) -> i128 {
   require 0 <= cell < @lows.size
-  claim result == @cell(cell)
+  claim result == @cell(cell) and -(1 << 64) < result < 1 << 64
 
-  (i128(@highs[cell]) << 32) + @lows[cell]
+  i128(@highs[cell]) * (1 << 32) + i128(@lows[cell])
 }
 
 fn Rises.rise_to(self, sample: Size) -> i128 {
-  claim result == @ahead(sample)
+  claim result == @ahead(sample) and -(1 << 65) < result < 1 << 65
 
   cell = @head + sample
   straight = if cell < @lows.size { @rise(cell) } else { 0 }

@@ -2,6 +2,7 @@
 
 part proofs/running_sum
 
+import ./overflow { too_loud }
 import ./response { unit, unit_bits }
 import ./row { Row, has_negative, lanes, wrapped, wrapping_adds }
 
@@ -37,7 +38,7 @@ pub simd fn drain(edit rises: [i32], edit height: Int, edit out: [i16]) {
 
       proof climbs_by(old rises, at)
       prove sum + rises[at] == plain_drain.after(at + 1).height
-      sum += rises[at]
+      sum = sum.checked_add(rises[at]) else too_loud()
       rises[at] = 0
       out[at] = to_sample(sum)
     }
@@ -54,7 +55,7 @@ fn plain_drain(edit rises: [i32], edit height: Int, edit out: [i16]) {
   claim every at in 0..out.size { out[at] == nearest(old height + (old rises)[..at + 1].sum()) }
 
   for at in 0..rises.size {
-    height += rises[at]
+    height = height.checked_add(rises[at]) else too_loud()
     rises[at] = 0
     out[at] = to_sample(height)
   }

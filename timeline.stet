@@ -34,8 +34,8 @@ fn Ratio.new(clock_rate: Rate) -> Ratio {
   if clock_rate <= phases { return Ratio { fraction: 0, exact_below: 0 } }
 
   (fraction, _) = u64(phases).div_wide(0, u64(clock_rate))
-  samples = Int(u64.max_value() / u64(clock_rate)) / clock_rate
-  Ratio { fraction: fraction + 1, exact_below: min(samples, 1 << 30) * phases }
+  samples = u64.max_value() / u64(clock_rate) / u64(clock_rate)
+  Ratio { fraction: fraction + 1, exact_below: Int(min(samples, 1 << 30)) * phases }
 }
 
 data MayBeInexact {}
