@@ -40,7 +40,8 @@ pub type Buffer {
 // Makes a silent buffer that holds up to `capacity` unread samples. The rates are in hertz.
 pub fn Buffer.new(clock_rate: Rate, sample_rate: Rate, capacity: Capacity) -> Buffer {
   claim result.level == 0 and result.ready() == 0 and result.is_settled()
-  claim result.time() == Timeline.new(clock_rate, sample_rate, capacity)
+  claim result.timeline.clock_rate == clock_rate and result.timeline.sample_rate == sample_rate
+  claim result.timeline.capacity == capacity and result.timeline.now == 0
 
   Buffer {
     timeline: Timeline.new(clock_rate, sample_rate, capacity),

@@ -44,28 +44,6 @@ inline fn Edge.phase(self) -> Phase {
   @bits & (phases - 1)
 }
 
-// What the edge adds to a sample's rise, where the sample that it falls in is number 0.
-spec fn Edge.slope(self, tap: Int) -> Int {
-  opaque
-
-  claim result.abs() < 1 << 31
-  claim if not (0 <= tap < taps) { result == 0 }
-
-  response.slope(@phase(), tap) * @delta()
-}
-
-// What an edge of this size and place adds to the height, once some samples have been read.
-pub spec fn step(place: Int, delta: Int, samples: Int) -> Int {
-  opaque
-
-  delta * response.climbed(place.floor_mod(phases), samples - place.floor_div(phases))
-}
-
-// What some edges add to the height, once some samples have been read.
-pub spec fn steps(edges: [Edge], samples: Int) -> Int {
-  edges.sum(edge => step(edge.place(), edge.delta(), samples))
-}
-
 // The edge's response, scaled by its delta.
 inline fn Edge.rises(self) -> [i32; taps] {
   claim every tap in 0..taps { result[tap] == @slope(tap) }
@@ -107,45 +85,6 @@ pub fn Rises.new(capacity: Capacity) -> Rises {
     height: 0,
   }
 }
-
-// The sum of all the cells.
-pub spec fn Rises.total(self) -> Int { @total_before(@lows.size) }
-
-spec fn Rises.total_before(self, cell: Int) -> Int {
-  if cell <= 0 { 0 } else { @total_before(cell - 1) + @cell(cell - 1) }
-}
-
-spec fn Rises.is_empty(self) -> Bool {
-  every cell in 0..@lows.size { @cell(cell) == 0 }
-}
-
-// What a cell holds, or 0 if there's no such cell.
-spec fn Rises.cell(self, cell: Int) -> Int {
-  if 0 <= cell < @lows.size { @highs[cell] * (1 << 32) + @lows[cell] } else { 0 }
-}
-
-// The rise to an unread sample, where the oldest is number 0. Past the end of the ring, part of it
-// is in the overhang and part at the ring's start.
-pub spec fn Rises.ahead(self, sample: Int) -> Int {
-  @cell(@head + sample)
-    + if sample < @ring_size() { @cell(@head + sample - @ring_size()) } else { 0 }
-}
-
-// The height once some more samples have been read, if no edge is added first.
-pub spec fn Rises.height_after(self, samples: Int) -> Int {
-  if samples <= 0 { @height } else { @height_after(samples - 1) + @ahead(samples - 1) }
-}
-
-// Whether the height would never change again, if these edges were added.
-pub spec fn Rises.stays_flat(self, edges: [Edge]) -> Bool {
-  every samples: Size { @height_after(samples) + steps(edges, samples) == @height }
-}
-
-// How many cells there are.
-pub spec fn Rises.size(self) -> Int { @lows.size }
-
-// Whether each edge's response ends before the ring comes back round to its head.
-pub spec fn Rises.has_room_for(self, edges: [Edge]) -> Bool { all_fit(edges, @ring_size()) }
 
 // Whether every rise would be 0, if these edges were added.
 pub fn Rises.is_flat_with(self, edges: [Edge]) -> Bool {
@@ -332,11 +271,11 @@ inline fn add_response(edit cells: [i32], edge: Edge, sign: i32, edit large_lows
 
 // Whether every delta fits in 16 bits.
 inline fn are_small(edges: [Edge]) -> Bool {
-  claim if result { all_small(edges) }
+  claim result == all_small(edges)
 
   var all_bits = 0
   for at, edge in edges {
-    invariant if 0 <= all_bits < 65_536 { all_small(edges[..at]) }
+    invariant (0 <= all_bits < 65_536) == all_small(edges[..at])
 
     all_bits |= edge.delta() + 32_768
   }
@@ -515,3 +454,66 @@ fn Rises.set_high(edit self, cell: Int, high: i32) {
   @wide_count += Int(high != 0) - Int(@highs[cell] != 0)
   @highs[cell] = high
 }
+
+// The rest is what the claims are stated in.
+
+// What the edge adds to a sample's rise, where the sample that it falls in is number 0.
+spec fn Edge.slope(self, tap: Int) -> Int {
+  opaque
+
+  claim result.abs() < 1 << 31
+  claim if not (0 <= tap < taps) { result == 0 }
+
+  response.slope(@phase(), tap) * @delta()
+}
+
+// What an edge of this size and place adds to the height, once some samples have been read.
+pub spec fn step(place: Int, delta: Int, samples: Int) -> Int {
+  opaque
+
+  delta * response.climbed(place.floor_mod(phases), samples - place.floor_div(phases))
+}
+
+// What some edges add to the height, once some samples have been read.
+pub spec fn steps(edges: [Edge], samples: Int) -> Int {
+  edges.sum(edge => step(edge.place(), edge.delta(), samples))
+}
+
+// What a cell holds, or 0 if there's no such cell.
+spec fn Rises.cell(self, cell: Int) -> Int {
+  if 0 <= cell < @lows.size { @highs[cell] * (1 << 32) + @lows[cell] } else { 0 }
+}
+
+// The rise to an unread sample, where the oldest is number 0. Past the end of the ring, part of it
+// is in the overhang and part at the ring's start.
+spec fn Rises.ahead(self, sample: Int) -> Int {
+  @cell(@head + sample)
+    + if sample < @ring_size() { @cell(@head + sample - @ring_size()) } else { 0 }
+}
+
+// The height once some more samples have been read, if no edge is added first.
+pub spec fn Rises.height_after(self, samples: Int) -> Int {
+  if samples <= 0 { @height } else { @height_after(samples - 1) + @ahead(samples - 1) }
+}
+
+// The sum of all the cells.
+pub spec fn Rises.total(self) -> Int { @total_before(@lows.size) }
+
+spec fn Rises.total_before(self, cell: Int) -> Int {
+  if cell <= 0 { 0 } else { @total_before(cell - 1) + @cell(cell - 1) }
+}
+
+spec fn Rises.is_empty(self) -> Bool {
+  every cell in 0..@lows.size { @cell(cell) == 0 }
+}
+
+// Whether the height would never change again, if these edges were added.
+pub spec fn Rises.stays_flat(self, edges: [Edge]) -> Bool {
+  every samples: Size { @height_after(samples) + steps(edges, samples) == @height }
+}
+
+// How many cells there are.
+pub spec fn Rises.size(self) -> Int { @lows.size }
+
+// Whether each edge's response ends before the ring comes back round to its head.
+pub spec fn Rises.has_room_for(self, edges: [Edge]) -> Bool { all_fit(edges, @ring_size()) }

@@ -28,5 +28,5 @@ pub proof fn wrapping_adds(a: i32, b: i32, exact_a: Int, exact_b: Int) {
   claim a -% b == wrapped(exact_a - exact_b)
 }
 
-// Nor does it if a sum wraps on the way to its end.
+// It makes no difference if a sum wraps partway.
 pub proof fn wraps_once(a: Int, b: Int) { claim wrapped(wrapped(a) + b) == wrapped(a + b) }
