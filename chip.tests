@@ -117,3 +117,16 @@ test "jumping between flips sounds the same as simulating every clock" (seed: u3
     expect buffer.level == plain_buffer.level
   }
 }
+
+// Running these clocks one by one would take months.
+test "work follows the flips, and not the clocks" {
+  var chip = Chip.new(), buffer = Buffer.new(1 << 32, 1, capacity: 1 << 20)
+  chip.strike(0, Tone { half_period: 1 << 24, volume: max_volume, damping: whole / 64 })
+  chip.run(1 << 52, edit buffer)
+  expect buffer.ready() == 1 << 20 and buffer.level == 0 and not chip.is_sounding()
+
+  chip.strike(0, Tone { half_period: 1 << 24, volume: max_volume })
+  var steady = Buffer.new(1 << 32, 1, capacity: 64)
+  chip.run(1 << 38, edit steady)
+  expect steady.ready() == 64 and steady.level == -max_volume
+}

@@ -54,3 +54,22 @@ test "wide rises in the overhang join wide ones at the start of the ring" {
 
   expect rises.wide_count == rises.highs.count(high => high != 0)
 }
+
+// A fast path that always gave up would meet every claim.
+test "a frame of ordinary edges is added without carries" {
+  var lows = List.filled(800 + 2 * taps, i32(0))
+  edges = List.filled_by(500, at => Edge.new(at * 6001, if at % 2 == 0 { 8000 } else { -8000 }))
+  expect are_small(edges) and add_wrapping(edit lows, 700, edges, 1)
+}
+
+test "rises that cancel across the ring's end are flat" {
+  var rises = Rises.new(40), out = [i16(0); 50]
+  rises.read(edit out)
+  rises.add_to_first_cells(9)
+  expect not rises.is_flat_with([])
+  rises.add_with_carries(rises.ring_size(), [i32(-9); taps])
+  expect rises.is_flat_with([])
+  rises.read(edit out)
+  rises.read(edit out[..30])
+  expect out.all(sample => sample == 0) and rises.height == 0 and rises.is_flat_with([])
+}

@@ -51,3 +51,11 @@ test "sound that goes in and out of clipping is summed exactly" (seed: u32) {
 
   expect_nearest(start, heights)
 }
+
+// A fast path that always gave up would meet every claim.
+test "sound that doesn't clip is summed in blocks, up to the last whole one" {
+  var rises =
+    List.filled_by(100, at => i32(if at % 2 == 0 { 30_000 * unit } else { -30_000 * unit }))
+  var height = 0, out = [i16(0); 100]
+  expect drain_unclipped(edit rises, edit height, edit out) == 3 * block_size
+}
