@@ -7,8 +7,8 @@
 import ./overflow { too_loud }
 import ./response { phases, taps, unit }
 import ./rises {
-  Delta, Edge, Rises, ends_at_total, max_batch, step, step_settles, steps, steps_start_flat,
-  steps_settle,
+  Delta, Edge, Rises, ends_at_total, max_batch, step, step_settles, steps, steps_settle,
+  steps_start_flat,
 }
 import ./running_sum { nearest }
 import ./timeline { Capacity, Rate, Timeline }
@@ -167,23 +167,14 @@ pub fn Buffer.read(edit self, edit out: [i16]) -> Size {
     @batched = 0
   }
 
-  spec added = @rises
   @rises.read(edit out[..count])
   @timeline.drop(count)
-  prove every samples: Size {
-    added.height_after(count + samples) == (old self).height_after(count + samples)
-  } by {
-    if count + samples >= added.size() {
-      ends_at_total(added, count + samples)
-      ends_at_level(old self, count + samples)
-    }
-  }
 
   prove if (old self).is_settled_after(count) {
     every samples: Size { @height_after(samples) == @level * unit }
   } by {
     prove every samples: Size { (old self).height_after(count + samples) == @level * unit } by {
-      if count + samples >= added.size() { ends_at_level(old self, count + samples) }
+      if count + samples >= @rises.size() { ends_at_level(old self, count + samples) }
     }
   }
 
@@ -240,9 +231,6 @@ pub proof fn alike_throughout(one: Buffer, other: Buffer) {
   claim one.sounds_like(other)
 
   prove every samples: Size { one.height_after(samples) == other.height_after(samples) } by {
-    if samples >= size {
-      ends_at_level(one, samples)
-      ends_at_level(other, samples)
-    }
+    if samples >= size { ends_at_level(one, samples) }
   }
 }

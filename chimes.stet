@@ -52,7 +52,7 @@ const trill: List<Note> = [note(0, e6, 40ms, wait_ms: 55), note(1, c6, 40ms, wai
   + [note(0, e6, 40ms, wait_ms: 55), note(1, c6, 160ms, wait_ms: 0)]
 
 // This stops the build, and can't reach a caller.
-data Unplayable { pitch: Pitch }
+data Unplayable {}
 
 fn note(
   voice: VoiceNumber,
@@ -62,6 +62,6 @@ fn note(
   volume: Volume = max_volume,
 ) -> Note {
   hertz = 440.0 * F64(2.0).pow(F64(pitch - 69) / 12.0)
-  tone = Tone.of(hertz, volume, half_life) else fail Unplayable { pitch }
+  tone = Tone.of(hertz, volume, half_life) else fail Unplayable {}
   Note { voice, tone, wait_ms }
 }

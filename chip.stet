@@ -103,7 +103,6 @@ pub fn Chip.run(edit self, clocks: Int, edit buffer: Buffer) fails DoesNotFit {
 
   spec time = buffer.time()
   for number in 0..voice_count {
-    invariant buffer.time() == time
     invariant every k in 0..voice_count {
       @voices[k] == if k < number { old @voices[k].after(clocks) } else { old @voices[k] }
     }
@@ -147,12 +146,8 @@ fn Voice.run(edit self, clocks: Int, edit buffer: Buffer) fails DoesNotFit {
   var next_flip = @countdown
   spec var done = 0
   while next_flip < clocks and @is_sounding() {
-    invariant 0 <= done <= clocks
-      and done <= next_flip <= done + @half_period
-      and buffer.time() == time
     invariant (old self).after(done)
       == Voice { ..self, countdown: if @is_sounding() { next_flip - done } else { 0 } }
-    invariant buffer.level == old buffer.level + @level - old @level
     invariant every samples: Size {
       buffer.height_after(samples)
         == (old buffer).height_after(samples) + (old self).sound(done, time, samples)

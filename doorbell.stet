@@ -15,12 +15,12 @@ import ./chimes
 import ./chip
 import ./overflow { too_loud }
 import ./player { Player, runs_on, stays_silent }
+import ./rises
 import ./running_sum { nearest }
 import ./sound {
-  followers_are_alike, sounds_join, follows, follows_anywhere, follows_on, past_is_fixed, silence,
-  sound,
+  followers_are_alike, follows, follows_anywhere, follows_on, past_is_fixed, silence, sound,
+  sounds_join,
 }
-import ./rises
 import ./timeline { later_place }
 
 pub type Damping = chip.Damping
@@ -92,7 +92,6 @@ pub fn Doorbell.render(edit self, edit out: [i16]) {
   while filled < out.size {
     invariant filled <= out.size and (filled == out.size or @buffer.ready() == 0)
     invariant 0 <= played <= clocks and @has_played(old self, played, filled)
-    invariant every at in 0..filled { out[at] == (old self).sample(at) }
     decreases clocks - played
 
     // The chip runs no further than these samples need, so that the moment of the next `ring`

@@ -4,7 +4,7 @@ part proofs/player
 
 import ./buffer { Buffer }
 import ./chimes { Note }
-import ./chip { Chip, chip_runs_on, chip_stays_silent, clock_rate }
+import ./chip { Chip, chip_runs_on, clock_rate }
 import ./sound { follows, follows_on }
 
 pub type Player {
@@ -41,6 +41,8 @@ pub fn Player.play(edit self, clocks: Size, edit buffer: Buffer) {
     invariant left <= clocks and left <= buffer.room()
     invariant @after(left) == (old self).after(clocks)
     invariant (old self).jumps(clocks - left) + @jumps(left) == (old self).jumps(clocks)
+
+    // The buffer has had the jumps of every clock so far.
     invariant follows(buffer, old buffer, (old self).jumps(clocks - left), 0)
 
     spec (before, earlier, wait) = (self, buffer, @countdown)
@@ -68,11 +70,9 @@ pub fn Player.play(edit self, clocks: Size, edit buffer: Buffer) {
     }
 
     note = @notes[@next_note]
-    spec due = self
     @chip.strike(note.voice, note.tone)
     @countdown = Int(note.wait_ms) * clock_rate / 1000
     @next_note += 1
-    prove self == due.struck()
   }
 
   spec (before, earlier) = (self, buffer)

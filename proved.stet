@@ -1,13 +1,15 @@
 // Laws about several calls. This file is only here for its proofs, and can't be imported.
 //
-// Between them, the first two turn any one way of cutting time into stretches into any other.
+// Between them, the first two turn any one way of cutting time into stretches into any other. Each
+// law whose name ends in `join` does the same for its kind of call. Those that only leave two
+// values sounding alike rely on a law that says they then stay alike.
 
 import ./buffer { Buffer, alike_throughout }
 import ./chip { Chip, chip_runs_on }
-import ./sound { followers_are_alike, follows_on }
 import ./doorbell { Doorbell, Note, later_sample, play_alike, plays_on, stands_in }
 import ./response { taps }
 import ./rises { Delta }
+import ./sound { follows_on }
 
 // Two short stretches leave the buffer exactly as one long one does.
 pub fn stretches_join(start: Buffer, first: Size, second: Size) -> ProofOnly<Bool> {
@@ -130,7 +132,6 @@ pub fn runs_join(chip: Chip, buffer: Buffer, first: Size, second: Size) -> Proof
   proof {
     chip_runs_on(chip, first, second)
     follows_on(apart, between, buffer, chip.jumps(first), 0, chip.after(first).jumps(second), 0)
-    followers_are_alike(apart, together, buffer, chip.jumps(first + second), 0)
   }
 
   proof_only(chip_apart == chip_together and apart.sounds_like(together))

@@ -75,7 +75,7 @@ pub type Rises {
 
 pub fn Rises.new(capacity: Capacity) -> Rises {
   claim result.size() == capacity + 2 * taps and result.height == 0
-  claim result.total() == 0 and result.stays_flat([]) by { empty_is_flat(result) }
+  claim result.total() == 0 and result.stays_flat([])
 
   Rises {
     lows: List.filled(capacity + 2 * taps, i32(0)),
@@ -94,7 +94,6 @@ pub fn Rises.is_flat_with(self, edges: [Edge]) -> Bool {
 
   if edges.is_empty() and @wide_count == 0 and @lows[@ring_size()..].all(low => low == 0) {
     proof flat_cells(self)
-    proof flat_rises(self, edges)
     return @lows.all(low => low == 0)
   }
 
@@ -108,8 +107,6 @@ pub fn Rises.is_flat_with(self, edges: [Edge]) -> Bool {
     count = min(window.size, @lows.size - start)
     sum_window(edges, start, edit window[..count])
     for at in 0..count {
-      invariant @cancels(edges, start + at)
-
       if @rise_to(start + at) != -i128(window[at]) { return false }
     }
 
@@ -133,14 +130,7 @@ fn sum_window(edges: [Edge], start: Size, edit window: [Int]) {
     first = edge.place() / phases - start
     if first + taps <= 0 or first >= window.size { continue }
     rises = edge.rises()
-    spec before = window
-    for at in max(first, 0)..min(first + taps, window.size) {
-      invariant every k in 0..window.size {
-        window[k] == before[k] + if k < at { edge.slope(k - first) } else { 0 }
-      }
-
-      window[at] += rises[at - first]
-    }
+    for at in max(first, 0)..min(first + taps, window.size) { window[at] += rises[at - first] }
   }
 }
 
@@ -163,7 +153,6 @@ pub simd fn Rises.add(edit self, edges: [Edge]) {
   // Testing the whole batch once is cheaper than testing each edge, and nearly always passes.
   if are_small(edges) {
     if add_wrapping(edit @lows, @head, edges, 1) { return }
-    spec added = @lows
     _ = add_wrapping(edit @lows, @head, edges, -1)
     prove every cell in 0..@lows.size { @lows[cell] == old @lows[cell] } by {
       spec total = in_cell(edges, @head, @ring_size(), cell)
@@ -200,7 +189,6 @@ inline fn add_wrapping(edit lows: [i32], head: Size, edges: [Edge], sign: i32) -
 
   var large_lows = [i32(0); lanes]
   order = Apart.new(edges)
-  proof any_order(order.remaining(), edges, head, ring_size)
   for edge in order {
     invariant all_fit(_rest.remaining(), ring_size) and all_small(_rest.remaining())
     invariant every cell in 0..lows.size {
@@ -234,11 +222,7 @@ inline fn add_response(edit cells: [i32], edge: Edge, sign: i32, edit large_lows
   slopes = response.at(edge.phase())
   var sums = [i32(0); taps]
   for tap in 0..taps {
-    invariant every k in 0..tap { sums[k] == wrapped(cells[k] + signed(sign, edge.slope(k))) }
-
     rise = i32(slopes[tap]) * (i32(edge.delta()) * sign)
-    proof small_rise(edge, tap, sign)
-    proof wrapping_adds(cells[tap], rise, cells[tap], rise)
     sums[tap] = cells[tap] +% rise
   }
 
@@ -250,16 +234,6 @@ inline fn add_response(edit cells: [i32], edge: Edge, sign: i32, edit large_lows
     }
 
     large_lows[k] |= (cells[k] +% (1 << 30)) | (cells[lanes + k] +% (1 << 30))
-  }
-
-  prove if not has_negative(large_lows) {
-    every tap in 0..taps { is_modest(cells[tap]) }
-  } by {
-    prove every k in 0..lanes {
-      large_lows[k] >= 0 and is_modest(cells[k]) and is_modest(cells[lanes + k])
-    }
-
-    prove every tap in lanes..taps { large_lows[tap - lanes] >= 0 and is_modest(cells[tap]) }
   }
 
   prove every tap in 0..taps { -(1 << 30) <= edge.slope(tap) <= 1 << 30 } by {
@@ -274,11 +248,7 @@ inline fn are_small(edges: [Edge]) -> Bool {
   claim result == all_small(edges)
 
   var all_bits = 0
-  for at, edge in edges {
-    invariant (0 <= all_bits < 65_536) == all_small(edges[..at])
-
-    all_bits |= edge.delta() + 32_768
-  }
+  for edge in edges { all_bits |= edge.delta() + 32_768 }
 
   0 <= all_bits < 65_536
 }
@@ -298,17 +268,8 @@ inline fn Rises.add_with_carries(edit self, first: Int, rises: [i32; taps]) {
   for tap in 0..taps { sums[tap] = lows[tap] +% rises[tap] }
 
   var carries = masks.bitmask_x32(tap => has_wrapped(lows[tap], rises[tap], sums[tap]))
-  prove every tap in 0..taps {
-    lows[tap] + rises[tap]
-      == sums[tap] + if has_bit(carries, tap) { carry(sums[tap]) << 32 } else { 0 }
-  } by {
-    prove has_bit(carries, tap) == has_wrapped(lows[tap], rises[tap], sums[tap])
-    carry_is_exact(lows[tap], rises[tap])
-  }
-
   for tap in 0..taps { lows[tap] = sums[tap] }
   while carries != 0 {
-    invariant @has_shape_of(old self) and @height == old @height
     invariant every cell in 0..@lows.size {
       if first <= cell < first + taps {
         (old self).cell(cell) + rises[cell - first]
@@ -347,8 +308,8 @@ pub fn Rises.read(edit self, edit out: [i16]) {
 
   var done: Size = 0
   while done < out.size {
+    // What's left is the old sound, less the samples that are done.
     invariant done <= out.size and @follows(old self, done)
-    invariant every at in 0..done { out[at] == nearest((old self).height_after(at + 1)) }
 
     spec before = self
     proof heights_follow(self, old self, done)
@@ -363,10 +324,7 @@ pub fn Rises.read(edit self, edit out: [i16]) {
     }
 
     prove @follows(before, count)
-    proof follows_on(self, before, old self, count, done - count)
   }
-
-  proof heights_follow(self, old self, done)
 }
 
 fn Rises.ring_size(self) -> Int { @lows.size - taps }
@@ -384,8 +342,6 @@ fn Rises.drain(edit self, edit out: [i16]) {
   }
 
   for at in 0..out.size {
-    invariant @has_drained(old self, out, at)
-
     @height = Int.of(@height + @rise(first + at)) else too_loud()
     @lows[first + at] = 0
     @set_high(first + at, 0)
@@ -401,7 +357,6 @@ simd fn Rises.fold_overhang(edit self) {
   overhang = @ring_size()
   var rises = [i32(0); taps]
   for tap in 0..taps {
-    invariant @lows.size == old @lows.size
     invariant every k in 0..tap { rises[k] == old @lows[overhang + k] }
     invariant every cell in 0..@lows.size {
       @lows[cell] == if overhang <= cell < overhang + tap { 0 } else { old @lows[cell] }
@@ -414,7 +369,6 @@ simd fn Rises.fold_overhang(edit self) {
 
   var wide = masks.bitmask_x32(tap => @highs[overhang + tap] != 0)
   while wide != 0 {
-    invariant @has_shape_of(old self) and @height == old @height
     invariant every k in 0..taps { has_bit(wide, k) == (@highs[overhang + k] != 0) }
     invariant every cell in overhang..@lows.size { @lows[cell] == 0 }
     invariant every cell in taps..overhang { @cell(cell) == (old self).cell(cell) }

@@ -34,10 +34,7 @@ pub simd fn drain(edit rises: [i32], edit height: Int, edit out: [i16]) {
     // That leaves a block that clips, or the last few samples.
     end = min(done + block_size, rises.size)
     for at in done..end {
-      invariant has_drained(at, old rises, height, rises, sum, out)
-
       proof climbs_by(old rises, at)
-      prove sum + rises[at] == plain_drain.after(at + 1).height
       sum = sum.checked_add(rises[at]) else too_loud()
       rises[at] = 0
       out[at] = to_sample(sum)
@@ -75,13 +72,11 @@ inline fn drain_unclipped(edit rises: [i32], edit height: Int, edit out: [i16]) 
   var heights = [i32(height + lift); lanes], done: Size = 0
   var last_sums = [[i32(0); lanes]; 4]
   while done + block_size <= rises.size {
-    invariant has_drained(done, all, height, rises, height + climb(all, done), out)
-    invariant every k in 0..lanes { heights[k] == wrapped(start + climb(all, done - 30 + 2 * k)) }
+    // Nothing has clipped so far, so the last lane's height is exact.
     invariant heights[lanes - 1] == start + climb(all, done) and heights[lanes - 1] >= 0
-    invariant sums_pairs(last_sums[0], all, done - block_size, 1)
-    invariant sums_pairs(last_sums[1], all, done - block_size, 2)
-    invariant sums_pairs(last_sums[2], all, done - block_size, 4)
-    invariant sums_pairs(last_sums[3], all, done - block_size, 8)
+
+    // Row j holds the last block's sums of 2^j pairs.
+    invariant every j in 0..4 { sums_pairs(last_sums[j], all, done - block_size, 1 << j) }
 
     var block = [i32(0); block_size], pairs = [i32(0); lanes]
     for k in 0..block_size { block[k] = rises[done + k] }
@@ -108,9 +103,7 @@ inline fn drain_unclipped(edit rises: [i32], edit height: Int, edit out: [i16]) 
     proof heights_are_exact(firsts, seconds, all, done, start)
     samples = to_samples(firsts, seconds)
     prove every k in 0..block_size { samples[k] == nearest(height + climb(all, done + k + 1)) } by {
-      cases k % 2 == 0
       prove samples[2 * (k / 2)] == nearest(firsts[k / 2] - lift)
-      prove samples[2 * (k / 2) + 1] == nearest(seconds[k / 2] - lift)
     }
 
     for k in 0..block_size { rises[done + k] = 0 }

@@ -5,7 +5,7 @@
 
 import ./buffer { Buffer, ends_at_level }
 import ./response { taps, unit }
-import ./rises { step, step_moves, step_settles, steps_add }
+import ./rises { step, step_settles, steps_add }
 import ./timeline { Timeline, later_place, later_timelines_agree, place_is_in_sample }
 
 // What the jumps add to the height once some samples have been read, if the first of them is now.
@@ -75,8 +75,6 @@ pub proof fn follows_anywhere(
 
   if samples >= after.time().capacity + 2 * taps {
     ends_at_level(after, samples)
-    ends_at_level(before, count + samples)
-    later_place(after.time(), before.time(), jumps.size, count, 0)
     sound_settles(jumps, before.time(), count + samples)
   }
 }
@@ -97,8 +95,6 @@ pub proof fn sounds_join(
     clock = more.size - 1
     sounds_join(jumps, more[..clock], time, later, count, samples)
     later_place(later, time, jumps.size, count, clock)
-    step_moves(later.exact_place(clock), last, samples, count)
-    prove (jumps + more)[..jumps.size + clock] == jumps + more[..clock]
   }
 }
 
@@ -124,7 +120,6 @@ pub proof fn past_is_fixed(jumps: [Int], more: [Int], time: Timeline, samples: I
     past_is_fixed(jumps, more[..more.size - 1], time, samples)
     place_is_in_sample(time, jumps.size, clock)
     step_settles(time.exact_place(clock), last, samples)
-    prove (jumps + more)[..clock] == jumps + more[..more.size - 1]
   }
 }
 
@@ -132,8 +127,5 @@ pub proof fn silence(jumps: [Int], time: Timeline, samples: Int) {
   require every jump in jumps { jump == 0 }
   claim sound(jumps, time, samples) == 0
 
-  if jumps.size > 0 {
-    silence(jumps[..jumps.size - 1], time, samples)
-    steps_add(time.exact_place(jumps.size - 1), 0, 0, samples)
-  }
+  if jumps.size > 0 { silence(jumps[..jumps.size - 1], time, samples) }
 }

@@ -33,10 +33,7 @@ proof fn waits(start: Voice, from: Int, to: Int, time: Timeline) {
   claim every samples: Size {
     start.sound(to, time, samples) == start.sound(from, time, samples)
   } by {
-    if to > from {
-      waits(start, from, to - 1, time)
-      steps_add(time.exact_place(to - 1), 0, 0, samples)
-    }
+    if to > from { waits(start, from, to - 1, time) }
   }
 
   if to > from { waits(start, from, to - 1, time) }
@@ -45,7 +42,6 @@ proof fn waits(start: Voice, from: Int, to: Int, time: Timeline) {
 proof fn voices_mix(chip: Chip, clocks: Int, time: Timeline, samples: Int) {
   claim mix(chip, voice_count, clocks, time, samples) == sound(chip.jumps(clocks), time, samples)
 
-  unfold mix(chip, voice_count, clocks, time, samples) 5
   if clocks > 0 {
     voices_mix(chip, clocks - 1, time, samples)
     unfold mix(chip, voice_count, clocks - 1, time, samples) 5
@@ -57,15 +53,7 @@ proof fn voices_mix(chip: Chip, clocks: Int, time: Timeline, samples: Int) {
     steps_add(place, a, b, samples)
     steps_add(place, a + b, c, samples)
     steps_add(place, a + b + c, d, samples)
-    prove chip.jumps(clocks) == chip.jumps(clocks - 1) + [a + b + c + d]
   }
-}
-
-proof fn voice_runs_on(voice: Voice, clocks: Int, more: Int) {
-  require clocks >= 0, more >= 0
-  claim voice.after(clocks).after(more) == voice.after(clocks + more)
-
-  if more > 0 { voice_runs_on(voice, clocks, more - 1) }
 }
 
 pub proof fn chip_runs_on(chip: Chip, clocks: Int, more: Int) {
@@ -73,16 +61,5 @@ pub proof fn chip_runs_on(chip: Chip, clocks: Int, more: Int) {
   claim chip.after(clocks).after(more) == chip.after(clocks + more)
   claim chip.jumps(clocks) + chip.after(clocks).jumps(more) == chip.jumps(clocks + more)
 
-  prove every k in 0..voice_count {
-    chip.voices[k].after(clocks).after(more) == chip.voices[k].after(clocks + more)
-  } by {
-    voice_runs_on(chip.voices[k], clocks, more)
-  }
-
   if more > 0 { chip_runs_on(chip, clocks, more - 1) }
-}
-
-pub proof fn chip_stays_silent(chip: Chip) {
-  require not chip.is_sounding()
-  claim chip.after(1) == chip and chip.level() == 0
 }

@@ -37,9 +37,7 @@ internal proof fn plays_on(
 
 proof fn first_samples(bell: Doorbell, count: Int) {
   require count <= bell.buffer.ready()
-  claim every at in 0..count { bell.sample(at) == nearest(bell.buffer.height_after(at + 1)) } by {
-    is_ready_from(bell, at + 1, 0)
-  }
+  claim every at in 0..count { bell.sample(at) == nearest(bell.buffer.height_after(at + 1)) }
 }
 
 proof fn ready_sample(bell: Doorbell, start: Doorbell, clocks: Int, filled: Int, at: Int) {
@@ -48,8 +46,6 @@ proof fn ready_sample(bell: Doorbell, start: Doorbell, clocks: Int, filled: Int,
 
   samples = filled + at + 1
   fewest = start.clocks_for(samples)
-  is_ready_from(start, samples, clocks)
-  is_ready_from(start, samples, fewest)
   runs_on(start.player, fewest, clocks - fewest)
   rest = start.player.after(fewest).jumps(clocks - fewest)
   past_is_fixed(start.player.jumps(fewest), rest, start.buffer.time(), samples)
@@ -80,8 +76,6 @@ proof fn makes_progress(
 proof fn has_enough(bell: Doorbell, start: Doorbell, played: Int, size: Int) {
   require bell.has_played(start, played, size)
   claim played >= start.clocks_for(size)
-
-  is_ready_from(start, size, played)
 }
 
 proof fn rests(bell: Doorbell, start: Doorbell, clocks: Int, size: Int) {
@@ -90,7 +84,6 @@ proof fn rests(bell: Doorbell, start: Doorbell, clocks: Int, size: Int) {
   claim bell.is_at_rest()
   claim every at in 0..size { start.sample(at) == 0 } by {
     stays_silent(start.player, start.clocks_for(at + 1))
-    silence(start.player.jumps(start.clocks_for(at + 1)), start.buffer.time(), at + 1)
   }
 
   stays_silent(start.player, clocks)
@@ -112,7 +105,6 @@ internal proof fn later_sample(bell: Doorbell, start: Doorbell, count: Int, at: 
   is_ready_from(bell, at + 1, more)
   is_ready_from(start, count + at + 1, clocks + more)
   is_ready_from(start, count + at + 1, total)
-  is_ready_from(start, count, total)
   is_ready_from(bell, at + 1, total - clocks)
   later_place(bell.buffer.time(), start.buffer.time(), clocks, count, more)
   later_place(bell.buffer.time(), start.buffer.time(), clocks, count, total - clocks)
@@ -153,9 +145,6 @@ internal proof fn stands_in(one: Doorbell, other: Doorbell, later: Doorbell, cou
   prove every samples: Size {
     one.buffer.height_after(count + samples) == other.buffer.height_after(count + samples)
   } by {
-    if count + samples >= 1 << 56 {
-      buffer.ends_at_level(one.buffer, count + samples)
-      buffer.ends_at_level(other.buffer, count + samples)
-    }
+    if count + samples >= 1 << 56 { buffer.ends_at_level(one.buffer, count + samples) }
   }
 }

@@ -46,6 +46,5 @@ pub proof fn stays_silent(player: Player, clocks: Int) {
   claim player.after(clocks) == player and player.level() == 0
   claim every jump in player.jumps(clocks) { jump == 0 }
 
-  chip_stays_silent(player.chip)
   if clocks > 0 { stays_silent(player, clocks - 1) }
 }

@@ -6,10 +6,6 @@ spec fn Rises.has_shape_of(self, other: Rises) -> Bool {
   @lows.size == other.lows.size and @head == other.head
 }
 
-proof fn carry_is_exact(a: i32, b: i32) {
-  claim a + b == (a +% b) + if has_wrapped(a, b, a +% b) { carry(a +% b) << 32 } else { 0 }
-}
-
 // Whether some cells from the head on have been turned into samples and cleared.
 spec fn Rises.has_drained(self, before: Rises, out: [i16], count: Int) -> Bool {
   @has_shape_of(before)
@@ -28,13 +24,6 @@ proof fn narrow_heights(rises: Rises, lows: [i32]) {
   claim every high in rises.highs { high == 0 }
   claim every count in 0..lows.size + 1 {
     rises.height_after(count) == rises.height + climb(lows, count)
-  }
-
-  prove every high in rises.highs { high == 0 }
-  prove every count in 0..lows.size + 1 {
-    rises.height_after(count) == rises.height + climb(lows, count)
-  } by {
-    if count > 0 { climbs_by(lows, count - 1) }
   }
 }
 
@@ -62,18 +51,6 @@ proof fn heights_follow(after: Rises, before: Rises, count: Int) {
   }
 }
 
-proof fn follows_on(last: Rises, middle: Rises, first: Rises, count: Int, earlier: Int) {
-  require last.follows(middle, count), middle.follows(first, earlier)
-  claim last.follows(first, earlier + count)
-
-  height_follows(middle, first, earlier, count)
-  prove every sample in 0..last.lows.size {
-    last.ahead(sample) == first.ahead(earlier + count + sample)
-  } by {
-    prove middle.ahead(count + sample) == first.ahead(earlier + count + sample)
-  }
-}
-
 spec fn is_small(edge: Edge) -> Bool { -32_768 <= edge.delta() <= 32_767 }
 
 spec fn all_small(edges: [Edge]) -> Bool {
@@ -95,8 +72,6 @@ proof fn small_rise(edge: Edge, tap: Int, sign: Int) {
   require is_small(edge), sign == 1 or sign == -1
   claim -(1 << 30) <= edge.slope(tap) <= 1 << 30
   claim response.slope(edge.phase(), tap) * (edge.delta() * sign) == signed(sign, edge.slope(tap))
-
-  unfold edge.slope(tap)
 }
 
 spec fn Edge.in_cell(self, head: Int, ring_size: Int, cell: Int) -> Int {
@@ -119,11 +94,7 @@ proof fn any_order(order: [Edge], edges: [Edge], head: Int, ring_size: Int) {
   claim all_fit(order, ring_size) and (all_small(order) or not all_small(edges))
   claim every cell in 0..ring_size + taps {
     in_cell(order, head, ring_size, cell) == in_cell(edges, head, ring_size, cell)
-  } by {
-    permutation_sum(order, edges, edge => edge.in_cell(head, ring_size, cell))
   }
-
-  permutation_has_same_items(order, edges)
 }
 
 // A response that's added in one piece, at its cell, is found at its place however the ring wraps.
@@ -162,11 +133,7 @@ proof fn steps_climb(edges: [Edge], samples: Int) {
   }
 }
 
-pub proof fn steps_start_flat(edges: [Edge]) {
-  claim steps(edges, 0) == 0
-
-  steps_climb(edges, 0)
-}
+pub proof fn steps_start_flat(edges: [Edge]) { claim steps(edges, 0) == 0 }
 
 proof fn heights_add(after: Rises, before: Rises, edges: [Edge], samples: Int) {
   require after.has_shape_of(before), after.height == before.height, samples >= 0
@@ -193,20 +160,6 @@ spec fn Rises.cancels(self, edges: [Edge], count: Int) -> Bool {
 proof fn flat_cells(rises: Rises) {
   require rises.wide_count == 0, rises.lows[rises.ring_size()..].all(low => low == 0)
   claim rises.cancels([], rises.lows.size) == rises.lows.all(low => low == 0)
-
-  prove every high in rises.highs { high == 0 }
-  prove every cell in rises.ring_size()..rises.lows.size { rises.lows[cell] == 0 }
-  prove every cell in 0..rises.ring_size() {
-    rises.lows[cell]
-      == rises.ahead(cell - rises.head + if cell < rises.head { rises.ring_size() } else { 0 })
-  }
-}
-
-proof fn no_rise_beyond(edges: [Edge], ring_size: Int, sample: Int) {
-  require all_fit(edges, ring_size), sample >= ring_size
-  claim in_rise(edges, sample) == 0
-
-  if edges.size > 0 { no_rise_beyond(edges[..edges.size - 1], ring_size, sample) }
 }
 
 proof fn height_stays(rises: Rises, edges: [Edge], samples: Int) {
@@ -215,7 +168,6 @@ proof fn height_stays(rises: Rises, edges: [Edge], samples: Int) {
 
   steps_climb(edges, samples - 1)
   if samples > 0 { height_stays(rises, edges, samples - 1) }
-  if samples > rises.lows.size { no_rise_beyond(edges, rises.ring_size(), samples - 1) }
 }
 
 proof fn flat_rises(rises: Rises, edges: [Edge]) {
@@ -235,7 +187,6 @@ proof fn flat_rises(rises: Rises, edges: [Edge]) {
       rises.ahead(sample) + in_rise(edges, sample) == 0
     } by {
       steps_climb(edges, sample)
-      prove rises.height_after(sample + 1) + steps(edges, sample + 1) == rises.height
     }
   }
 }
@@ -245,7 +196,6 @@ pub proof fn step_settles(place: Int, delta: Int, samples: Int) {
   claim if samples <= place.floor_div(phases) { step(place, delta, samples) == 0 }
   claim if samples >= place.floor_div(phases) + taps { step(place, delta, samples) == delta * unit }
 
-  unfold step(place, delta, samples)
   if samples >= place.floor_div(phases) + taps {
     response.settles(place.floor_mod(phases), samples - place.floor_div(phases))
   }
@@ -280,15 +230,6 @@ pub proof fn ends_at_total(rises: Rises, samples: Int) {
   height_by_totals(rises, samples)
 }
 
-proof fn empty_is_flat(rises: Rises) {
-  require rises.is_empty()
-  claim rises.total() == 0 and rises.stays_flat([])
-
-  flat_rises(rises, [])
-  ends_at_total(rises, rises.lows.size)
-  prove rises.height_after(rises.lows.size) + steps([], rises.lows.size) == rises.height
-}
-
 proof fn folding_keeps_total(after: Rises, before: Rises, cell: Int) {
   spec ring_size = before.ring_size()
 
@@ -314,10 +255,6 @@ spec fn Rises.is_folded(self, before: Rises) -> Bool {
         0
       }
   }
-}
-
-pub proof fn step_moves(place: Int, delta: Int, samples: Int, count: Int) {
-  claim step(place + count * phases, delta, count + samples) == step(place, delta, samples)
 }
 
 pub proof fn steps_add(place: Int, delta: Int, other_delta: Int, samples: Int) {

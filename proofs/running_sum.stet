@@ -28,23 +28,12 @@ proof fn climb_of_part(rises: [i32], part: [i32], first: Int) {
   claim every count in 0..part.size + 1 {
     climb(part, count) == climb(rises, first + count) - climb(rises, first)
   }
-
-  prove part == rises[first..first + part.size]
 }
 
 proof fn pairs_are_summed(pairs: Row, rises: [i32], first: Int) {
   require 0 <= first, first + block_size <= rises.size
   require every k in 0..lanes { pairs[k] == rises[first + 2 * k] +% rises[first + 2 * k + 1] }
   claim sums_pairs(pairs, rises, first, 1)
-
-  prove every k in 0..lanes {
-    pairs[k] == wrapped(climb(rises, first + 2 * k + 2) - climb(rises, first + 2 * k))
-  } by {
-    spec at = first + 2 * k
-    climbs_by(rises, at)
-    climbs_by(rises, at + 1)
-    wrapping_adds(rises[at], rises[at + 1], rises[at], rises[at + 1])
-  }
 }
 
 proof fn sums_double(sums: Row, row: Row, last_row: Row, rises: [i32], first: Int, count: Int) {
@@ -53,16 +42,6 @@ proof fn sums_double(sums: Row, row: Row, last_row: Row, rises: [i32], first: In
     sums_pairs(last_row, rises, first - block_size, count)
   require every k in 0..lanes { sums[k] == earlier(row, last_row, k - count) +% row[k] }
   claim sums_pairs(sums, rises, first, 2 * count)
-
-  prove every k in 0..lanes {
-    sums[k]
-      == wrapped(climb(rises, first + 2 * k + 2) - climb(rises, first + 2 * k + 2 - 4 * count))
-  } by {
-    spec end = first + 2 * k + 2
-    spec middle = climb(rises, end - 2 * count)
-    spec before = middle - climb(rises, end - 4 * count)
-    wrapping_adds(earlier(row, last_row, k - count), row[k], before, climb(rises, end) - middle)
-  }
 }
 
 spec fn are_wrapped_heights(
@@ -95,29 +74,10 @@ proof fn heights_wrap(
   require every k in 0..lanes { seconds[k] == heights[k] +% sixteens[k] }
   require every k in 0..lanes { firsts[k] == seconds[k] -% rises[first + 2 * k + 1] }
   claim are_wrapped_heights(firsts, seconds, rises, first, start)
-
-  prove every k in 0..lanes {
-    firsts[k] == wrapped(start + climb(rises, first + 2 * k + 1))
-      and seconds[k] == wrapped(start + climb(rises, first + 2 * k + 2))
-  } by {
-    spec at = first + 2 * k + 1
-    spec before = climb(rises, at + 1 - block_size)
-    climbs_by(rises, at)
-    wrapping_adds(heights[k], sixteens[k], start + before, climb(rises, at + 1) - before)
-    wrapping_adds(seconds[k], rises[at], start + climb(rises, at + 1), rises[at])
-  }
 }
 
-// One rise can't take a height that doesn't clip all the way round to another.
-proof fn height_is_exact(rises: [i32], at: Int, start: Int) {
-  require 0 <= at < rises.size, 0 <= start + climb(rises, at) < 1 << 31
-  require wrapped(start + climb(rises, at + 1)) >= 0
-  claim 0 <= start + climb(rises, at + 1) < 1 << 31
-
-  climbs_by(rises, at)
-  unfold wrapped(start + climb(rises, at + 1))
-}
-
+// One rise can't take a height that doesn't clip all the way round to another. So if no wrapped
+// height is negative, none has wrapped.
 proof fn heights_are_exact(firsts: Row, seconds: Row, rises: [i32], first: Int, start: Int) {
   require 0 <= first, first + block_size <= rises.size, 0 <= start + climb(rises, first) < 1 << 31
   require are_wrapped_heights(firsts, seconds, rises, first, start)
@@ -132,7 +92,5 @@ proof fn heights_are_exact(firsts: Row, seconds: Row, rises: [i32], first: Int, 
       and seconds[k] == start + climb(rises, first + 2 * k + 2)
   } by {
     prove k == 0 or seconds[k - 1] == start + climb(rises, first + 2 * k)
-    height_is_exact(rises, first + 2 * k, start)
-    height_is_exact(rises, first + 2 * k + 1, start)
   }
 }
