@@ -91,31 +91,50 @@ The first two are the session in bench/session.stet, whose whole process peaks a
 responses is 128 KB of that. The rest are from bench/main.stet.
 
 ## What's proved
-- Every response adds up to the same total. That the buffer then adds and sums them without drift is
-  only tested.
+These are proved of the tuned code that you call, for every rate, size and order of calls.
+- **The level can't drift.** Every response adds up to the same total, and what has been read and
+  what's waiting always add up to exactly the sum of the edges. A buffer settles within 32 samples
+  of its last edge. It then stays settled until the next, and every sample is that sum, clipped.
+  `is_settled` is true exactly when the sound is at that sum and will stay there.
+- **Every sample is right, settled or not.** An edge adds its response, scaled by its delta, at its
+  exact place, and changes no other sound. `read` gives the nearest sample to the running sum of
+  those, clipped, and leaves the rest of the sound and of `out` alone.
+- **The sizes of calls make no difference.** Two short stretches, reads, runs of the chip or renders
+  give the same samples as one long one, and leave the same sound to come, even if you then add edges
+  or ring again. It makes no difference whether an edge is added before a stretch ends or after.
+- The chip and the doorbell sound exactly as they would if they were run one clock at a time, with
+  each note struck on its clock. Once a doorbell isn't ringing, every sample is 0 until it's rung.
 - An edge or a stretch is refused exactly when it's in the past or would overfill the buffer, and a
   refusal changes nothing, in the buffer or the chip.
-- Two short stretches leave a buffer just as one long one does, and it makes no difference whether
-  an edge is added before a stretch ends or after. That the sizes of reads make no difference, and
-  that the same goes for the chip and the doorbell, is only tested.
-- A buffer's time is exact. Neither advancing nor reading gains or loses any part of a sample, and
-  the place that's worked out for a time is exact. That an edge's response is added at that place is
-  only tested.
-- `add_edge`, `advance`, `read`, `run` and `render` never allocate.
+- A buffer's time is exact. Neither advancing nor reading gains or loses any part of a sample.
+- Every call ends, and nothing panics except as the last section says. `add_edge`, `advance`, `read`,
+  `run` and `render` never allocate.
+
+Where the proofs stop:
+- They're about calls that return, so they say nothing once a sum has overflowed.
+- Of the table, they only know that each response has 32 taps and the same total. They'd hold for a
+  bad filter too.
+- The clock-by-clock chip shares with the real one the rule for when a voice has faded out. The
+  proofs start from a `Tone`'s registers, and not from its pitch and half-life.
+- They say nothing about speed.
 
 ## What's only tested
-- The level can't drift. What has been read and what's waiting always add up to exactly the sum of
-  the edges. A buffer settles within 32 samples of its last edge, and then every sample is that sum,
-  clipped.
 - False tones. At 44.1, 48 and 96 kHz, all of them together measure at least 80 dB below a note up to
   4 kHz, and 75 dB below one up to 20 kHz. What's left of a wave too high to sample is at least
   55 dB down. Simply sampling a 1 kHz note leaves them only 17 dB down.
-- The samples equal those of a plain version that works each one out from every edge, and those
-  of a plain 64-bit buffer at any loudness. The chip sounds the same as one that's simulated clock by
-  clock.
-- The chip's voices can't clip, its notes come on time, and its chimes end in exact silence.
+- The filter's shape, and that an edge is halfway up after 14.5 samples.
+- `Tone.of` gives the right pitch and fade, `hush` stops a voice, and a voice stops at the right
+  volume. The voices can't clip, and the chimes come to an end.
+- Work follows the edges and samples, ordinary sound takes the fast paths, and ten minutes of ringing
+  takes seconds.
+- Real loads don't overflow. The tests go up to a million edges, and to a thousand of the largest in
+  one direction.
+
+Tests also compare the buffer and the chip with separate plain versions, in case a claim says the
+wrong thing.
 
 ## What's checked at run time
 A number outside its type's range panics, as does asking `clocks_until` for more than the capacity.
-So does a sum that would overflow, which takes billions of the largest edges in one direction.
-Edges are added in batches, so that panic may come from a later `add_edge` or `read`.
+So does a sum that outgrows 64 bits, which takes billions of the largest edges in one direction.
+Edges are added in batches, so that panic may come from a later `add_edge` or `read`. It's the one
+call of `panic` that `stet add` reports.
