@@ -1,3 +1,4 @@
+import random
 import ./response { taps }
 
 // A buffer in which a sample lasts 100 clocks.
@@ -87,4 +88,40 @@ test "edges that cancel leave a buffer settled, whether or not one has left its 
   expect not late.is_settled()
   buffer.add_edge(clocks, -700)
   expect buffer.is_settled()
+}
+
+// Where a buffer's sound is. An edge with no delta isn't sound, wherever it is.
+type Filling = nothing | near_edges | far_edge | edges_throughout | near_edges_and_far_zero
+
+fn Buffer.fill(edit self, filling: Filling) {
+  near = @clocks_until(2000)
+  match filling {
+    :nothing => {}
+    :near_edges => for clocks in 0..near by 777 { @add_edge(clocks, 1) }
+    :far_edge => @add_edge(@room(), 1)
+    :edges_throughout => for clocks in 0..@room() by @room() / 100 { @add_edge(clocks, 1) }
+    :near_edges_and_far_zero => {
+      for clocks in 0..near by 777 { @add_edge(clocks, 1) }
+      @add_edge(@room(), 0)
+    }
+  }
+}
+
+// These calls take a moment. If any kind of them went through the whole buffer, they'd take tens of
+// billions of steps, and the test would run out of time.
+test "no call's work follows the capacity, wherever the sound is" (seed: u32) {
+  var rng = random.new(seed), buffer = small_buffer(capacity: 1 << 22)
+  buffer.advance(buffer.clocks_until(rng.below(1 << 22) >> rng.below(22)))
+  _ = buffer.read_up_to(buffer.ready())
+  buffer.fill(each(Filling.all))
+  for _ in 0..5000 {
+    _ = buffer.is_settled()
+    if rng.chance(0.01) {
+      buffer.add_edge(rng.below(500), rng.between(-65_535, 65_535))
+    }
+
+    expect buffer.add_edge(buffer.room() + 1, 1) fails DoesNotFit { .. }
+    count = rng.below(4)
+    expect buffer.play(count).size == count
+  }
 }
