@@ -76,6 +76,8 @@ registers: its half period in clocks, its volume up to 4095, and how much it fad
 ## Speed
 An edge takes about 4 ns and a sample 0.1 ns, if you add a frame's edges and then read its samples.
 Reading after every edge takes about 20 ns for the pair, and samples that clip take about 1 ns each.
+No call is slower for a larger buffer, except that `is_settled` has to look back past any edges at
+the far end that cancel each other exactly.
 These times are at 48 kHz, on one core of an EPYC with AVX-512. With only AVX2, the session as a whole
 takes about a tenth longer.
 

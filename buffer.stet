@@ -7,7 +7,7 @@
 import ./overflow { too_loud }
 import ./response { phases, taps, unit }
 import ./rises {
-  Delta, Edge, Rises, ends_at_total, max_batch, step, step_settles, steps, steps_settle,
+  Delta, Edge, Rises, ends_at_total, max_batch, reach_of, step, step_settles, steps, steps_settle,
   steps_start_flat,
 }
 import ./running_sum { nearest }
@@ -29,6 +29,7 @@ pub type Buffer {
   rises: Rises,
   batch: List<Edge>,
   batched: Size,            // How many edges at the start of the batch are waiting.
+  reach: Size,              // How many unread samples it takes to get past the edges in `rises`.
   pub readonly level: Int,  // The sum of every edge, which is where the sound will settle.
 } where batched <= batch.size and 1 <= batch.size <= max_batch
   claim @rises.size() == @timeline.capacity + 2 * taps
@@ -36,6 +37,10 @@ pub type Buffer {
   // No drift: what has been read and what's waiting always add up to exactly the edges' sum.
   claim @rises.height + @rises.total() + @batch[..@batched].sum(edge => edge.delta()) * unit
     == @level * unit
+  // Nothing rises past the reach, so `is_settled` needn't look there.
+  claim every samples: Size {
+    samples < @reach or @rises.height_after(samples) == @rises.height + @rises.total()
+  }
 
 // Makes a silent buffer that holds up to `capacity` unread samples. The rates are in hertz.
 pub fn Buffer.new(clock_rate: Rate, sample_rate: Rate, capacity: Capacity) -> Buffer {
@@ -48,6 +53,7 @@ pub fn Buffer.new(clock_rate: Rate, sample_rate: Rate, capacity: Capacity) -> Bu
     rises: Rises.new(capacity),
     batch: List.filled(min(2 * capacity, max_batch), Edge.new(0, 0)),
     batched: 0,
+    reach: 0,
     level: 0,
   }
 }
@@ -68,15 +74,14 @@ pub fn Buffer.clocks_until(self, samples: Size) -> Int {
 }
 
 // Whether every edge has been read out in full, so that each sample from here on is just the level.
-// It looks through the whole buffer.
+// It looks back from the farthest edge, so it's only slow if edges there cancel each other exactly.
 pub fn Buffer.is_settled(self) -> Bool {
   claim result == @is_settled_after(0)
   claim never panics
   claim terminates
 
-  proof ends_at_level(self, @rises.size())
   prove @height_after(0) == @rises.height by { steps_start_flat(@waiting()) }
-  @rises.is_flat_with(@waiting())
+  @rises.is_flat_with(@waiting(), max(@reach, reach_of(@waiting())))
 }
 
 // Records that the level jumps by delta, some clocks from now. Edges can be added in any order.
@@ -107,7 +112,7 @@ pub inline fn Buffer.add_edge(edit self, clocks: Int, delta: Delta) fails DoesNo
 
   place = @timeline.place(clocks) else fail DoesNotFit { clocks, room: @room() }
   slot = @free_slot() catch _ {
-    @rises.add(@batch)
+    @reach = max(@reach, @rises.add(@batch))
     0
   }
 
@@ -163,12 +168,13 @@ pub fn Buffer.read(edit self, edit out: [i16]) -> Size {
 
   // An edge's place is counted from the oldest unread sample, which is about to change.
   if @batched > 0 {
-    @rises.add(@batch[..@batched])
+    @reach = max(@reach, @rises.add(@batch[..@batched]))
     @batched = 0
   }
 
   @rises.read(edit out[..count])
   @timeline.drop(count)
+  @reach = max(@reach - count, 0)
 
   prove if (old self).is_settled_after(count) {
     every samples: Size { @height_after(samples) == @level * unit }
@@ -218,7 +224,7 @@ pub proof fn ends_at_level(buffer: Buffer, samples: Int) {
   claim buffer.height_after(samples) == buffer.level * unit
 
   ends_at_total(buffer.rises, samples)
-  steps_settle(buffer.rises, buffer.waiting(), samples)
+  steps_settle(buffer.waiting(), samples)
 }
 
 // Buffers only have to be compared as far as they hold sound.

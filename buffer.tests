@@ -74,11 +74,13 @@ test "a buffer is settled once the tail of its last edge has been read" {
   expect buffer.is_settled()
 }
 
-// The larger buffer is looked through in several windows, and these edges cross between two of
-// them.
+// With a pair of edges further on, the larger buffer is looked through in several windows, and the
+// nearer edges cross between two of them.
 test "edges that cancel leave a buffer settled, whether or not one has left its batch" {
   var buffer = small_buffer(capacity: each(5, 1100))
   clocks = min(50_050, buffer.room() - 1)
+  far_delta = each(0, 300)
+  for delta in [far_delta, -far_delta] { buffer.add_edge(min(100_000, buffer.room()), delta) }
   buffer.add_edge(clocks, 700)
   for _ in 0..each(0, 10) { buffer.add_edge(0, 0) }
   expect not buffer.is_settled()

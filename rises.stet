@@ -75,7 +75,8 @@ pub type Rises {
 
 pub fn Rises.new(capacity: Capacity) -> Rises {
   claim result.size() == capacity + 2 * taps and result.height == 0
-  claim result.total() == 0 and result.stays_flat([])
+  claim result.total() == 0
+  claim every samples: Size { result.height_after(samples) == 0 }
 
   Rises {
     lows: List.filled(capacity + 2 * taps, i32(0)),
@@ -86,31 +87,49 @@ pub fn Rises.new(capacity: Capacity) -> Rises {
   }
 }
 
-// Whether every rise would be 0, if these edges were added.
-pub fn Rises.is_flat_with(self, edges: [Edge]) -> Bool {
-  require edges.size <= max_batch
-  proved require @has_room_for(edges)
-  claim result == @stays_flat(edges)
+// How many unread samples it takes to get past these edges. Those with no delta don't count.
+pub inline fn reach_of(edges: [Edge]) -> Size {
+  claim are_over_by(edges, result)
 
-  if edges.is_empty() and @wide_count == 0 and @lows[@ring_size()..].all(low => low == 0) {
-    proof flat_cells(self)
-    return @lows.all(low => low == 0)
+  var farthest = -taps * phases
+  for done, edge in edges {
+    invariant -taps * phases <= farthest < 1 << place_bits
+    invariant every earlier in edges[..done] { earlier.delta() == 0 or earlier.place() <= farthest }
+
+    farthest = max(farthest, if edge.delta() == 0 { -taps * phases } else { edge.place() })
   }
 
-  proof flat_rises(self, edges)
+  reach = farthest / phases + taps
+  prove every samples: Size {
+    samples < reach or steps(edges, samples) == edges.sum(edge => edge.delta()) * unit
+  } by {
+    if samples >= reach { steps_settle(edges, samples) }
+  }
+
+  reach
+}
+
+// Whether the rises to the first few unread samples would all be 0, if these edges were added. It
+// starts from the last of them, and stops at the first that isn't.
+pub fn Rises.is_flat_with(self, edges: [Edge], samples: Size) -> Bool {
+  require edges.size <= max_batch
+  proved require @has_room_for(edges)
+  claim result == @stays_flat(edges, samples)
+
+  proof flat_rises(self, edges, samples)
 
   // The edges are summed for a window of samples at a time, so that they take little memory.
-  var window = [0; 512], start: Size = 0
-  while start < @lows.size {
-    invariant start <= @lows.size and @cancels(edges, start)
+  var window = [0; 512], end = samples
+  while end > 0 {
+    invariant end <= samples and @cancels(edges, end, samples)
 
-    count = min(window.size, @lows.size - start)
-    sum_window(edges, start, edit window[..count])
-    for at in 0..count {
-      if @rise_to(start + at) != -i128(window[at]) { return false }
+    start = max(end - window.size, 0)
+    sum_window(edges, start, edit window[..end - start])
+    for at in reverse start..end {
+      if @rise_to(at) != -i128(window[at - start]) { return false }
     }
 
-    start += count
+    end = start
   }
 
   true
@@ -134,9 +153,10 @@ fn sum_window(edges: [Edge], start: Size, edit window: [Int]) {
   }
 }
 
-// Adds each edge's response.
-pub simd fn Rises.add(edit self, edges: [Edge]) {
+// Adds each edge's response, and returns their reach, which costs least to find here.
+pub simd fn Rises.add(edit self, edges: [Edge]) -> Size {
   proved require @has_room_for(edges)
+  claim are_over_by(edges, result)
   claim every samples: Size {
     @height_after(samples) == (old self).height_after(samples) + steps(edges, samples)
   } by {
@@ -147,12 +167,14 @@ pub simd fn Rises.add(edit self, edges: [Edge]) {
   claim @total() == (old self).total() + edges.sum(edge => edge.delta()) * unit by {
     ends_at_total(self, @lows.size)
     ends_at_total(old self, @lows.size)
-    steps_settle(old self, edges, @lows.size)
+    steps_settle(edges, @lows.size)
   }
+
+  reach = reach_of(edges)
 
   // Testing the whole batch once is cheaper than testing each edge, and nearly always passes.
   if are_small(edges) {
-    if add_wrapping(edit @lows, @head, edges, 1) { return }
+    if add_wrapping(edit @lows, @head, edges, 1) { return reach }
     _ = add_wrapping(edit @lows, @head, edges, -1)
     prove every cell in 0..@lows.size { @lows[cell] == old @lows[cell] } by {
       spec total = in_cell(edges, @head, @ring_size(), cell)
@@ -172,6 +194,8 @@ pub simd fn Rises.add(edit self, edges: [Edge]) {
 
     @add_with_carries(edge.cell(@head, @ring_size()), edge.rises())
   }
+
+  reach
 }
 
 // Adds the responses to the low words, or with a sign of -1 takes them away again, which is exact
@@ -433,6 +457,13 @@ pub spec fn steps(edges: [Edge], samples: Int) -> Int {
   edges.sum(edge => step(edge.place(), edge.delta(), samples))
 }
 
+// Whether the edges' steps have all finished rising, once some samples have been read.
+spec fn are_over_by(edges: [Edge], first: Int) -> Bool {
+  every samples: Size {
+    samples < first or steps(edges, samples) == edges.sum(edge => edge.delta()) * unit
+  }
+}
+
 // What a cell holds, or 0 if there's no such cell.
 spec fn Rises.cell(self, cell: Int) -> Int {
   if 0 <= cell < @lows.size { @highs[cell] * (1 << 32) + @lows[cell] } else { 0 }
@@ -461,9 +492,9 @@ spec fn Rises.is_empty(self) -> Bool {
   every cell in 0..@lows.size { @cell(cell) == 0 }
 }
 
-// Whether the height would never change again, if these edges were added.
-pub spec fn Rises.stays_flat(self, edges: [Edge]) -> Bool {
-  every samples: Size { @height_after(samples) + steps(edges, samples) == @height }
+// Whether the height wouldn't change for some samples, if these edges were added.
+pub spec fn Rises.stays_flat(self, edges: [Edge], count: Int) -> Bool {
+  every samples in 0..count + 1 { @height_after(samples) + steps(edges, samples) == @height }
 }
 
 // How many cells there are.

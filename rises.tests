@@ -1,5 +1,7 @@
 fn Rises.add_to_first_cells(edit self, rise: i32) { @add_with_carries(0, [rise; taps]) }
 
+fn Rises.is_all_flat_with(self, edges: [Edge]) -> Bool { @is_flat_with(edges, @lows.size) }
+
 test "a cell holds any sum of rises" (terms: List<i32>) {
   var rises = Rises.new(1), total = 0
   for term in terms {
@@ -16,10 +18,10 @@ test "rises that need both words cancel exactly, wherever the ring has got to" {
   delta = each(32_767, -65_535)
   ups = List.filled(100, Edge.new(5 * phases + 77, delta))
   downs = List.filled(100, Edge.new(5 * phases + 77, -delta))
-  rises.add(ups)
-  expect rises.wide_count > 0 and not rises.is_flat_with([]) and rises.is_flat_with(downs)
-  rises.add(downs)
-  expect rises.is_flat_with([])
+  _ = rises.add(ups)
+  expect rises.wide_count > 0 and not rises.is_all_flat_with([]) and rises.is_all_flat_with(downs)
+  _ = rises.add(downs)
+  expect rises.is_all_flat_with([])
 }
 
 test "a small edge carries out of a low word that's nearly full" {
@@ -27,7 +29,7 @@ test "a small edge carries out of a low word that's nearly full" {
   start = each(-1, 1) * each((1 << 30) - 1, 1 << 30, 3 << 29, (1 << 31) - 1, 1 << 31, 1 << 32)
   delta = each(-32_769, -32_768, -1, 1, 32_767, 32_768, 65_535)
   for part in 0..4 { rises.add_to_first_cells(i32((start + part).floor_div(4))) }
-  rises.add([Edge.new(0, delta)])
+  _ = rises.add([Edge.new(0, delta)])
   for cell, step in response.at(0) { expect rises.rise(cell) == start + Int(step) * delta }
 }
 
@@ -66,10 +68,10 @@ test "rises that cancel across the ring's end are flat" {
   var rises = Rises.new(40), out = [i16(0); 50]
   rises.read(edit out)
   rises.add_to_first_cells(9)
-  expect not rises.is_flat_with([])
+  expect not rises.is_all_flat_with([])
   rises.add_with_carries(rises.ring_size(), [i32(-9); taps])
-  expect rises.is_flat_with([])
+  expect rises.is_all_flat_with([])
   rises.read(edit out)
   rises.read(edit out[..30])
-  expect out.all(sample => sample == 0) and rises.height == 0 and rises.is_flat_with([])
+  expect out.all(sample => sample == 0) and rises.height == 0 and rises.is_all_flat_with([])
 }

@@ -151,41 +151,32 @@ proof fn heights_add(after: Rises, before: Rises, edges: [Edge], samples: Int) {
   }
 }
 
-// Whether these edges would cancel the rises to the first few unread samples.
-spec fn Rises.cancels(self, edges: [Edge], count: Int) -> Bool {
-  every sample in 0..count { @ahead(sample) + in_rise(edges, sample) == 0 }
-}
-
-// With nothing in the overhang, no two cells can cancel.
-proof fn flat_cells(rises: Rises) {
-  require rises.wide_count == 0, rises.lows[rises.ring_size()..].all(low => low == 0)
-  claim rises.cancels([], rises.lows.size) == rises.lows.all(low => low == 0)
+// Whether these edges would cancel the rises to a range of unread samples.
+spec fn Rises.cancels(self, edges: [Edge], start: Int, end: Int) -> Bool {
+  every sample in start..end { @ahead(sample) + in_rise(edges, sample) == 0 }
 }
 
 proof fn height_stays(rises: Rises, edges: [Edge], samples: Int) {
-  require rises.has_room_for(edges), rises.cancels(edges, rises.lows.size), samples >= 0
+  require rises.cancels(edges, 0, samples), samples >= 0
   claim rises.height_after(samples) + steps(edges, samples) == rises.height
 
   steps_climb(edges, samples - 1)
   if samples > 0 { height_stays(rises, edges, samples - 1) }
 }
 
-proof fn flat_rises(rises: Rises, edges: [Edge]) {
-  require rises.has_room_for(edges), rises.lows.size < 1 << 56
-  claim rises.stays_flat(edges) == rises.cancels(edges, rises.lows.size)
+proof fn flat_rises(rises: Rises, edges: [Edge], count: Size) {
+  claim rises.stays_flat(edges, count) == rises.cancels(edges, 0, count)
 
-  if rises.cancels(edges, rises.lows.size) {
-    prove every samples: Size {
+  if rises.cancels(edges, 0, count) {
+    prove every samples in 0..count + 1 {
       rises.height_after(samples) + steps(edges, samples) == rises.height
     } by {
       height_stays(rises, edges, samples)
     }
   }
 
-  if rises.stays_flat(edges) {
-    prove every sample in 0..rises.lows.size {
-      rises.ahead(sample) + in_rise(edges, sample) == 0
-    } by {
+  if rises.stays_flat(edges, count) {
+    prove every sample in 0..count { rises.ahead(sample) + in_rise(edges, sample) == 0 } by {
       steps_climb(edges, sample)
     }
   }
@@ -201,12 +192,12 @@ pub proof fn step_settles(place: Int, delta: Int, samples: Int) {
   }
 }
 
-pub proof fn steps_settle(rises: Rises, edges: [Edge], samples: Int) {
-  require rises.has_room_for(edges), samples >= rises.size()
+pub proof fn steps_settle(edges: [Edge], samples: Int) {
+  require every edge in edges { edge.delta() == 0 or edge.place() / phases + taps <= samples }
   claim steps(edges, samples) == edges.sum(edge => edge.delta()) * unit
 
   if edges.last() is some(last) {
-    steps_settle(rises, edges[..edges.size - 1], samples)
+    steps_settle(edges[..edges.size - 1], samples)
     step_settles(last.place(), last.delta(), samples)
   }
 }
