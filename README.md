@@ -105,7 +105,10 @@ These are proved of the tuned code that you call, for every rate, size and order
   give the same samples as one long one, and leave the same sound to come, even if you then add edges
   or ring again. It makes no difference whether an edge is added before a stretch ends or after.
 - The chip and the doorbell sound exactly as they would if they were run one clock at a time, with
-  each note struck on its clock. Once a doorbell isn't ringing, every sample is 0 until it's rung.
+  each note struck on its clock. A voice stops exactly when it's at 0 and its next flip would leave
+  it there, and `hush` stops that voice alone, on the next clock.
+- A doorbell is ringing exactly while it has a note to strike, a voice that hasn't stopped or sound
+  that hasn't settled. After that, every sample is 0 until it's rung.
 - An edge or a stretch is refused exactly when it's in the past or would overfill the buffer, and a
   refusal changes nothing, in the buffer or the chip.
 - A buffer's time is exact. Neither advancing nor reading gains or loses any part of a sample.
@@ -116,8 +119,7 @@ Where the proofs stop:
 - They're about calls that return, so they say nothing once a sum has overflowed.
 - Of the table, they only know that each response has 32 taps and the same total. They'd hold for a
   bad filter too.
-- The clock-by-clock chip shares with the real one the rule for when a voice has faded out. The
-  proofs start from a `Tone`'s registers, and not from its pitch and half-life.
+- They start from a `Tone`'s registers, and not from its pitch and half-life.
 - They say nothing about speed.
 
 ## What's only tested
@@ -125,8 +127,7 @@ Where the proofs stop:
   4 kHz, and 75 dB below one up to 20 kHz. What's left of a wave too high to sample is at least
   55 dB down. Simply sampling a 1 kHz note leaves them only 17 dB down.
 - The filter's shape, and that an edge is halfway up after 14.5 samples.
-- `Tone.of` gives the right pitch and fade, `hush` stops a voice, and a voice stops at the right
-  volume. The voices can't clip, and the chimes come to an end.
+- `Tone.of` gives the right pitch and fade. The voices can't clip, and the chimes come to an end.
 - Work follows the edges and samples, ordinary sound takes the fast paths, and ten minutes of ringing
   takes seconds.
 - Real loads don't overflow. The tests go up to a million edges, and to a thousand of the largest in

@@ -77,10 +77,17 @@ pub fn Chip.strike(edit self, voice: VoiceNumber, tone: Tone) {
 
 // Silences a voice on the very next clock.
 pub fn Chip.hush(edit self, voice: VoiceNumber) {
+  claim not @voices[voice].after(1).is_sounding()
+  claim every other: VoiceNumber { other == voice or @voices[other] == old @voices[other] }
+
   @strike(voice, Tone { half_period: 1, volume: 0 })
 }
 
-pub fn Chip.is_sounding(self) -> Bool { @voices.any(voice => voice.is_sounding()) }
+pub fn Chip.is_sounding(self) -> Bool {
+  claim result == any number: VoiceNumber { @voices[number].is_sounding() }
+
+  @voices.any(voice => voice.is_sounding())
+}
 
 // Runs for some clocks, adds the edges to the buffer, and advances it by as much. A stretch that
 // won't fit is refused whole, and changes neither the chip nor the buffer.
@@ -126,7 +133,12 @@ pub fn Chip.run(edit self, clocks: Int, edit buffer: Buffer) fails DoesNotFit {
   buffer.advance(clocks)
 }
 
-fn Voice.is_sounding(self) -> Bool { @level != 0 or @strength >= whole }
+fn Voice.is_sounding(self) -> Bool {
+  // The clock-by-clock chip asks this too, so only this claim stops both from cutting a note short.
+  claim (not result) == (@level == 0 and @flipped().level == 0)
+
+  @level != 0 or @strength >= whole
+}
 
 fn Voice.run(edit self, clocks: Int, edit buffer: Buffer) fails DoesNotFit {
   spec time = (old buffer).time()
@@ -166,6 +178,10 @@ fn Voice.run(edit self, clocks: Int, edit buffer: Buffer) fails DoesNotFit {
 // Starts the next half of the wave, and returns how far the level jumps.
 fn Voice.flip(edit self) -> Delta {
   claim self == (old self).flipped() and result == @level - old @level
+
+  // A voice never gets louder, and one that's damped can't get stuck at some strength.
+  claim @strength <= old @strength
+  claim if @damping > 0 and old @strength > 0 { @strength < old @strength }
 
   before = @level
   volume = @strength >> fraction_bits

@@ -28,7 +28,12 @@ pub fn Player.start(edit self, notes: [Note]) {
   @countdown = 0
 }
 
-pub fn Player.is_playing(self) -> Bool { @has_notes() or @chip.is_sounding() }
+pub fn Player.is_playing(self) -> Bool {
+  // A tune is over once its last note has been struck and the chip has stopped, and no sooner.
+  claim (not result) == (@next_note == @notes.size and not @chip.is_sounding())
+
+  @has_notes() or @chip.is_sounding()
+}
 
 // Runs the chip, and strikes each note on its clock.
 pub fn Player.play(edit self, clocks: Size, edit buffer: Buffer) {
@@ -88,7 +93,12 @@ pub fn Player.play(edit self, clocks: Size, edit buffer: Buffer) {
   )
 }
 
-fn Player.has_notes(self) -> Bool { @next_note < @notes.size }
+fn Player.has_notes(self) -> Bool {
+  // The clock-by-clock player asks this too, so only this claim stops both from dropping a note.
+  claim result == not @notes[@next_note..].is_empty()
+
+  @next_note < @notes.size
+}
 
 // Runs the chip, no further than the next note.
 fn Player.wait(edit self, clocks: Size, edit buffer: Buffer) {
