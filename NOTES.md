@@ -24,7 +24,8 @@
   time exact in 64 bits. It reserves 8 bytes a sample, and up to 16 KB for edges that are waiting to
   be added. Half of those 8 are only written for a leap of more than a sample's whole range.
 - A clock may be slower than the sample rate. The buffer then has to hold the samples of one clock,
-  or it never has room to advance.
+  or it runs out of room to advance for good. It also needs that much capacity to spare beyond what
+  you ask of `clocks_until`, or `advance` may refuse the answer.
 - A struck voice starts high on the next clock, and stops once its volume has faded below 1.
 - Ringing again drops the rest of the last tune. Voices that are sounding go on until they fade or
   are struck.

@@ -60,7 +60,7 @@ fn main() {
 | `read(edit out)` | Takes as many ready samples as fit, and returns how many |
 | `ready()` | How many samples can be read |
 | `room()` | The most clocks that `add_edge` and `advance` accept. Past it, or before 0, they fail with `DoesNotFit` |
-| `clocks_until(samples)` | How far to advance for that many to be ready, up to the capacity |
+| `clocks_until(samples)` | How far to advance for that many to be ready, up to the capacity. It's within `room()` unless the clock is slower than the samples |
 | `level`, `is_settled()` | The sum of all edges, and whether they have all been read out |
 
 The filter is flat to a third of the sample rate, and stops at half of it. An edge is spread over 32
@@ -110,7 +110,8 @@ These are proved of the tuned code that you call, for every rate, size and order
 - A doorbell is ringing exactly while it has a note to strike, a voice that hasn't stopped or sound
   that hasn't settled. After that, every sample is 0 until it's rung.
 - An edge or a stretch is refused exactly when it's in the past or would overfill the buffer, and a
-  refusal changes nothing, in the buffer or the chip.
+  refusal changes nothing, in the buffer or the chip. A buffer that holds the samples of one clock
+  always has room to advance once it has been read.
 - A buffer's time is exact. Neither advancing nor reading gains or loses any part of a sample.
 - Every call ends, and nothing panics except as the last section says. `add_edge`, `advance`, `read`,
   `run` and `render` never allocate.

@@ -59,16 +59,31 @@ pub fn Buffer.new(clock_rate: Rate, sample_rate: Rate, capacity: Capacity) -> Bu
 }
 
 // How many samples can be read.
-pub fn Buffer.ready(self) -> Size { @timeline.ready() }
+pub fn Buffer.ready(self) -> Size {
+  claim result == @timeline.ready_after(0)
+
+  @timeline.ready()
+}
 
 // The most clocks that `add_edge` and `advance` will accept. Reading makes more room.
-pub fn Buffer.room(self) -> Int { @timeline.room() }
+pub fn Buffer.room(self) -> Int {
+  claim @timeline.fits(result) and not @timeline.fits(result + 1)
+
+  // A buffer that holds the samples of one clock can't get stuck.
+  claim if @ready() == 0 and @timeline.sample_rate <= @timeline.capacity * @timeline.clock_rate {
+    result >= 1
+  }
+
+  @timeline.room()
+}
 
 // The fewest clocks to advance by for this many samples to be ready, up to the buffer's capacity.
+// If a clock makes several samples, those of the last one may not all fit.
 pub fn Buffer.clocks_until(self, samples: Size) -> Int {
   require samples <= @timeline.capacity
   claim result >= 0 and @timeline.ready_after(result) >= samples
   claim result == 0 or @timeline.ready_after(result - 1) < samples
+  claim if @timeline.sample_rate <= @timeline.clock_rate { result <= @room() }
 
   @timeline.clocks_until(samples)
 }

@@ -127,3 +127,10 @@ test "no call's work follows the capacity, wherever the sound is" (seed: u32) {
     expect buffer.play(count).size == count
   }
 }
+
+// Three clocks make 8 samples, and four make 11.
+test "with a slow clock, filling a buffer can take more clocks than fit" {
+  var buffer = Buffer.new(8000, 22_050, capacity: 10)
+  expect buffer.advance(buffer.clocks_until(10)) fails DoesNotFit { clocks: 4, room: 3 }
+  expect buffer.play(8).size == 8
+}

@@ -12,8 +12,8 @@ import ./rises { Delta }
 import ./sound { follows_on }
 
 // Two short stretches leave the buffer exactly as one long one does.
-pub fn stretches_join(start: Buffer, first: Size, second: Size) -> ProofOnly<Bool> {
-  require first + second <= start.room()
+pub fn stretches_join(start: Buffer, first: Int, second: Int) -> ProofOnly<Bool> {
+  require first >= 0 and 0 <= second <= start.room() - first
   claim succeeds and result
 
   var apart = copy start, together = copy start
@@ -26,11 +26,11 @@ pub fn stretches_join(start: Buffer, first: Size, second: Size) -> ProofOnly<Boo
 // It makes no difference whether an edge is added before a stretch ends or after.
 pub fn edge_crosses_stretch(
   start: Buffer,
-  stretch: Size,
-  clocks: Size,
+  stretch: Int,
+  clocks: Int,
   delta: Delta,
 ) -> ProofOnly<Bool> {
-  require stretch + clocks <= start.room()
+  require stretch >= 0 and 0 <= clocks <= start.room() - stretch
   claim succeeds and result
 
   var before = copy start, after = copy start
@@ -62,13 +62,13 @@ pub fn reads_join(start: Buffer, first: Size, second: Size) -> ProofOnly<Bool> {
 pub fn alike_stay_alike(
   one: Buffer,
   other: Buffer,
-  clocks: Size,
+  clocks: Int,
   delta: Delta,
-  stretch: Size,
+  stretch: Int,
   count: Size,
 ) -> ProofOnly<Bool> {
   proved require one.sounds_like(other)
-  require clocks <= one.room() and stretch <= one.room()
+  require 0 <= clocks <= one.room() and 0 <= stretch <= one.room()
   claim succeeds and result
 
   var a = copy one, b = copy other
@@ -89,14 +89,14 @@ pub fn alike_stay_alike(
 // which here is the last of some that come in any order.
 pub fn edges_settle(
   start: Buffer,
-  edges: [(Size, Delta)],
-  last: Size,
-  stretch: Size,
+  edges: [(Int, Delta)],
+  last: Int,
+  stretch: Int,
   edit out: [i16],
 ) -> ProofOnly<Bool> {
   proved require start.is_settled_after(0)
-  require last <= start.room() and stretch <= start.room()
-  require edges.all(edge => edge.0 <= last)
+  require 0 <= last <= start.room() and 0 <= stretch <= start.room()
+  require edges.all(edge => 0 <= edge.0 <= last)
   claim succeeds and result
 
   spec settled = start.time().ready_after(last) + taps
@@ -119,8 +119,8 @@ pub fn edges_settle(
 }
 
 // Two short runs of the chip leave it, and the sound, as one long one does.
-pub fn runs_join(chip: Chip, buffer: Buffer, first: Size, second: Size) -> ProofOnly<Bool> {
-  require first + second <= buffer.room()
+pub fn runs_join(chip: Chip, buffer: Buffer, first: Int, second: Int) -> ProofOnly<Bool> {
+  require first >= 0 and 0 <= second <= buffer.room() - first
   claim succeeds and result
 
   var chip_apart = copy chip, apart = copy buffer

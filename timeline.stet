@@ -74,7 +74,7 @@ pub fn Timeline.new(clock_rate: Rate, sample_rate: Rate, capacity: Capacity) -> 
 
 // How many samples lie wholly in the past.
 pub fn Timeline.ready(self) -> Size {
-  claim result <= @capacity
+  claim result == @ready_after(0) and result <= @capacity
 
   @now / @clock_rate
 }
