@@ -5,8 +5,8 @@
 // those a stride apart don't overlap.
 
 // Each pass takes the items that are a stride apart, and starts one item later than the last pass.
-pub type Apart<T: Plain> { items: [T], stride: Size, first: Size, at: Size }
-  where stride >= 1 and first < stride
+pub type Apart<T: Plain> { items: [T], stride: Size, first: Size, at: Int }
+  where stride >= 1 and first < stride and at >= 0
 
 pub inline fn Apart.new(items: [T]) -> Apart<T> {
   claim is_permutation(result.remaining(), items)
