@@ -132,7 +132,7 @@ Where the proofs stop:
 - Work follows the edges and samples, ordinary sound takes the fast paths, and ten minutes of ringing
   takes seconds.
 - Real loads don't overflow. The tests go up to a million edges, and to a thousand of the largest in
-  one direction.
+  one direction. The panic for an overflow is tested from sums that start near the limit.
 
 Tests also compare the buffer and the chip with separate plain versions, in case a claim says the
 wrong thing.

@@ -1,3 +1,7 @@
+import runtime
+import sim
+import tasks
+
 fn Rises.add_to_first_cells(edit self, rise: i32) { @add_with_carries(0, [rise; taps]) }
 
 fn Rises.is_all_flat_with(self, edges: [Edge]) -> Bool { @is_flat_with(edges, @lows.size) }
@@ -74,4 +78,36 @@ test "rises that cancel across the ring's end are flat" {
   rises.read(edit out)
   rises.read(edit out[..30])
   expect out.all(sample => sample == 0) and rises.height == 0 and rises.is_all_flat_with([])
+}
+
+// Getting here by edges would take billions of them, so each of these starts a step from the limit.
+type Overflow = narrow_height | wide_height | carry | fold
+
+fn overflow(kind: Overflow, sign: Int) {
+  var rises = Rises.new(40), out = [i16(0); 1]
+  largest_high = if sign > 0 { i32.max_value() } else { i32.min_value() }
+  rises.add_to_first_cells(i32(sign << 30))
+  match kind {
+    :narrow_height | :wide_height => {
+      rises.height = sign * (Int.max_value() - 1000)
+      rises.set_high(9, i32(Int(kind is :wide_height)))
+      rises.read(edit out)
+    }
+    :carry => {
+      rises.set_high(0, largest_high)
+      rises.add_to_first_cells(i32(sign * 2_000_000_000))
+    }
+    :fold => {
+      rises.set_high(0, largest_high)
+      rises.set_high(rises.ring_size(), i32(sign))
+      rises.fold_overhang()
+    }
+  }
+}
+
+test "a sum that outgrows 64 bits panics, and doesn't wrap" {
+  (kind, sign) = (each(Overflow.all), each(-1, 1))
+  sim.allow_panics(1)
+  expect tasks.isolated(() => overflow(kind, sign)) fails tasks.StopReport { .. }
+  expect runtime.last_stop()?.message == "the sum of the edges is too large for 64 bits"
 }
