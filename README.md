@@ -124,9 +124,13 @@ Where the proofs stop:
 - They say nothing about speed.
 
 ## What's only tested
-- False tones. At 44.1, 48 and 96 kHz, all of them together measure at least 80 dB below a note up to
-  4 kHz, and 75 dB below one up to 20 kHz. What's left of a wave too high to sample is at least
-  55 dB down. Simply sampling a 1 kHz note leaves them only 17 dB down.
+- False tones. At sample rates from 44.1 kHz up, with clocks from 1 to 8 MHz, all of them together
+  measure at least 80 dB below a loud note up to 4 kHz, and 75 dB below one up to 20 kHz. Simply
+  sampling a 1 kHz note leaves them only 17 dB down. Below the chip's full volume, rounding to
+  16 bits leaves more than that, as it would of any quiet sound.
+- Above 20 kHz, that limit rises by 6 dB an octave, so it's best to mute a megahertz wave. Those of
+  the doorbell's chip leave something at least 55 dB down at 44.1, 48 and 96 kHz, but only 40 dB down
+  at an unlucky rate.
 - The filter's shape, and that an edge is halfway up after 14.5 samples.
 - `Tone.of` gives the right pitch and fade. The voices can't clip, and the chimes come to an end.
 - Work follows the edges and samples, ordinary sound takes the fast paths, and ten minutes of ringing

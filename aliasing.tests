@@ -2,20 +2,29 @@
 // sample rate, so these tests take those away and measure all that's left.
 
 import math { tau }
+import random
 import ./buffer { Buffer }
+import ./chip { max_volume }
+import ./response { phases }
 
-const clock_rate = 3_579_545
-const amplitude = 20_000
+data Wave {
+  half_period: Int,
+  sample_rate: Int,
+  clock_rate: Int = 3_579_545,
+  amplitude: Int = 20_000,
+}
+
+fn Wave.hertz(self) -> F64 { F64(@clock_rate) / F64(2 * @half_period) }
+
 const length = 4096
 const settling = 64
 
-fn band_limited(half_period: Int, sample_rate: Int) -> List<F64> {
-  var buffer = Buffer.new(clock_rate, sample_rate, settling + length), level = 0
+fn Wave.band_limited(self) -> List<F64> {
+  var buffer = Buffer.new(@clock_rate, @sample_rate, settling + length)
   clocks = buffer.clocks_until(settling + length)
-  for edge in 0..clocks / half_period + 1 {
-    target = if edge % 2 == 0 { amplitude } else { -amplitude }
-    buffer.add_edge(edge * half_period, target - level)
-    level = target
+  for edge in 0..clocks / @half_period + 1 {
+    target = if edge % 2 == 0 { @amplitude } else { -@amplitude }
+    buffer.add_edge(edge * @half_period, target - buffer.level)
   }
 
   var samples = List.filled(settling + length, i16(0))
@@ -24,9 +33,10 @@ fn band_limited(half_period: Int, sample_rate: Int) -> List<F64> {
   samples[settling..].map(sample => F64(sample))
 }
 
-fn simply_sampled(half_period: Int, sample_rate: Int) -> List<F64> {
+fn Wave.simply_sampled(self) -> List<F64> {
   List.filled_by(length, at => {
-    F64(if at * clock_rate / sample_rate / half_period % 2 == 0 { amplitude } else { -amplitude })
+    is_high = at * @clock_rate / @sample_rate / @half_period % 2 == 0
+    F64(if is_high { @amplitude } else { -@amplitude })
   })
 }
 
@@ -50,45 +60,71 @@ fn remove_tone(edit samples: [F64], angle: F64) -> F64 {
   (cosine * cosine + sine * sine).sqrt()
 }
 
-fn fundamental(half_period: Int, sample_rate: Int) -> F64 {
-  tau * F64(clock_rate) / F64(2 * half_period * sample_rate)
-}
+fn Wave.fundamental(self) -> F64 { tau * @hertz() / F64(@sample_rate) }
 
 // The power of all the false tones together, in decibels relative to the square wave's own.
-fn false_tones(take samples: List<F64>, half_period: Int, sample_rate: Int) -> F64 {
-  for harmonic in 1..=half_period * sample_rate / clock_rate by 2 {
-    _ = remove_tone(edit samples, F64(harmonic) * fundamental(half_period, sample_rate))
+fn Wave.false_tones(self, take samples: List<F64>) -> F64 {
+  for harmonic in 1..=@half_period * @sample_rate / @clock_rate by 2 {
+    _ = remove_tone(edit samples, F64(harmonic) * @fundamental())
   }
 
-  10.0 * (math.dot(samples, samples) / F64(length * amplitude * amplitude)).log10()
+  10.0 * (math.dot(samples, samples) / F64(length * @amplitude * @amplitude)).log10()
 }
 
-fn leftovers(half_period: Int, sample_rate: Int) -> F64 {
-  false_tones(band_limited(half_period, sample_rate), half_period, sample_rate)
+fn Wave.leftovers(self) -> F64 { @false_tones(@band_limited()) }
+
+// The most that README.md allows, at any rates.
+fn Wave.limit(self) -> F64 {
+  if @hertz() <= 4000.0 { -80.0 } else { -75.0 + 20.0 * max(@hertz() / 20_000.0, 1.0).log10() }
 }
+
+const usual_rates = [44_100, 48_000, 96_000]
 
 test "simply sampling a 1 kHz note gives loud false tones, which this measurement finds" {
-  expect false_tones(simply_sampled(1709, 48_000), 1709, 48_000) > -20.0
+  wave = Wave { half_period: 1709, sample_rate: 48_000 }
+  expect wave.false_tones(wave.simply_sampled()) > -20.0
 }
 
 test "from 110 Hz to the top of a piano, all false tones together are 80 dB down" {
-  expect leftovers(each(16_271, 4068, 1709, 853, 428), each(44_100, 48_000, 96_000)) < -80.0
+  half_period = each(16_271, 4068, 1709, 853, 428)
+  wave = Wave { half_period, sample_rate: each(usual_rates), amplitude: each(20_000, max_volume) }
+  expect wave.leftovers() < -80.0
 }
 
 test "from there to 20 kHz they're 75 dB down" {
-  expect leftovers(each(301, 211, 149, 113, 90), each(44_100, 48_000, 96_000)) < -75.0
+  half_period = each(301, 211, 149, 113, 107, 92, 90)
+  wave = Wave { half_period, sample_rate: each(usual_rates), amplitude: each(20_000, max_volume) }
+  expect wave.leftovers() < -75.0
 }
 
 // The half periods are a loop, since each run of a test spends a while on the tested claims.
-test "a wave that's too high to be sampled at all leaves something 55 dB down" {
+test "at the usual rates, each of the chip's waves above 20 kHz leaves something 55 dB down" {
   set_time_limit(120s)
-  sample_rate = each(44_100, 48_000, 96_000)
-  for half_period in 1..=37 { expect leftovers(half_period, sample_rate) < -55.0 }
+  sample_rate = each(usual_rates)
+  for half_period in 1..=89 { expect Wave { half_period, sample_rate }.leftovers() < -55.0 }
+}
+
+// The errors of picking a phase add up to one tone if a period is nearly a whole number of phases.
+test "false tones keep to their limit at any rates, even those that suit a wave worst" (seed: u32) {
+  var rng = random.new(seed)
+  clock_rate = rng.between(1_000_000, 8_000_000)
+  half_period = 1 + (rng.below(clock_rate / 2000) >> rng.below(12))
+  any_rate = 44_100 + (rng.below(150_000) >> rng.below(8))
+  phases_in_period = (2 * half_period * any_rate * phases).ceil_div(clock_rate)
+  worst_rate = (phases_in_period * clock_rate).ceil_div(2 * half_period * phases)
+  wave = Wave { half_period, sample_rate: each(any_rate, worst_rate), clock_rate }
+  expect wave.leftovers() < wave.limit()
+}
+
+// These are the figures in the first question in NOTES.md.
+test "at an unlucky rate, the highest wave leaves more than at the usual ones" {
+  expect Wave { half_period: 1, sample_rate: 44_133 }.leftovers() < -40.0
+  expect Wave { half_period: 1, sample_rate: 48_000, clock_rate: 1 << 22 }.leftovers() < -51.0
 }
 
 test "the note itself comes through at its own pitch and at full strength" {
-  half_period = each(4068, 853, 149)
-  var samples = band_limited(half_period, 48_000)
-  strength = remove_tone(edit samples, fundamental(half_period, 48_000))
-  expect (strength / (4.0 / math.pi * F64(amplitude)) - 1.0).abs() < 0.001
+  wave = Wave { half_period: each(4068, 853, 149), sample_rate: 48_000 }
+  var samples = wave.band_limited()
+  strength = remove_tone(edit samples, wave.fundamental())
+  expect (strength / (4.0 / math.pi * F64(wave.amplitude)) - 1.0).abs() < 0.001
 }
