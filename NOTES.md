@@ -9,6 +9,11 @@
   something 51 dB down at 48 kHz. The cause is moving each edge to one of 4096 places, and a table four
   times the size mostly moves the unlucky rates. Doing much better would take blending two responses
   for each edge, where SPEC.md says to pick one.
+- Should ringing again stop a tone that doesn't fade? Today it goes on, and the note that would have
+  ended it is dropped. Unless the new tune strikes that voice, it drones for ever, and
+  `while bell.is_ringing()` never ends. The three chimes all fade, so only a caller's own tune can do
+  this. The alternative is for `ring` to hush such voices, which would stop a caller from holding
+  one tone under several tunes.
 
 ## Rules that must always hold
 1. I hear no false tones, however high an audible note I play. For higher waves, see above.
@@ -33,3 +38,8 @@
 - Ringing again drops the rest of the last tune. Voices that are sounding go on until they fade or
   are struck.
 - A note's wait is rounded down to a whole clock.
+- A pitch is rounded to a half period of whole clocks, which is about 0.1% out at 4 kHz and 0.6% at
+  20 kHz, at worst. A half-life is rounded down to a step of damping, so at 4 kHz a minute becomes 58 s, and
+  the longest is 24 minutes.
+- A chip isn't tied to a buffer. One with another clock rate shifts its pitch and speed, and moving it
+  to a new buffer while it's sounding leaves a steady offset there.

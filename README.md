@@ -26,7 +26,8 @@ fn main() {
 ```
 For a tune of your own, pass `ring` a list of `Note { voice, tone, wait_ms }`, where a tone comes
 from `Tone.of(hertz, volume, half_life)`. A tone with no half-life holds until its voice is struck
-again, so end it with a note of volume 0.
+again, so end it with a note of volume 0. Ringing again drops the rest of a tune, that note included,
+so if one may be cut short, start the next with a note of volume 0 for each voice that holds.
 
 ## Use the buffer in your emulator
 ```stet
@@ -132,7 +133,8 @@ Where the proofs stop:
   the doorbell's chip leave something at least 55 dB down at 44.1, 48 and 96 kHz, but only 40 dB down
   at an unlucky rate.
 - The filter's shape, and that an edge is halfway up after 14.5 samples.
-- `Tone.of` gives the right pitch and fade. The voices can't clip, and the chimes come to an end.
+- `Tone.of` gives the right pitch and fade. The voices can't clip, and a tune of fading notes comes
+  to an end.
 - Work follows the edges and samples, ordinary sound takes the fast paths, and ten minutes of ringing
   takes seconds.
 - Real loads don't overflow. The tests go up to a million edges, and to a thousand of the largest in

@@ -36,6 +36,8 @@ pub data Tone {
 
 // The nearest tone to a pitch, which falls to half its volume in each half-life, or holds steady if
 // it has none. Returns none if the chip can't count that pitch, or the half-life isn't positive.
+// Damping comes in whole steps, so a half-life of minutes comes out short, the more so the higher
+// the pitch.
 pub fn Tone.of(hertz: F64, volume: Volume, half_life: Duration? = none) -> Tone? {
   half_period = try HalfPeriod.of(try (F64(clock_rate) / (2.0 * hertz)).round().to_int())
   life = half_life else return Tone { half_period, volume }

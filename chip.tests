@@ -24,6 +24,21 @@ test "even the slowest fade is a fade" {
   expect Tone.of(20_000.0, 100, half_life: 1000h)?.damping == 1
 }
 
+// The pitches run from 1 Hz to 1 MHz, and the half-lives from a millisecond to over an hour.
+test "any pitch and half-life get the nearest half period and the least damping that will do" (
+  seed: u32,
+) {
+  var rng = random.new(seed)
+  hertz = F64(10.0).pow(6.0 * rng.float())
+  life_ms = 1 + (rng.below(1 << 22) >> rng.below(22))
+  tone = Tone.of(hertz, 100, Duration.from_ms(life_ms)) else panic("it's in range")
+  expect (F64(tone.half_period) - F64(clock_rate) / hertz / 2.0).abs() <= 0.5 and tone.volume == 100
+
+  flips = F64(life_ms * clock_rate) / F64(1000 * tone.half_period)
+  expect (F64(whole - tone.damping) / F64(whole)).pow(flips) <= 0.5
+  expect (F64(whole - tone.damping + 1) / F64(whole)).pow(flips) > 0.5
+}
+
 test "a 440 Hz note rises 440 times in a second" {
   var chip = Chip.new(), buffer = new_buffer()
   chip.strike(each(0..voice_count), Tone.of(440.0, 1000) else panic("it's in range"))

@@ -57,7 +57,8 @@ pub fn Doorbell.new(sample_rate: Rate) -> Doorbell {
   Doorbell { player: Player.new(), buffer: Buffer.new(clock_rate, sample_rate, buffer_capacity) }
 }
 
-// Starts a tune, in place of what's left of the last one. Voices that are ringing go on fading.
+// Starts a tune, in place of what's left of the last one. Voices that are ringing go on as they
+// were, so one that doesn't fade holds until a later tune strikes it.
 pub fn Doorbell.ring(edit self, notes: [Note]) {
   claim @player == (old @player).started(notes) and identical(@buffer, old @buffer)
 

@@ -26,6 +26,26 @@ test "each chime is loud, and ends in exact silence within ten seconds" {
   expect bell.samples(100).all(sample => sample == 0)
 }
 
+test "any tune of fading notes ends in exact silence, even if it cuts another short" (seed: u32) {
+  var rng = random.new(seed), bell = Doorbell.new(8000)
+  for _ in 0..2 {
+    var notes = List<Note>()
+    for _ in 0..rng.below(50) {
+      half_life = Duration.from_ms(rng.between(1, 20))
+      tone = Tone.of(F64(rng.between(100, 8000)), rng.between(0, max_volume), half_life)
+        else panic("it's in range")
+      notes.push(Note { voice: rng.below(4), tone, wait_ms: u32(rng.below(10)) })
+    }
+
+    _ = bell.samples(rng.below(2000))
+    bell.ring(notes)
+  }
+
+  // The waits come to under 450 ms, and the loudest note takes 12 half-lives to fade.
+  _ = bell.samples(6000)
+  expect not bell.is_ringing() and bell.samples(100).all(sample => sample == 0)
+}
+
 // A wave this slow holds its first level for the whole test. It's halfway there after 14.5 samples.
 test "each note is struck on time, and those with no wait make a chord" {
   var bell = Doorbell.new(10_000)
