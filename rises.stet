@@ -92,10 +92,7 @@ pub inline fn reach_of(edges: [Edge]) -> Size {
   claim are_over_by(edges, result)
 
   var farthest = -taps * phases
-  for done, edge in edges {
-    invariant -taps * phases <= farthest < 1 << place_bits
-    invariant every earlier in edges[..done] { earlier.delta() == 0 or earlier.place() <= farthest }
-
+  for edge in edges {
     farthest = max(farthest, if edge.delta() == 0 { -taps * phases } else { edge.place() })
   }
 
@@ -176,6 +173,8 @@ pub simd fn Rises.add(edit self, edges: [Edge]) -> Size {
   if are_small(edges) {
     if add_wrapping(edit @lows, @head, edges, 1) { return reach }
     _ = add_wrapping(edit @lows, @head, edges, -1)
+
+    // Taking the responses away restores every word, even one that wrapped in between.
     prove every cell in 0..@lows.size { @lows[cell] == old @lows[cell] } by {
       spec total = in_cell(edges, @head, @ring_size(), cell)
       wraps_once(old @lows[cell] + total, -total)
@@ -183,6 +182,8 @@ pub simd fn Rises.add(edit self, edges: [Edge]) -> Size {
   }
 
   order = Apart.new(edges)
+
+  // The edges add up to the same in any order.
   proof any_order(order.remaining(), edges, @head, @ring_size())
   for edge in order {
     invariant @has_shape_of(old self) and @height == old @height

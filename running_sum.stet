@@ -102,9 +102,7 @@ inline fn drain_unclipped(edit rises: [i32], edit height: Int, edit out: [i16]) 
     proof heights_wrap(firsts, seconds, heights, sixteens, all, done, start)
     proof heights_are_exact(firsts, seconds, all, done, start)
     samples = to_samples(firsts, seconds)
-    prove every k in 0..block_size { samples[k] == nearest(height + climb(all, done + k + 1)) } by {
-      prove samples[2 * (k / 2)] == nearest(firsts[k / 2] - lift)
-    }
+    prove every k in 0..block_size { samples[k] == nearest(height + climb(all, done + k + 1)) }
 
     for k in 0..block_size { rises[done + k] = 0 }
     for k in 0..block_size { out[done + k] = samples[k] }

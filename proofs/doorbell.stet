@@ -49,7 +49,6 @@ proof fn ready_sample(bell: Doorbell, start: Doorbell, clocks: Int, filled: Int,
   runs_on(start.player, fewest, clocks - fewest)
   rest = start.player.after(fewest).jumps(clocks - fewest)
   past_is_fixed(start.player.jumps(fewest), rest, start.buffer.time(), samples)
-  follows_anywhere(bell.buffer, start.buffer, start.player.jumps(clocks), filled, at + 1)
 }
 
 // An empty buffer has room for a clock at any sample rate, and what's needed is never too much.
