@@ -39,7 +39,7 @@
   are struck.
 - A note's wait is rounded down to a whole clock.
 - A pitch is rounded to a half period of whole clocks, which is about 0.1% out at 4 kHz and 0.6% at
-  20 kHz, at worst. A half-life is rounded down to a step of damping, so at 4 kHz a minute becomes 58 s, and
-  the longest is 24 minutes.
+  20 kHz, at worst. A half-life is rounded down to a step of damping, so at 4 kHz a minute becomes
+  58 s, and the longest is 24 minutes.
 - A chip isn't tied to a buffer. One with another clock rate shifts its pitch and speed, and moving it
   to a new buffer while it's sounding leaves a steady offset there.

@@ -77,10 +77,11 @@ registers: its half period in clocks, its volume up to 4095, and how much it fad
 ## Speed
 An edge takes about 4 ns and a sample 0.1 ns, if you add a frame's edges and then read its samples.
 Reading after every edge takes about 20 ns for the pair, and samples that clip take about 1 ns each.
-No call is slower for a larger buffer, except that `is_settled` has to look back past any edges at
-the far end that cancel each other exactly.
 These times are at 48 kHz, on one core of an EPYC with AVX-512. With only AVX2, the session as a whole
 takes about a tenth longer.
+
+Once a buffer is made, no call's work follows its capacity. But `is_settled` has to look back past
+any edges at the far end that cancel each other exactly.
 
 | Sound | Time |
 |-|-:|
@@ -127,8 +128,8 @@ Where the proofs stop:
 ## What's only tested
 - False tones. At sample rates from 44.1 kHz up, with clocks from 1 to 8 MHz, all of them together
   measure at least 80 dB below a loud note up to 4 kHz, and 75 dB below one up to 20 kHz. Simply
-  sampling a 1 kHz note leaves them only 17 dB down. Below the chip's full volume, rounding to
-  16 bits leaves more than that, as it would of any quiet sound.
+  sampling a 1 kHz note leaves them only 17 dB down. A voice at full volume just meets those
+  limits at 44.1, 48 and 96 kHz. A quieter one may not, because of the rounding to 16 bits.
 - Above 20 kHz, that limit rises by 6 dB an octave, so it's best to mute a megahertz wave. Those of
   the doorbell's chip leave something at least 55 dB down at 44.1, 48 and 96 kHz, but only 40 dB down
   at an unlucky rate.
