@@ -65,6 +65,42 @@ test "ringing again drops the rest of the tune, and leaves the other voices ring
   expect bell.samples(1000)[50..].all(sample => sample == 1020)
 }
 
+test "ringing again stops a held tone, though it drops the note that would have ended it" {
+  held = Note { voice: 3, tone: Tone { half_period: 4068, volume: 3000 }, wait_ms: 500 }
+  var bell = Doorbell.new(48_000)
+  bell.ring([held, beep(0, 0, voice: 3)])
+  _ = bell.samples(4800)
+  bell.ring(Chime.trill.notes())
+  _ = bell.samples(144_000)
+  expect not bell.is_ringing() and bell.samples(1000).all(sample => sample == 0)
+}
+
+test "ringing with no notes stops a held tone on the next clock" {
+  var bell = Doorbell.new(10_000)
+  bell.ring([beep(1000, 0)])
+  _ = bell.samples(100)
+  bell.ring([])
+  expect bell.samples(32)[14..17] == [867, 135, -70]
+  expect not bell.is_ringing()
+}
+
+test "a held tone has no gap if the new tune begins by striking it again" {
+  var bell = Doorbell.new(10_000)
+  bell.ring([beep(1000, 0)])
+  _ = bell.samples(100)
+  bell.ring([beep(1000, 0)])
+  expect bell.samples(1000).all(sample => sample == 1000)
+}
+
+test "ringing with no notes leaves fading voices as they were" {
+  var bell = Doorbell.new(48_000)
+  bell.ring(Chime.ding_dong.notes())
+  _ = bell.samples(33_600)
+  var undisturbed = copy bell
+  bell.ring([])
+  expect bell.is_ringing() and bell.samples(240_000) == undisturbed.samples(240_000)
+}
+
 test "a doorbell is still ringing while the tail of a sudden stop is unread" {
   var bell = Doorbell.new(10_000)
   bell.ring([beep(4000, 10), beep(0, 0)])
