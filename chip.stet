@@ -247,6 +247,11 @@ internal spec fn Chip.level(self) -> Int {
   @voices[0].level + @voices[1].level + @voices[2].level + @voices[3].level
 }
 
+// Whether a voice will sound until it's struck or hushed, however long that is.
+spec fn Voice.holds(self) -> Bool { @damping == 0 and @strength >= whole }
+
+internal spec fn Chip.holds(self, number: VoiceNumber) -> Bool { @voices[number].holds() }
+
 // How far the level jumps on each of the next clocks.
 internal spec fn Chip.jumps(self, clocks: Int) -> [Int] {
   claim result.size == max(clocks, 0) and result.sum() == @after(clocks).level() - @level()

@@ -14,12 +14,13 @@ import ./buffer
 import ./chimes
 import ./chip
 import ./overflow { too_loud }
-import ./player { Player, runs_on, stays_silent }
+import ./player { Player, ends_on_any_player, runs_on, stays_silent }
+import ./response { taps }
 import ./rises
 import ./running_sum { nearest }
 import ./sound {
-  followers_are_alike, follows, follows_anywhere, follows_on, past_is_fixed, silence, sound,
-  sounds_join,
+  followers_are_alike, follows, follows_anywhere, follows_on, past_is_fixed, silence,
+  silence_adds_nothing, sound, sound_settles, sounds_join,
 }
 import ./timeline { later_place }
 
@@ -60,7 +61,7 @@ pub fn Doorbell.new(sample_rate: Rate) -> Doorbell {
 // Starts a tune, in place of what's left of the last one. Voices that are ringing go on as they
 // were, so one that doesn't fade holds until a later tune strikes it.
 pub fn Doorbell.ring(edit self, notes: [Note]) {
-  claim @player == (old @player).started(notes) and identical(@buffer, old @buffer)
+  claim identical(self, (old self).rung(notes))
 
   @player.start(notes)
 }
@@ -121,9 +122,18 @@ spec fn Doorbell.is_at_rest(self) -> Bool {
   not @player.is_playing() and @buffer.is_settled_after(0)
 }
 
+internal spec fn Doorbell.rung(self, notes: [Note]) -> Doorbell {
+  Doorbell { player: @player.started(notes), buffer: @buffer }
+}
+
 // The fewest clocks that make this many samples.
 internal spec fn Doorbell.clocks_for(self, samples: Int) -> Int {
   max(samples * clock_rate - @buffer.time().now, 0).ceil_div(@buffer.time().sample_rate)
+}
+
+// Enough samples for some clocks to be played, and for all of their sound to be read.
+internal spec fn Doorbell.samples_past(self, clocks: Int) -> Int {
+  @buffer.time().ready_after(clocks) + buffer_capacity + 2 * taps
 }
 
 // One of the samples to come, if the bell isn't rung again first. It's the sound that's waiting,
@@ -138,6 +148,11 @@ internal spec fn Doorbell.has_played(self, before: Doorbell, clocks: Int, sample
   clocks >= 0
     and @player == before.player.after(clocks)
     and follows(@buffer, before.buffer, before.player.jumps(clocks), samples)
+}
+
+// Whether the last note has been struck, and every voice has stopped, after some clocks.
+internal spec fn Doorbell.stops_within(self, clocks: Int) -> Bool {
+  clocks >= 0 and not @player.after(clocks).is_playing()
 }
 
 // Whether two doorbells are at the same point of the same tune, with the same sound waiting.

@@ -46,6 +46,39 @@ test "any tune of fading notes ends in exact silence, even if it cuts another sh
   expect not bell.is_ringing() and bell.samples(100).all(sample => sample == 0)
 }
 
+// Half of its notes hold, and the rest fade within 240 ms. The waits come to under 200 ms.
+fn any_tune(edit rng: random.Rng) -> List<Note> {
+  var notes = List<Note>()
+  for _ in 0..rng.below(20) >> rng.below(3) {
+    half_life: Duration? = if rng.chance(0.5) { Duration.from_ms(rng.between(1, 20)) } else { none }
+    tone = Tone.of(F64(rng.between(100, 8000)), max_volume >> rng.below(13), half_life)
+      else panic("it's in range")
+    notes.push(Note { voice: rng.below(4), tone, wait_ms: u32(rng.below(10)) })
+  }
+
+  notes
+}
+
+test "a tune ends in the middle of any other, exactly if it ends on a new doorbell" (seed: u32) {
+  var rng = random.new(seed), busy = Doorbell.new(8000), fresh = Doorbell.new(8000)
+  for _ in 0..rng.between(1, 3) {
+    busy.ring(any_tune(edit rng))
+
+    // Both render, so that their clocks fall at the same places between samples.
+    count = rng.below(1600) >> rng.below(12)
+    _ = busy.samples(count)
+    _ = fresh.samples(count)
+  }
+
+  notes = any_tune(edit rng)
+  busy.ring(notes)
+  fresh.ring(notes)
+  _ = busy.samples(4000)
+  _ = fresh.samples(4000)
+  expect busy.is_ringing() == fresh.is_ringing()
+  expect busy.samples(100) == fresh.samples(100)
+}
+
 // A wave this slow holds its first level for the whole test. It's halfway there after 14.5 samples.
 test "each note is struck on time, and those with no wait make a chord" {
   var bell = Doorbell.new(10_000)

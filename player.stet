@@ -4,7 +4,7 @@ part proofs/player
 
 import ./buffer { Buffer }
 import ./chimes { Note }
-import ./chip { Chip, chip_runs_on, clock_rate }
+import ./chip { Chip, VoiceNumber, chip_fades, chip_runs_on, clock_rate, longest_fade }
 import ./sound { follows, follows_on }
 
 pub type Player {

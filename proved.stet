@@ -5,8 +5,10 @@
 // values sounding alike rely on a law that says they then stay alike.
 
 import ./buffer { Buffer, alike_throughout }
-import ./chip { Chip, chip_runs_on }
-import ./doorbell { Doorbell, Note, later_sample, play_alike, plays_on, stands_in }
+import ./chip { Chip, chip_runs_on, longest_fade }
+import ./doorbell {
+  Doorbell, Note, comes_to_rest, later_sample, play_alike, plays_on, stands_in, stops_on_any_bell,
+}
 import ./response { taps }
 import ./rises { Delta }
 import ./sound { follows_on }
@@ -197,4 +199,28 @@ pub fn bells_stay_alike(
   }
 
   proof_only(from_a == from_b and a.sounds_like(b))
+}
+
+// A tune that comes to an end on one doorbell, such as a new one, comes to an end on any other,
+// whatever that was playing. The slowest fade outlasts any one render, so this law is about
+// `has_played`, which is what `render` claims and what any number of renders add up to.
+pub proof fn tunes_end_anywhere(
+  notes: [Note],
+  one: Doorbell,
+  ended: Doorbell,
+  count: Int,
+  other: Doorbell,
+  later: Doorbell,
+  later_count: Int,
+) {
+  spec clocks = one.clocks_for(count)
+
+  require ended.has_played(one.rung(notes), clocks, count), not ended.is_ringing()
+  require later.has_played(other.rung(notes), other.clocks_for(later_count), later_count)
+  require later_count >= other.samples_past(clocks + longest_fade)
+
+  claim not later.is_ringing()
+
+  stops_on_any_bell(one, other, notes, clocks)
+  comes_to_rest(later, other.rung(notes), clocks + longest_fade, later_count)
 }

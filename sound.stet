@@ -98,7 +98,7 @@ pub proof fn sounds_join(
   }
 }
 
-proof fn sound_settles(jumps: [Int], time: Timeline, samples: Int) {
+pub proof fn sound_settles(jumps: [Int], time: Timeline, samples: Int) {
   require samples >= time.ready_after(jumps.size) + taps
   claim sound(jumps, time, samples) == jumps.sum() * unit
 
@@ -128,4 +128,13 @@ pub proof fn silence(jumps: [Int], time: Timeline, samples: Int) {
   claim sound(jumps, time, samples) == 0
 
   if jumps.size > 0 { silence(jumps[..jumps.size - 1], time, samples) }
+}
+
+pub proof fn silence_adds_nothing(jumps: [Int], more: [Int], time: Timeline, samples: Int) {
+  require every jump in more { jump == 0 }
+  claim sound(jumps + more, time, samples) == sound(jumps, time, samples)
+
+  if more.size > 0 {
+    silence_adds_nothing(jumps, more[..more.size - 1], time, samples)
+  }
 }

@@ -63,3 +63,29 @@ pub proof fn chip_runs_on(chip: Chip, clocks: Int, more: Int) {
 
   if more > 0 { chip_runs_on(chip, clocks, more - 1) }
 }
+
+// No voice takes longer than this to fade. Each flip costs it some strength, and the next one comes
+// within the longest half period.
+pub const longest_fade = (max_volume * whole + 2) << 24
+
+spec fn Voice.most_clocks_left(self) -> Int {
+  if @is_sounding() { @strength * (1 << 24) + @countdown + 1 } else { 0 }
+}
+
+proof fn voice_fades(voice: Voice, clocks: Int) {
+  require not voice.holds(), clocks >= 0
+  claim not voice.after(clocks).holds()
+  claim voice.after(clocks).most_clocks_left() <= max(voice.most_clocks_left() - clocks, 0)
+
+  if clocks > 0 { voice_fades(voice, clocks - 1) }
+}
+
+pub proof fn chip_fades(chip: Chip) {
+  require every number: VoiceNumber { not chip.holds(number) }
+  claim not chip.after(longest_fade).is_sounding()
+
+  voice_fades(chip.voices[0], longest_fade)
+  voice_fades(chip.voices[1], longest_fade)
+  voice_fades(chip.voices[2], longest_fade)
+  voice_fades(chip.voices[3], longest_fade)
+}

@@ -147,3 +147,30 @@ internal proof fn stands_in(one: Doorbell, other: Doorbell, later: Doorbell, cou
     if count + samples >= 1 << 56 { buffer.ends_at_level(one.buffer, count + samples) }
   }
 }
+
+// Once its player has stopped, a doorbell comes to rest.
+internal proof fn comes_to_rest(bell: Doorbell, start: Doorbell, clocks: Int, count: Int) {
+  require start.stops_within(clocks)
+  require count >= start.samples_past(clocks),
+    bell.has_played(start, start.clocks_for(count), count)
+  claim bell.is_at_rest()
+
+  stopped = start.player.after(clocks)
+  more = start.clocks_for(count) - clocks
+  is_ready_from(start, count, clocks)
+  runs_on(start.player, clocks, more)
+  stays_silent(stopped, more)
+  jumps = start.player.jumps(clocks)
+  prove every samples: Size { bell.buffer.height_after(samples) == 0 } by {
+    silence_adds_nothing(jumps, stopped.jumps(more), start.buffer.time(), count + samples)
+    sound_settles(jumps, start.buffer.time(), count + samples)
+    buffer.ends_at_level(start.buffer, count + samples)
+  }
+}
+
+internal proof fn stops_on_any_bell(one: Doorbell, other: Doorbell, notes: [Note], clocks: Int) {
+  require one.rung(notes).stops_within(clocks)
+  claim other.rung(notes).stops_within(clocks + chip.longest_fade)
+
+  ends_on_any_player(one.player, other.player, notes, clocks)
+}

@@ -48,3 +48,41 @@ pub proof fn stays_silent(player: Player, clocks: Int) {
 
   if clocks > 0 { stays_silent(player, clocks - 1) }
 }
+
+// Whether a player is at the same point of the same tune as another, and holds no more voices.
+spec fn Player.keeps_up_with(self, other: Player) -> Bool {
+  @notes == other.notes
+    and @next_note == other.next_note
+    and @countdown == other.countdown
+    and every number: VoiceNumber { other.chip.holds(number) or not @chip.holds(number) }
+}
+
+proof fn keeps_up_for_a_clock(player: Player, other: Player) {
+  require player.keeps_up_with(other)
+  claim player.tick().keeps_up_with(other.tick())
+  decreases player.notes.size - player.next_note
+
+  if player.is_due() { keeps_up_for_a_clock(player.struck(), other.struck()) }
+}
+
+proof fn keeps_up(player: Player, other: Player, clocks: Int) {
+  require player.keeps_up_with(other)
+  claim player.after(clocks).keeps_up_with(other.after(clocks))
+
+  if clocks > 0 {
+    keeps_up(player, other, clocks - 1)
+    keeps_up_for_a_clock(player.after(clocks - 1), other.after(clocks - 1))
+  }
+}
+
+// A tune that ends on one player ends on any other, once what that was playing has faded.
+pub proof fn ends_on_any_player(one: Player, other: Player, notes: [Note], clocks: Int) {
+  require clocks >= 0, not one.started(notes).after(clocks).is_playing()
+  claim not other.started(notes).after(clocks + longest_fade).is_playing()
+
+  fading = other.started(notes).after(clocks)
+  keeps_up(other.started(notes), one.started(notes), clocks)
+  chip_fades(fading.chip)
+  waits(fading, longest_fade)
+  runs_on(other.started(notes), clocks, longest_fade)
+}
