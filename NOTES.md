@@ -9,11 +9,6 @@
   something 51 dB down at 48 kHz. The cause is moving each edge to one of 4096 places, and a table four
   times the size mostly moves the unlucky rates. Doing much better would take blending two responses
   for each edge, where SPEC.md says to pick one.
-- Should ringing again stop a tone that doesn't fade? Today it goes on, and the note that would have
-  ended it is dropped. Unless the new tune strikes that voice, it drones for ever, and
-  `while bell.is_ringing()` never ends. The three chimes all fade, so only a caller's own tune can do
-  this. The alternative is for `ring` to hush such voices, which would stop a caller from holding
-  one tone under several tunes.
 
 ## Rules that must always hold
 1. I hear no false tones, however high an audible note I play. For higher waves, see above.
@@ -26,6 +21,8 @@
 5. The sound keeps time. A second of clocks makes exactly a second of samples, however long I run.
 6. Work follows the edges and the samples, and not the clock, so ten minutes of ringing renders in
    seconds.
+7. If a tune comes to an end on a new doorbell, it also comes to an end when I ring it in the middle
+   of any other tune.
 
 ## Other rules
 - Rates go from 1 Hz to 2^32 Hz, and a buffer holds up to 2^30 samples. Those limits keep its
@@ -35,8 +32,7 @@
   or it runs out of room to advance for good. It also needs that much capacity to spare beyond what
   you ask of `clocks_until`, or `advance` may refuse the answer.
 - A struck voice starts high on the next clock, and stops once its volume has faded below 1.
-- Ringing again drops the rest of the last tune. Voices that are sounding go on until they fade or
-  are struck.
+- A tune that begins by striking a voice that was holding a tone takes it over with no gap.
 - A note's wait is rounded down to a whole clock.
 - A pitch is rounded to a half period of whole clocks, which is about 0.1% out at 4 kHz and 0.6% at
   20 kHz, at worst. A half-life is rounded down to a step of damping, so at 4 kHz a minute becomes

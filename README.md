@@ -26,8 +26,11 @@ fn main() {
 ```
 For a tune of your own, pass `ring` a list of `Note { voice, tone, wait_ms }`, where a tone comes
 from `Tone.of(hertz, volume, half_life)`. A tone with no half-life holds until its voice is struck
-again, so end it with a note of volume 0. Ringing again drops the rest of a tune, that note included,
-so if one may be cut short, start the next with a note of volume 0 for each voice that holds.
+again, so end it with a note of volume 0.
+
+Ringing again drops the rest of the last tune. Voices that fade go on, and those that hold are hushed
+on the next clock, as the new tune begins. So `ring([])` stops a held tone. To hold one under several
+tunes, drive the chip yourself.
 
 ## Use the buffer in your emulator
 ```stet
@@ -111,6 +114,9 @@ These are proved of the tuned code that you call, for every rate, size and order
   it there, and `hush` stops that voice alone, on the next clock.
 - A doorbell is ringing exactly while it has a note to strike, a voice that hasn't stopped or sound
   that hasn't settled. After that, every sample is 0 until it's rung.
+- Ringing hushes each voice that has no fade, on the next clock, and leaves the others as they were.
+- **A tune that ends on a new doorbell also ends when it's rung in the middle of any other.** The
+  proof doesn't say how soon, beyond a limit of thousands of years for the slowest fade.
 - An edge or a stretch is refused exactly when it's in the past or would overfill the buffer, and a
   refusal changes nothing, in the buffer or the chip. A buffer that holds the samples of one clock
   always has room to advance once it has been read.

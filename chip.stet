@@ -85,6 +85,19 @@ pub fn Chip.hush(edit self, voice: VoiceNumber) {
   @strike(voice, Tone { half_period: 1, volume: 0 })
 }
 
+// Hushes each voice whose tone doesn't fade.
+internal fn Chip.release(edit self) {
+  claim self == (old self).released()
+
+  for number in 0..voice_count {
+    invariant every k in 0..voice_count {
+      @voices[k] == if k < number { old @voices[k].released() } else { old @voices[k] }
+    }
+
+    if @voices[number].damping == 0 { @hush(number) }
+  }
+}
+
 pub fn Chip.is_sounding(self) -> Bool {
   claim result == any number: VoiceNumber { @voices[number].is_sounding() }
 
@@ -230,6 +243,33 @@ internal spec fn Chip.struck(self, number: VoiceNumber, tone: Tone) -> Chip {
   }
 
   Chip { voices }
+}
+
+spec fn Voice.released(self) -> Voice {
+  if @damping == 0 { Voice { level: @level } } else { self }
+}
+
+internal spec fn Chip.released(self) -> Chip {
+  claim result.level() == @level()
+
+  // No voice that's left can sound for ever, and each one that fades goes on as it was.
+  claim every number: VoiceNumber { not result.holds(number) }
+  claim every number: VoiceNumber {
+    if @voices[number].damping > 0 {
+      result.voices[number] == @voices[number]
+    } else {
+      not result.voices[number].after(1).is_sounding()
+    }
+  }
+
+  Chip {
+    voices: [
+      @voices[0].released(),
+      @voices[1].released(),
+      @voices[2].released(),
+      @voices[3].released(),
+    ],
+  }
 }
 
 internal spec fn Chip.after(self, clocks: Int) -> Chip {

@@ -58,8 +58,8 @@ pub fn Doorbell.new(sample_rate: Rate) -> Doorbell {
   Doorbell { player: Player.new(), buffer: Buffer.new(clock_rate, sample_rate, buffer_capacity) }
 }
 
-// Starts a tune, in place of what's left of the last one. Voices that are ringing go on as they
-// were, so one that doesn't fade holds until a later tune strikes it.
+// Starts a tune on the next clock, in place of what's left of the last one. Voices that fade go on
+// as they were, and those that don't are hushed on that clock, even if there are no notes.
 pub fn Doorbell.ring(edit self, notes: [Note]) {
   claim identical(self, (old self).rung(notes))
 

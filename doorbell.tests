@@ -90,12 +90,26 @@ test "each note is struck on time, and those with no wait make a chord" {
   expect samples[1000] == 2500 and samples[3999] == 500
 }
 
-test "ringing again drops the rest of the tune, and leaves the other voices ringing" {
+test "ringing again drops the rest of the tune, and leaves even the slowest fade ringing" {
+  fading = Note {
+    voice: 0,
+    tone: Tone { half_period: 1 << 24, volume: 1000, damping: 1 },
+    wait_ms: 50,
+  }
+
   var bell = Doorbell.new(10_000)
-  bell.ring([beep(1000, 50), beep(3000, 0)])
+  bell.ring([fading, beep(3000, 0)])
   _ = bell.samples(100)
   bell.ring([beep(20, 0, voice: 1)])
   expect bell.samples(1000)[50..].all(sample => sample == 1020)
+}
+
+test "ringing again hushes a held tone on another voice" {
+  var bell = Doorbell.new(10_000)
+  bell.ring([beep(1000, 0)])
+  _ = bell.samples(100)
+  bell.ring([beep(20, 0, voice: 1)])
+  expect bell.samples(1000)[32..].all(sample => sample == 20)
 }
 
 test "ringing again stops a held tone, though it drops the note that would have ended it" {

@@ -18,10 +18,12 @@ pub fn Player.new() -> Player {
   Player { chip: Chip.new(), notes: [], next_note: 0, countdown: 0 }
 }
 
-// Starts a tune, in place of what's left of the last one.
+// Starts a tune, in place of what's left of the last one. That may drop the note that would have
+// ended a held tone, so those are hushed.
 pub fn Player.start(edit self, notes: [Note]) {
   claim self == (old self).started(notes)
 
+  @chip.release()
   @next_note = 0
   @notes.clear()
   @notes.extend(notes)
@@ -119,7 +121,7 @@ fn Player.wait(edit self, clocks: Size, edit buffer: Buffer) {
 pub spec fn Player.level(self) -> Int { @chip.level() }
 
 pub spec fn Player.started(self, notes: [Note]) -> Player {
-  Player { chip: @chip, notes, next_note: 0, countdown: 0 }
+  Player { chip: @chip.released(), notes, next_note: 0, countdown: 0 }
 }
 
 spec fn Player.is_due(self) -> Bool { @has_notes() and @countdown == 0 }
