@@ -20,6 +20,11 @@ test "a pitch becomes the nearest half period" {
   expect Tone.of(440.0, 100, half_life: each(0s, 0s - 1s)) is none
 }
 
+test "a pitch above 200 kHz still makes a tone, so that a sweep upward doesn't fail" {
+  expect Tone.of(220_000.0, 100) == Tone { half_period: 8, volume: 100 }
+  expect Tone.of(1_800_000.0, 100) == Tone { half_period: 1, volume: 100 }
+}
+
 test "even the slowest fade is a fade" {
   expect Tone.of(20_000.0, 100, half_life: 1000h)?.damping == 1
 }
@@ -58,6 +63,20 @@ test "a note halves in each half-life, and dies away to exact silence" {
 
   expect chip.play(edit buffer, 24_000).last() == 0
   expect not chip.is_sounding() and buffer.level == 0
+}
+
+test "striking a voice with a note above 200 kHz is the same as hushing it" {
+  var chip = Chip.new(), buffer = new_buffer()
+  chip.strike(0, Tone.of(440.0, 3000) else panic("it's in range"))
+  _ = chip.play(edit buffer, 1000)
+
+  var hushed = copy chip, hushed_buffer = copy buffer
+  chip.strike(0, Tone { half_period: 8, volume: max_volume })
+  hushed.hush(0)
+  chip.run(1, edit buffer)
+  hushed.run(1, edit hushed_buffer)
+  expect not chip.is_sounding()
+  expect chip.play(edit buffer, 1000) == hushed.play(edit hushed_buffer, 1000)
 }
 
 test "a stretch that won't fit changes neither the chip nor the buffer" {

@@ -148,6 +148,23 @@ test "ringing with no notes leaves fading voices as they were" {
   expect bell.is_ringing() and bell.samples(240_000) == undisturbed.samples(240_000)
 }
 
+test "a note above 200 kHz is silent, even at a rate that would make it whistle" {
+  tone = Tone { half_period: each(1, 8), volume: max_volume }
+  var bell = Doorbell.new(44_133)
+  bell.ring([Note { voice: 0, tone, wait_ms: 0 }])
+  expect bell.samples(1) == [0] and not bell.is_ringing()
+  expect bell.samples(5000).all(sample => sample == 0)
+}
+
+// The checksum is from before the chip muted any note.
+test "a chord of the highest note that isn't muted keeps its samples" {
+  tone = Tone { half_period: 9, volume: max_volume }
+  var bell = Doorbell.new(44_327), checksum: u64 = 0
+  bell.ring(List.filled_by(4, voice => Note { voice, tone, wait_ms: 0 }))
+  for sample in bell.samples(5000) { checksum = (checksum ^ u64.wrap(sample)) *% 0x100_0000_01b3 }
+  expect checksum == 6_216_589_817_314_190_241 and bell.is_ringing()
+}
+
 test "a doorbell is still ringing while the tail of a sudden stop is unread" {
   var bell = Doorbell.new(10_000)
   bell.ring([beep(4000, 10), beep(0, 0)])
