@@ -5,6 +5,7 @@ import math { tau }
 import random
 import ./buffer { Buffer }
 import ./chip { max_volume }
+import ./doorbell { Doorbell, Note, Tone }
 import ./response { phases }
 
 data Wave {
@@ -30,6 +31,15 @@ fn Wave.band_limited(self) -> List<F64> {
   var samples = List.filled(settling + length, i16(0))
   buffer.advance(clocks)
   _ = buffer.read(edit samples)
+  samples[settling..].map(sample => F64(sample))
+}
+
+// The wave as a doorbell plays it, on as many voices at full volume as its amplitude takes.
+fn Wave.rung(self) -> List<F64> {
+  tone = Tone { half_period: @half_period, volume: max_volume }
+  var bell = Doorbell.new(@sample_rate), samples = List.filled(settling + length, i16(0))
+  bell.ring(List.filled_by(@amplitude / max_volume, voice => Note { voice, tone, wait_ms: 0 }))
+  bell.render(edit samples)
   samples[settling..].map(sample => F64(sample))
 }
 
@@ -105,15 +115,44 @@ test "at the usual rates, each of the chip's waves above 20 kHz leaves something
 }
 
 // The errors of picking a phase add up to one tone if a period is nearly a whole number of phases.
+// This moves the sample rate up to the next such rate.
+fn Wave.at_worst_rate(self) -> Wave {
+  phases_in_period = (2 * @half_period * @sample_rate * phases).ceil_div(@clock_rate)
+  Wave { ..self, sample_rate: (phases_in_period * @clock_rate).ceil_div(2 * @half_period * phases) }
+}
+
 test "false tones keep to their limit at any rates, even those that suit a wave worst" (seed: u32) {
   var rng = random.new(seed)
   clock_rate = rng.between(1_000_000, 8_000_000)
   half_period = 1 + (rng.below(clock_rate / 2000) >> rng.below(12))
   any_rate = 44_100 + (rng.below(150_000) >> rng.below(8))
-  phases_in_period = (2 * half_period * any_rate * phases).ceil_div(clock_rate)
-  worst_rate = (phases_in_period * clock_rate).ceil_div(2 * half_period * phases)
-  wave = Wave { half_period, sample_rate: each(any_rate, worst_rate), clock_rate }
+  drawn = Wave { half_period, sample_rate: any_rate, clock_rate }
+  wave = each(drawn, drawn.at_worst_rate())
   expect wave.leftovers() < wave.limit()
+}
+
+test "no note on the chip is so high that its false tones are less than 55 dB down" (seed: u32) {
+  var rng = random.new(seed)
+  drawn = Wave {
+    half_period: 1 + (rng.below(89) >> rng.below(6)),
+    sample_rate: 44_100 + (rng.below(1_000_000) >> rng.below(14)),
+    amplitude: rng.between(1, 4) * max_volume,
+  }
+
+  wave = each(drawn, drawn.at_worst_rate())
+  expect wave.false_tones(wave.rung()) < -55.0
+}
+
+// So what's measured here of a buffer's waves goes for the chip's notes too.
+test "up to 200 kHz, the chip plays just the square wave that was asked for" (seed: u32) {
+  var rng = random.new(seed)
+  wave = Wave {
+    half_period: 9 + (rng.below(20_000) >> rng.below(18)),
+    sample_rate: 44_100 + (rng.below(1_000_000) >> rng.below(14)),
+    amplitude: rng.between(1, 4) * max_volume,
+  }
+
+  expect wave.rung() == wave.band_limited()
 }
 
 // These are the figures in the first question in NOTES.md.

@@ -60,6 +60,8 @@ type Voice {
   countdown: Int = 0,  // The clocks until the next flip.
   level: Level = 0,    // What the buffer was last told.
 } where 0 <= countdown <= half_period
+  // No voice swings faster than 200 kHz, however it was struck.
+  claim @strength == 0 or clock_rate <= 200_000 * 2 * @half_period
 
 pub type Chip { voices: [Voice; voice_count] }
 
