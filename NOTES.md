@@ -1,17 +1,12 @@
 # Notes
 
 ## Open questions
-- Is a faint whistle from a wave far above hearing acceptable? SPEC.md gives no number for aliasing
-  that's "too low to notice". It's taken to mean the limits in README.md, which allow 6 dB more for
-  each octave above 20 kHz. The chip's highest wave, 1.79 MHz, should be silent. It leaves something
-  over 55 dB down at 44.1, 48 and 96 kHz, but a tone only 40 dB down at 44,133 Hz, which can be heard.
-  An emulator that trims its rate could get there. A 4,194,304 Hz chip's highest wave leaves
-  something 51 dB down at 48 kHz. The cause is moving each edge to one of 4096 places, and a table four
-  times the size mostly moves the unlucky rates. Doing much better would take blending two responses
-  for each edge, where SPEC.md says to pick one.
+None.
 
 ## Rules that must always hold
-1. I hear no false tones, however high an audible note I play. For higher waves, see above.
+1. I hear no false tones, however high a note I play on the chip. At sample rates from 44.1 kHz up,
+   all of them together are at least 80 dB below a loud note up to 4 kHz, 75 dB below one up to
+   20 kHz, and 55 dB below one up to 200 kHz. A higher note is silent.
 2. The level never drifts. Once my edges have settled, the samples are exactly their sum, however
    many there have been.
 3. I get the same samples whether I feed time in long stretches or short ones, and however many I

@@ -77,6 +77,10 @@ that rate. `strike(voice, tone)` starts a voice, `hush(voice)` stops it, and
 `run(clocks, edit buffer)` adds the edges and advances the buffer. A `Tone` holds a voice's three
 registers: its half period in clocks, its volume up to 4095, and how much it fades at each flip.
 
+The chip can't swing faster than 200 kHz. Striking a voice with a half period of 8 clocks or fewer is
+the same as hushing it, on the chip or in a tune, at every sample rate. You can still make such a
+tone, so a sweep upward goes silent there and doesn't fail.
+
 ## Speed
 An edge takes about 4 ns and a sample 0.1 ns, if you add a frame's edges and then read its samples.
 Reading after every edge takes about 20 ns for the pair, and samples that clip take about 1 ns each.
@@ -112,6 +116,8 @@ These are proved of the tuned code that you call, for every rate, size and order
 - The chip and the doorbell sound exactly as they would if they were run one clock at a time, with
   each note struck on its clock. A voice stops exactly when it's at 0 and its next flip would leave
   it there, and `hush` stops that voice alone, on the next clock.
+- No voice plays a tone above 200 kHz. Striking one with a half period of 8 or fewer leaves the chip
+  exactly as hushing it does.
 - A doorbell is ringing exactly while it has a note to strike, a voice that hasn't stopped or sound
   that hasn't settled. After that, every sample is 0 until it's rung.
 - Ringing hushes each voice that has no fade, on the next clock, and leaves the others as they were.
@@ -136,9 +142,10 @@ Where the proofs stop:
   measure at least 80 dB below a loud note up to 4 kHz, and 75 dB below one up to 20 kHz. Simply
   sampling a 1 kHz note leaves them only 17 dB down. A voice at full volume just meets those
   limits at 44.1, 48 and 96 kHz. A quieter one may not, because of the rounding to 16 bits.
-- Above 20 kHz, that limit rises by 6 dB an octave, so it's best to mute a megahertz wave. Those of
-  the doorbell's chip leave something at least 55 dB down at 44.1, 48 and 96 kHz, but only 40 dB down
-  at an unlucky rate.
+- Above 20 kHz, that limit rises by 6 dB an octave, to 55 dB down at 200 kHz, where the doorbell's
+  chip stops. It goes on rising for faster waves that your own chip puts in a buffer, so it's best to
+  mute those too. One of 1.79 MHz leaves something at least 55 dB down at 44.1, 48 and 96 kHz, but
+  only 40 dB down at an unlucky rate.
 - The filter's shape, and that an edge is halfway up after 14.5 samples.
 - `Tone.of` gives the right pitch and fade. The voices can't clip, and a tune of fading notes comes
   to an end.

@@ -108,7 +108,7 @@ test "from there to 20 kHz they're 75 dB down" {
 }
 
 // The half periods are a loop, since each run of a test spends a while on the tested claims.
-test "at the usual rates, each of the chip's waves above 20 kHz leaves something 55 dB down" {
+test "at the usual rates, each wave from 20 kHz to 1.79 MHz leaves something 55 dB down" {
   set_time_limit(120s)
   sample_rate = each(usual_rates)
   for half_period in 1..=89 { expect Wave { half_period, sample_rate }.leftovers() < -55.0 }
@@ -155,8 +155,13 @@ test "up to 200 kHz, the chip plays just the square wave that was asked for" (se
   expect wave.rung() == wave.band_limited()
 }
 
-// These are the figures in the first question in NOTES.md.
-test "at an unlucky rate, the highest wave leaves more than at the usual ones" {
+test "four voices on the chip's highest note are about 59 dB down at an unlucky rate" {
+  wave = Wave { half_period: 9, sample_rate: 44_327, amplitude: 4 * max_volume }
+  expect (wave.false_tones(wave.rung()) + 59.0).abs() < 0.5
+}
+
+// The chip mutes these waves, but a caller's own chip can put them in a buffer.
+test "at an unlucky rate, a megahertz wave leaves more than at the usual ones" {
   expect Wave { half_period: 1, sample_rate: 44_133 }.leftovers() < -40.0
   expect Wave { half_period: 1, sample_rate: 48_000, clock_rate: 1 << 22 }.leftovers() < -51.0
 }

@@ -18,6 +18,9 @@ pub const voice_count = 4
 // Even four voices at this volume can't make a buffer clip.
 pub const max_volume = 4095
 
+// A shorter half period would swing faster than 200 kHz, and whistle at some sample rates.
+const shortest_half_period = 9
+
 // Damping, and a voice's strength, are in fixed point.
 const fraction_bits = 24
 const whole = 1 << fraction_bits
@@ -29,7 +32,7 @@ pub type Damping = Int where 0 <= it <= whole
 
 // What a voice's registers hold.
 pub data Tone {
-  half_period: HalfPeriod,  // The clocks from one flip to the next.
+  half_period: HalfPeriod,  // The clocks from one flip to the next. With 8 or fewer, it's muted.
   volume: Volume,           // The wave starts by swinging between this level and its negative.
   damping: Damping = 0,     // The strength that's lost at each flip, in parts per 2^24.
 }
@@ -67,9 +70,15 @@ pub type Chip { voices: [Voice; voice_count] }
 
 pub fn Chip.new() -> Chip { Chip { voices: [Voice {}; voice_count] } }
 
-// Starts a tone on the very next clock, in place of what the voice was playing.
+// Starts a tone on the very next clock, in place of what the voice was playing. A tone above
+// 200 kHz hushes the voice instead.
 pub fn Chip.strike(edit self, voice: VoiceNumber, tone: Tone) {
   claim self == (old self).struck(voice, tone)
+
+  if tone.half_period < shortest_half_period {
+    @hush(voice)
+    return
+  }
 
   @voices[voice] = Voice {
     half_period: tone.half_period,
@@ -81,10 +90,11 @@ pub fn Chip.strike(edit self, voice: VoiceNumber, tone: Tone) {
 
 // Silences a voice on the very next clock.
 pub fn Chip.hush(edit self, voice: VoiceNumber) {
+  claim @voices[voice] == old @voices[voice].hushed()
   claim not @voices[voice].after(1).is_sounding()
   claim every other: VoiceNumber { other == voice or @voices[other] == old @voices[other] }
 
-  @strike(voice, Tone { half_period: 1, volume: 0 })
+  @voices[voice] = Voice { level: @voices[voice].level }
 }
 
 // Hushes each voice whose tone doesn't fade.
@@ -230,25 +240,32 @@ spec fn Voice.after(self, clocks: Int) -> Voice {
   if clocks <= 0 { self } else { @after(clocks - 1).tick() }
 }
 
+// A hushed voice keeps its level until the next clock, and then drops to 0.
+spec fn Voice.hushed(self) -> Voice { Voice { level: @level } }
+
 // A struck voice keeps its level until the next clock, and then starts high.
 internal spec fn Chip.struck(self, number: VoiceNumber, tone: Tone) -> Chip {
   claim result.level() == @level()
 
   var voices = @voices
-  voices[number] = Voice {
-    half_period: tone.half_period,
-    damping: tone.damping,
-    strength: tone.volume * whole,
-    rises_next: true,
-    countdown: 0,
-    level: @voices[number].level,
+  voices[number] = if tone.half_period <= 8 {
+    @voices[number].hushed()
+  } else {
+    Voice {
+      half_period: tone.half_period,
+      damping: tone.damping,
+      strength: tone.volume * whole,
+      rises_next: true,
+      countdown: 0,
+      level: @voices[number].level,
+    }
   }
 
   Chip { voices }
 }
 
 spec fn Voice.released(self) -> Voice {
-  if @damping == 0 { Voice { level: @level } } else { self }
+  if @damping == 0 { @hushed() } else { self }
 }
 
 internal spec fn Chip.released(self) -> Chip {

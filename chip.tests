@@ -108,7 +108,9 @@ test "the voices can't clip, however they're played" {
 // The chip as its hardware would run, one clock at a time.
 data PlainVoice { tone: Tone, age: Int = 0, strength: Int, level: Int = 0 }
 
-fn PlainVoice.new(tone: Tone) -> PlainVoice { PlainVoice { tone, strength: tone.volume << 24 } }
+fn PlainVoice.new(tone: Tone) -> PlainVoice {
+  PlainVoice { tone, strength: if tone.half_period <= 8 { 0 } else { tone.volume << 24 } }
+}
 
 fn PlainVoice.tick(edit self) {
   if @age % @tone.half_period == 0 {
