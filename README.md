@@ -141,7 +141,8 @@ Where the proofs stop:
 - False tones. At sample rates from 44.1 kHz up, with clocks from 1 to 8 MHz, all of them together
   measure at least 80 dB below a loud note up to 4 kHz, and 75 dB below one up to 20 kHz. Simply
   sampling a 1 kHz note leaves them only 17 dB down. A voice at full volume just meets those
-  limits at 44.1, 48 and 96 kHz. A quieter one may not, because of the rounding to 16 bits.
+  limits over a few seconds, though at rare rates a tenth of a second can measure 1.3 dB worse. A
+  quieter one may not meet them, because of the rounding to 16 bits.
 - Above 20 kHz, that limit rises by 6 dB an octave, to 55 dB down at 200 kHz, where the doorbell's
   chip stops. It goes on rising for faster waves that your own chip puts in a buffer, so it's best to
   mute those too. One of 1.79 MHz leaves something at least 55 dB down at 44.1, 48 and 96 kHz, but

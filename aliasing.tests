@@ -13,22 +13,22 @@ data Wave {
   sample_rate: Int,
   clock_rate: Int = 3_579_545,
   amplitude: Int = 20_000,
+  length: Size = 4096,  // How many samples are measured.
 }
 
 fn Wave.hertz(self) -> F64 { F64(@clock_rate) / F64(2 * @half_period) }
 
-const length = 4096
 const settling = 64
 
 fn Wave.band_limited(self) -> List<F64> {
-  var buffer = Buffer.new(@clock_rate, @sample_rate, settling + length)
-  clocks = buffer.clocks_until(settling + length)
+  var buffer = Buffer.new(@clock_rate, @sample_rate, settling + @length)
+  clocks = buffer.clocks_until(settling + @length)
   for edge in 0..clocks / @half_period + 1 {
     target = if edge % 2 == 0 { @amplitude } else { -@amplitude }
     buffer.add_edge(edge * @half_period, target - buffer.level)
   }
 
-  var samples = List.filled(settling + length, i16(0))
+  var samples = List.filled(settling + @length, i16(0))
   buffer.advance(clocks)
   _ = buffer.read(edit samples)
   samples[settling..].map(sample => F64(sample))
@@ -37,25 +37,26 @@ fn Wave.band_limited(self) -> List<F64> {
 // The wave as a doorbell plays it, on as many voices at full volume as its amplitude takes.
 fn Wave.rung(self) -> List<F64> {
   tone = Tone { half_period: @half_period, volume: max_volume }
-  var bell = Doorbell.new(@sample_rate), samples = List.filled(settling + length, i16(0))
+  var bell = Doorbell.new(@sample_rate), samples = List.filled(settling + @length, i16(0))
   bell.ring(List.filled_by(@amplitude / max_volume, voice => Note { voice, tone, wait_ms: 0 }))
   bell.render(edit samples)
   samples[settling..].map(sample => F64(sample))
 }
 
 fn Wave.simply_sampled(self) -> List<F64> {
-  List.filled_by(length, at => {
+  List.filled_by(@length, at => {
     is_high = at * @clock_rate / @sample_rate / @half_period % 2 == 0
     F64(if is_high { @amplitude } else { -@amplitude })
   })
 }
 
 // A Hann window cubed, which keeps one harmonic from leaking into the measurement of another.
-const window: List<F64> =
-  List.filled_by(length, at => { (0.5 - 0.5 * (tau * F64(at) / F64(length)).cos()).powi(3) })
+fn Wave.window(self) -> List<F64> {
+  List.filled_by(@length, at => { (0.5 - 0.5 * (tau * F64(at) / F64(@length)).cos()).powi(3) })
+}
 
 // Subtracts the tone that turns by this angle in each sample, and returns its amplitude.
-fn remove_tone(edit samples: [F64], angle: F64) -> F64 {
+fn remove_tone(edit samples: [F64], angle: F64, window: [F64]) -> F64 {
   scale = 2.0 / math.sum(window)
   var cosine = 0.0, sine = 0.0
   for at, sample in samples {
@@ -63,7 +64,7 @@ fn remove_tone(edit samples: [F64], angle: F64) -> F64 {
     sine += scale * window[at] * sample * (angle * F64(at)).sin()
   }
 
-  for at in 0..length {
+  for at in 0..samples.size {
     samples[at] -= cosine * (angle * F64(at)).cos() + sine * (angle * F64(at)).sin()
   }
 
@@ -74,11 +75,12 @@ fn Wave.fundamental(self) -> F64 { tau * @hertz() / F64(@sample_rate) }
 
 // The power of all the false tones together, in decibels relative to the square wave's own.
 fn Wave.false_tones(self, take samples: List<F64>) -> F64 {
+  window = @window()
   for harmonic in 1..=@half_period * @sample_rate / @clock_rate by 2 {
-    _ = remove_tone(edit samples, F64(harmonic) * @fundamental())
+    _ = remove_tone(edit samples, F64(harmonic) * @fundamental(), window)
   }
 
-  10.0 * (math.dot(samples, samples) / F64(length * @amplitude * @amplitude)).log10()
+  10.0 * (math.dot(samples, samples) / F64(@length * @amplitude * @amplitude)).log10()
 }
 
 fn Wave.leftovers(self) -> F64 { @false_tones(@band_limited()) }
@@ -155,6 +157,16 @@ test "up to 200 kHz, the chip plays just the square wave that was asked for" (se
   expect wave.rung() == wave.band_limited()
 }
 
+// These were the worst in a search of millions of pairs. Where a clock is nearly a whole number of
+// phases, the error of picking one drifts slowly, so a short stretch can be worse than the average.
+test "one voice meets its limit over five seconds at the unluckiest rates, and nearly does at once" {
+  (half_period, sample_rate) = each((105, 49_813), (110, 48_232), (448, 44_195), (451, 44_689))
+  brief = Wave { half_period, sample_rate, amplitude: max_volume }
+  held = Wave { ..brief, length: 1 << 18 }
+  expect held.false_tones(held.rung()) < held.limit()
+  expect brief.false_tones(brief.rung()) < brief.limit() + 1.3
+}
+
 test "four voices on the chip's highest note are about 59 dB down at an unlucky rate" {
   wave = Wave { half_period: 9, sample_rate: 44_327, amplitude: 4 * max_volume }
   expect (wave.false_tones(wave.rung()) + 59.0).abs() < 0.5
@@ -169,6 +181,6 @@ test "at an unlucky rate, a megahertz wave leaves more than at the usual ones" {
 test "the note itself comes through at its own pitch and at full strength" {
   wave = Wave { half_period: each(4068, 853, 149), sample_rate: 48_000 }
   var samples = wave.band_limited()
-  strength = remove_tone(edit samples, wave.fundamental())
+  strength = remove_tone(edit samples, wave.fundamental(), wave.window())
   expect (strength / (4.0 / math.pi * F64(wave.amplitude)) - 1.0).abs() < 0.001
 }
