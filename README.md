@@ -90,13 +90,15 @@ takes about a tenth longer.
 Once a buffer is made, no call's work follows its capacity. But `is_settled` has to look back past
 any edges at the far end that cancel each other exactly.
 
+The table was timed on one core of a shared Xeon with AVX-512, which is about half as fast as that EPYC.
+
 | Sound | Time |
 |-|-:|
-| An hour of a five-channel chip, with 240 million edges. Over half of this is the chip's own loop | 2.2 s |
-| Five hours of the three chimes, rung every five seconds | 0.4 s |
-| Ten minutes of ding-dong, rung every two seconds | 0.02 s |
-| Ten minutes of four voices at 20 kHz | 0.4 s |
-| Ten minutes of four voices that flip on every clock, which is the worst case (scaled up from ten seconds) | 80 s |
+| An hour of a five-channel chip, with 240 million edges. Over half of this is the chip's own loop | 4.0 s |
+| Five hours of the three chimes, rung every five seconds | 0.7 s |
+| Ten minutes of ding-dong, rung every two seconds | 0.04 s |
+| Ten minutes of four voices at 20 kHz | 0.9 s |
+| Ten minutes of four voices at 199 kHz, the highest note, which is the worst case | 17 s |
 
 The first two are the session in bench/session.stet, whose whole process peaks at 330 KB. The table of
 responses is 128 KB of that. The rest are from bench/main.stet.
@@ -122,7 +124,7 @@ These are proved of the tuned code that you call, for every rate, size and order
   that hasn't settled. After that, every sample is 0 until it's rung.
 - Ringing hushes each voice that has no fade, on the next clock, and leaves the others as they were.
 - **A tune that ends on a new doorbell also ends when it's rung in the middle of any other.** The
-  proof doesn't say how soon, beyond a limit of thousands of years for the slowest fade.
+  proof doesn't say how soon, beyond ten thousand years, which is enough for the slowest fade.
 - An edge or a stretch is refused exactly when it's in the past or would overfill the buffer, and a
   refusal changes nothing, in the buffer or the chip. A buffer that holds the samples of one clock
   always has room to advance once it has been read.

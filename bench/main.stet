@@ -47,6 +47,6 @@ fn main() {
   time_ringing("ding-dong", Chime.ding_dong.notes(), 600, block_size: 800)
   time_ringing("ding-dong, a sample at a time", Chime.ding_dong.notes(), 600, block_size: 1)
   time_ringing("four voices at 20 kHz", chord(89), 600, block_size: 800)
-  time_ringing("four voices that flip on every clock", chord(1), 10, block_size: 800)
+  time_ringing("four voices at 199 kHz, the highest note", chord(9), 600, block_size: 800)
   time_large_buffer()
 }
