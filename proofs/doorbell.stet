@@ -157,7 +157,6 @@ internal proof fn comes_to_rest(bell: Doorbell, start: Doorbell, clocks: Int, co
 
   stopped = start.player.after(clocks)
   more = start.clocks_for(count) - clocks
-  is_ready_from(start, count, clocks)
   runs_on(start.player, clocks, more)
   stays_silent(stopped, more)
   jumps = start.player.jumps(clocks)
