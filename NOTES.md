@@ -28,6 +28,8 @@ None.
   you ask of `clocks_until`, or `advance` may refuse the answer.
 - A struck voice starts high on the next clock, and stops once its volume has faded below 1.
 - A tune that begins by striking a voice that was holding a tone takes it over with no gap.
+- The 200 kHz limit is on a tone's half period. Striking and hushing a chip yourself every few clocks
+  can still make a faster wave.
 - A note's wait is rounded down to a whole clock.
 - A pitch is rounded to a half period of whole clocks, which is about 0.1% out at 4 kHz and 0.6% at
   20 kHz, at worst. A half-life is rounded down to a step of damping, so at 4 kHz a minute becomes
