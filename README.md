@@ -90,7 +90,8 @@ takes about a tenth longer.
 Once a buffer is made, no call's work follows its capacity. But `is_settled` has to look back past
 any edges at the far end that cancel each other exactly.
 
-The table was timed on one core of a shared Xeon with AVX-512, which is about half as fast as that EPYC.
+The table was timed on one core of a shared Xeon with AVX-512, which is about half as fast as that
+EPYC.
 
 | Sound | Time |
 |-|-:|
@@ -124,7 +125,8 @@ These are proved of the tuned code that you call, for every rate, size and order
   that hasn't settled. After that, every sample is 0 until it's rung.
 - Ringing hushes each voice that has no fade, on the next clock, and leaves the others as they were.
 - **A tune that ends on a new doorbell also ends when it's rung in the middle of any other.** The
-  proof doesn't say how soon, beyond ten thousand years, which is enough for the slowest fade.
+  proof allows it ten thousand years longer, to cover the slowest fade. That it ends once the earlier
+  notes have faded is only tested.
 - An edge or a stretch is refused exactly when it's in the past or would overfill the buffer, and a
   refusal changes nothing, in the buffer or the chip. A buffer that holds the samples of one clock
   always has room to advance once it has been read.
