@@ -6,18 +6,28 @@ None.
 ## Rules that must always hold
 1. I hear no false tones, however high a note I play on the chip. At sample rates from 44.1 kHz up,
    all of them together are at least 80 dB below a loud note up to 4 kHz, 75 dB below one up to
-   20 kHz, and 55 dB below one up to 200 kHz. A higher note is silent.
+   20 kHz, and 55 dB below one up to 200 kHz. A higher note is silent. The figures are for a note
+   that's held for some seconds. Once a change of rates is 32 samples past, they're those of the new
+   rates.
 2. The level never drifts. Once my edges have settled, the samples are exactly their sum, however
-   many there have been.
+   many there have been, and however many changes of rates.
 3. I get the same samples whether I feed time in long stretches or short ones, and however many I
-   read at once.
+   read at once, so long as I make the same changes of rates on the same clocks.
 4. An edge that won't fit is refused, and the sound that's waiting is untouched. An edge that fits
    is never refused.
 5. The sound keeps time. A second of clocks makes exactly a second of samples, however long I run.
+   However often I change the sample rate, the samples made are exactly the sum of clocks × sample
+   rate / clock rate over my stretches, rounded down once. The one exception is that changing the
+   clock rate to C rounds the part of a sample that has passed down to a multiple of 1/C.
 6. Work follows the edges and the samples, and not the clock, so ten minutes of ringing renders in
-   seconds.
+   seconds. A change of rates allocates nothing, and its work doesn't grow with the capacity.
 7. If a tune comes to an end on a new doorbell, it also comes to an end when I ring it in the middle
    of any other tune.
+8. A change of rates never drops, repeats or moves sound that I've already added. A doorbell's tune
+   goes on, with every note and flip on the same clock.
+9. A change to other rates is refused exactly while an edge lies later than now. The refusal changes
+   nothing, and tells me the fewest clocks to advance first. A doorbell never refuses one.
+10. The sample rate that's chosen for a device's queue is within half a percent of the device's.
 
 ## Other rules
 - Rates go from 1 Hz to 2^32 Hz, and a buffer holds up to 2^30 samples. Those limits keep its
@@ -26,6 +36,10 @@ None.
 - A clock may be slower than the sample rate. The buffer then has to hold the samples of one clock,
   or it runs out of room to advance for good. It also needs that much capacity to spare beyond what
   you ask of `clocks_until`, or `advance` may refuse the answer.
+- Whether an edge lies later than now goes by its clock. So when a new clock rate rounds the time
+  down, an edge that was at now still doesn't hold up the next change.
+- Above the chip's clock rate, one clock makes several samples, so a doorbell may have up to 1,199
+  left over from the last `render`. They still come first after a change of its sample rate.
 - A struck voice starts high on the next clock, and stops once its volume has faded below 1.
 - A tune that begins by striking a voice that was holding a tone takes it over with no gap.
 - The 200 kHz limit is on a tone's half period. Striking and hushing a chip yourself every few clocks
