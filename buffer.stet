@@ -22,6 +22,15 @@ DoesNotFit is Shown {
   }
 }
 
+// The rates can't change until the buffer has advanced by this many clocks, to its last edge.
+pub data EdgesAhead { clocks: Int }
+
+EdgesAhead is Shown {
+  fn text(self) -> Text {
+    "the rates can't change until the last edge, which is {@clocks.with_noun("clock", "clocks")} away"
+  }
+}
+
 // Edges are collected, and added together when the batch is full or samples are read. That keeps a
 // caller's loop short, and lets the responses be added in the fastest order.
 pub type Buffer {
@@ -30,10 +39,12 @@ pub type Buffer {
   batch: List<Edge>,
   batched: Size,            // How many edges at the start of the batch are waiting.
   reach: Size,              // How many unread samples it takes to get past the edges in `rises`.
+  lead: Int,                // The clocks until the last edge of any size, or 0 if it isn't ahead.
   pub readonly level: Int,  // The sum of every edge, which is where the sound will settle.
 } where batched <= batch.size and 1 <= batch.size <= max_batch
   claim @rises.size() == @timeline.capacity + 2 * taps
   claim @rises.has_room_for(@batch[..@batched])
+  claim 0 <= @lead <= @timeline.room()
   // No drift: what has been read and what's waiting always add up to exactly the edges' sum.
   claim @rises.height + @rises.total() + @batch[..@batched].sum(edge => edge.delta()) * unit
     == @level * unit
@@ -46,7 +57,7 @@ pub type Buffer {
 pub fn Buffer.new(clock_rate: Rate, sample_rate: Rate, capacity: Capacity) -> Buffer {
   claim result.level == 0 and result.ready() == 0 and result.is_settled()
   claim result.timeline.clock_rate == clock_rate and result.timeline.sample_rate == sample_rate
-  claim result.timeline.capacity == capacity and result.timeline.now == 0
+  claim result.timeline.capacity == capacity and result.timeline.now == 0 and result.lead == 0
 
   Buffer {
     timeline: Timeline.new(clock_rate, sample_rate, capacity),
@@ -54,8 +65,40 @@ pub fn Buffer.new(clock_rate: Rate, sample_rate: Rate, capacity: Capacity) -> Bu
     batch: List.filled(min(2 * capacity, max_batch), Edge.new(0, 0)),
     batched: 0,
     reach: 0,
+    lead: 0,
     level: 0,
   }
+}
+
+pub fn Buffer.clock_rate(self) -> Rate { @timeline.clock_rate }
+
+pub fn Buffer.sample_rate(self) -> Rate { @timeline.sample_rate }
+
+// Counts later clocks at new rates, and leaves the sound that has been added as it is. A new clock
+// rate rounds the part of a sample that has passed down to a multiple of 1 / clock_rate. A change
+// is refused while any edge lies later than now, since that edge's clock and place would disagree.
+pub fn Buffer.set_rates(edit self, clock_rate: Rate, sample_rate: Rate) fails EdgesAhead {
+  spec is_same = clock_rate == (old self).clock_rate() and sample_rate == (old self).sample_rate()
+  claim fails == (not is_same and old @lead > 0)
+  claim if fails EdgesAhead { clocks } { clocks == @lead }
+  claim if fails or is_same { identical(self, old self) }
+  claim if succeeds {
+    @clock_rate() == clock_rate
+      and @sample_rate() == sample_rate
+      and @timeline == (old @timeline).at_rates(clock_rate, sample_rate)
+  }
+
+  // No sound is dropped, repeated or moved.
+  claim identical(self, Buffer { ..old self, timeline: @timeline })
+  claim @ready() == (old self).ready() and @is_settled() == (old self).is_settled()
+  claim every samples: Size { @height_after(samples) == (old self).height_after(samples) }
+
+  claim never allocates
+  claim never panics
+
+  if clock_rate == @clock_rate() and sample_rate == @sample_rate() { return }
+  if @lead > 0 { fail EdgesAhead { clocks: @lead } }
+  @timeline = @timeline.at_rates(clock_rate, sample_rate)
 }
 
 // How many samples can be read.
@@ -104,6 +147,7 @@ pub inline fn Buffer.add_edge(edit self, clocks: Int, delta: Delta) fails DoesNo
   claim fails == not (0 <= clocks <= (old self).room())
   claim if fails { identical(self, old self) } else { @level == old @level + delta }
   claim @timeline == old @timeline
+  claim if succeeds { @lead == max(old @lead, clocks) }
 
   // The sound to come gains one step, of this size and at this time, and doesn't otherwise change.
   claim if succeeds {
@@ -133,6 +177,7 @@ pub inline fn Buffer.add_edge(edit self, clocks: Int, delta: Delta) fails DoesNo
 
   @batch[slot] = Edge.new(place, delta)
   @batched = slot + 1
+  @lead = max(@lead, clocks)
   @level = @level.checked_add(delta) else too_loud()
   prove identical(@batch[..@batched], @batch[..slot] + [Edge.new(place, delta)])
   prove every samples: Size {
@@ -146,12 +191,14 @@ pub inline fn Buffer.add_edge(edit self, clocks: Int, delta: Delta) fails DoesNo
 pub fn Buffer.advance(edit self, clocks: Int) fails DoesNotFit {
   claim fails == not (0 <= clocks <= (old self).room())
   claim if fails { identical(self, old self) } else { @timeline == (old @timeline).after(clocks) }
+  claim if succeeds { @lead == max(old @lead - clocks, 0) }
 
-  claim identical(self, Buffer { ..old self, timeline: @timeline })
+  claim identical(self, Buffer { ..old self, timeline: @timeline, lead: @lead })
   claim never allocates
   claim never panics
 
   @timeline = @timeline.after(clocks) else fail DoesNotFit { clocks, room: @room() }
+  @lead = max(@lead - clocks, 0)
 }
 
 // Moves as many ready samples as will fit to the start of out, and returns how many that was.
@@ -159,7 +206,7 @@ pub fn Buffer.read(edit self, edit out: [i16]) -> Size {
   claim result == min(out.size, (old self).ready()) and @ready() == (old self).ready() - result
   claim @timeline.now == old @timeline.now - result * @timeline.clock_rate
   claim @timeline.has_settings_of(old @timeline)
-  claim @level == old @level
+  claim @level == old @level and @lead == old @lead
 
   // Each sample is the nearest to its height, and the sound that's left is as it was.
   claim every at in 0..out.size {

@@ -134,3 +134,88 @@ test "with a slow clock, filling a buffer can take more clocks than fit" {
   expect buffer.advance(buffer.clocks_until(10)) fails DoesNotFit { clocks: 4, room: 3 }
   expect buffer.play(8).size == 8
 }
+
+test "a new sample rate keeps the waiting sound, and counts for later clocks" {
+  var buffer = small_buffer()
+  buffer.add_edge(0, 1000)
+  buffer.advance(1050)
+  expect buffer.ready() == 10 and buffer.room() == 9049
+  buffer.set_rates(buffer.clock_rate(), 20_000)
+  expect buffer.clock_rate() == 1_000_000 and buffer.sample_rate() == 20_000
+  expect buffer.ready() == 10 and buffer.room() == 4524 and buffer.clocks_until(11) == 25
+
+  buffer.add_edge(0, -400)
+  buffer.advance(2000)
+  samples = buffer.read_up_to(100)
+  expect samples.size == 50
+  expect samples[14..16] == [134, 865] and samples[24..27] == [1026, 799, 575]
+  expect samples[41..].all(sample => sample == 600)
+}
+
+test "a change is refused until the last edge is reached, even if another cancels it" {
+  var buffer = small_buffer()
+  for (clocks, delta) in [(500, 7), (500, -7), (200, 100)] { buffer.add_edge(clocks, delta) }
+  buffer.advance(300)
+  before = copy buffer
+  expect buffer.set_rates(1_000_000, 20_000) fails EdgesAhead { clocks: 200 }
+  buffer.set_rates(1_000_000, 10_000)
+  expect buffer.add_edge(20_000, 1) fails DoesNotFit { .. }
+  expect buffer == before
+
+  buffer.advance(199)
+  expect buffer.set_rates(1_000_000, 20_000) fails EdgesAhead { clocks: 1 }
+  buffer.advance(1)
+  buffer.set_rates(1_000_000, 20_000)
+  expect buffer.sample_rate() == 20_000
+}
+
+// A million of these clocks share each phase, and the batch holds two edges.
+test "an edge of size 0 holds up a change, even in the phase of now or out of its batch" {
+  var buffer = Buffer.new(1 << 32, 1, capacity: 1)
+  buffer.add_edge(1, 0)
+  for _ in 0..each(0, 5) { buffer.add_edge(0, 0) }
+  expect buffer.is_settled()
+  expect buffer.set_rates(1000, 1) fails EdgesAhead { clocks: 1 }
+}
+
+test "a refused change says how far to advance" {
+  expect "{EdgesAhead { clocks: 200 }}"
+    == "the rates can't change until the last edge, which is 200 clocks away"
+}
+
+// Rounding leaves the time a little short of the edge's place, but still on its clock.
+test "a new clock rate rounds the part of a sample down, with or without an edge at now" {
+  var buffer = Buffer.new(7, 1, capacity: 4)
+  if each(false, true) { buffer.add_edge(12, 100) }
+  buffer.advance(12)
+  buffer.set_rates(4, buffer.sample_rate())
+  expect buffer.clock_rate() == 4 and buffer.sample_rate() == 1
+  expect buffer.ready() == 1 and buffer.clocks_until(2) == 2 and buffer.room() == 13
+  buffer.set_rates(7, 1)
+  expect buffer.clocks_until(2) == 4
+}
+
+test "at twice the clock rate, twice the clocks give the same samples" {
+  var kept = Buffer.new(4_194_304, 48_000, capacity: 1024)
+  kept.add_edge(100, 5000)
+  kept.advance(1001)
+  var doubled = copy kept
+  doubled.set_rates(2 * 4_194_304, 48_000)
+  doubled.add_edge(600, -3000)
+  doubled.advance(20_000)
+  kept.add_edge(300, -3000)
+  kept.advance(10_000)
+  expect doubled.ready() == 125
+  expect doubled.read_up_to(1024) == kept.read_up_to(1024)
+}
+
+test "rates that leave no room for a clock can be changed back" {
+  var buffer = small_buffer()
+  buffer.add_edge(30, 500)
+  buffer.advance(150)
+  before = copy buffer
+  buffer.set_rates(1_000_000, 1 << 32)
+  expect buffer.room() == 0
+  buffer.set_rates(1_000_000, 10_000)
+  expect buffer == before
+}

@@ -31,6 +31,7 @@ pub type HalfPeriod = chip.HalfPeriod
 pub type Buffer = buffer.Buffer
 pub type Delta = rises.Delta
 pub type DoesNotFit = buffer.DoesNotFit
+pub type EdgesAhead = buffer.EdgesAhead
 pub type Rate = timeline.Rate
 pub type Capacity = timeline.Capacity
 

@@ -2,7 +2,7 @@
 //
 // Time is counted in ticks, of which a second has clock_rate * sample_rate. A clock and a sample
 // are each a whole number of ticks, so no rounding is ever carried from one stretch of time to the
-// next.
+// next. A sample is clock_rate ticks at any sample rate, so only a new clock rate has to round.
 
 import ./response { phases }
 
@@ -121,6 +121,19 @@ pub fn Timeline.after(self, clocks: Int) -> Timeline? {
   }
 
   Timeline { ..self, now: try @ticks_at(clocks), spare: @spare - clocks }
+}
+
+// The same moment at other rates. The part of a sample that has passed is rounded down to a tick.
+pub fn Timeline.at_rates(self, clock_rate: Rate, sample_rate: Rate) -> Timeline {
+  claim result.clock_rate == clock_rate and result.sample_rate == sample_rate
+  claim result.capacity == @capacity and result.ready() == @ready()
+  claim result.now == @now * clock_rate / @clock_rate
+
+  // The product can take all 64 bits.
+  part = u64(@now % @clock_rate) * u64(clock_rate) / u64(@clock_rate)
+  now = @ready() * clock_rate + Int(part)
+  start = Timeline.new(clock_rate, sample_rate, @capacity)
+  Timeline { ..start, now, spare: (start.end() - 1 - now) / sample_rate }
 }
 
 // Forgets the oldest samples, once they have been read.

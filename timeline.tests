@@ -57,3 +57,12 @@ test "multiplying gives the place that dividing does" (seed: u32) {
     }
   }
 }
+
+test "the last tick of the largest buffer carries over between the largest and smallest rates" {
+  start = Timeline.new(each(1, (1 << 32) - 1, 1 << 32), 1, capacity: 1 << 30)
+  full = start.after(start.room()) else panic("its room fits")
+  changed = full.at_rates(each(1, (1 << 32) - 1, 1 << 32), each(1, 1 << 32))
+  expect changed.now == Int(i128(full.now) * changed.clock_rate / full.clock_rate)
+  expect changed.ready() == 1 << 30
+  expect changed.after(changed.room())?.ready() == 1 << 30
+}
