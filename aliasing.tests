@@ -22,16 +22,20 @@ const settling = 64
 
 fn Wave.band_limited(self) -> List<F64> {
   var buffer = Buffer.new(@clock_rate, @sample_rate, settling + @length)
-  clocks = buffer.clocks_until(settling + @length)
+  @played(edit buffer, skipped: settling)
+}
+
+fn Wave.played(self, edit buffer: Buffer, skipped: Size) -> List<F64> {
+  clocks = buffer.clocks_until(skipped + @length)
   for edge in 0..clocks / @half_period + 1 {
     target = if edge % 2 == 0 { @amplitude } else { -@amplitude }
     buffer.add_edge(edge * @half_period, target - buffer.level)
   }
 
-  var samples = List.filled(settling + @length, i16(0))
+  var samples = List.filled(skipped + @length, i16(0))
   buffer.advance(clocks)
   _ = buffer.read(edit samples)
-  samples[settling..].map(sample => F64(sample))
+  samples[skipped..].map(sample => F64(sample))
 }
 
 // The wave as a doorbell plays it, on as many voices at full volume as its amplitude takes.
@@ -131,6 +135,16 @@ test "false tones keep to their limit at any rates, even those that suit a wave 
   drawn = Wave { half_period, sample_rate: any_rate, clock_rate }
   wave = each(drawn, drawn.at_worst_rate())
   expect wave.leftovers() < wave.limit()
+}
+
+test "32 samples after a change of rates, false tones keep to the new rates' limit" {
+  (clock_rate, sample_rate) = each((3_579_545, 47_760), (1_789_773, 48_000), (8_000_000, 8000))
+  earlier = Wave { half_period: 777, sample_rate, clock_rate, length: 100 }
+  wave = Wave { half_period: each(4068, 448, 90, 9), sample_rate: each(usual_rates) }
+  var buffer = Buffer.new(clock_rate, sample_rate, 32 + wave.length)
+  _ = earlier.played(edit buffer, skipped: 0)
+  buffer.set_rates(wave.clock_rate, wave.sample_rate)
+  expect wave.false_tones(wave.played(edit buffer, skipped: 32)) < wave.limit()
 }
 
 test "no note on the chip is so high that its false tones are less than 55 dB down" (seed: u32) {

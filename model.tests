@@ -2,21 +2,47 @@
 // scratch. The two share only the table.
 
 import random
-import ./buffer { Buffer }
+import ./buffer { Buffer, EdgesAhead }
 import ./response { phases, taps, unit }
 
 data Edge { clock: Int, delta: Int }
+
+// The position is in phases since the first sample, and is fixed when the edge is added.
+data PlacedEdge { clock: Int, position: Int, delta: Int }
 
 data Model {
   clock_rate: Int,
   sample_rate: Int,
   capacity: Int,
-  edges: List<Edge> = [],
+  edges: List<PlacedEdge> = [],
   clock: Int = 0,
+  change_clock: Int = 0,  // When the rates last changed.
+  change_time: Int = 0,
   samples_read: Int = 0,
 }
 
-fn Model.unread_at(self, clock: Int) -> Int { clock * @sample_rate / @clock_rate - @samples_read }
+// How many samples have passed by a clock, times the clock rate.
+fn Model.time_at(self, clock: Int) -> Int { @change_time + (clock - @change_clock) * @sample_rate }
+
+fn Model.unread_at(self, clock: Int) -> Int { @time_at(clock) / @clock_rate - @samples_read }
+
+// Returns the clocks to advance first, which are 0 if the change was made.
+fn Model.set_rates(edit self, clock_rate: Int, sample_rate: Int) -> Int {
+  if (clock_rate, sample_rate) == (@clock_rate, @sample_rate) { return 0 }
+  later = @edges.filter(edge => edge.clock > @clock)
+  if later.max_by(edge => edge.clock) is some(last) { return last.clock - @clock }
+
+  @change_time = Int(i128(@time_at(@clock)) * clock_rate / @clock_rate)
+  @change_clock = @clock
+  @clock_rate = clock_rate
+  @sample_rate = sample_rate
+  0
+}
+
+fn Model.add_edge(edit self, clocks: Int, delta: Int) {
+  clock = @clock + clocks
+  @edges.push(PlacedEdge { clock, position: @time_at(clock) * phases / @clock_rate, delta })
+}
 
 fn Model.fits(self, clocks: Int) -> Bool {
   clocks >= 0 and @unread_at(@clock + clocks) <= @capacity
@@ -25,9 +51,8 @@ fn Model.fits(self, clocks: Int) -> Bool {
 fn Model.sample(self, number: Int) -> i16 {
   var height = 0
   for edge in @edges {
-    position = edge.clock * @sample_rate * phases / @clock_rate
-    for tap, rise in response.at(position % phases) {
-      if position / phases + tap <= number { height += Int(rise) * edge.delta }
+    for tap, rise in response.at(edge.position % phases) {
+      if edge.position / phases + tap <= number { height += Int(rise) * edge.delta }
     }
   }
 
@@ -50,18 +75,26 @@ fn read_up_to(edit buffer: Buffer, most: Size) -> List<i16> {
 // The last two have clocks that are no faster than their samples.
 const rates = [(3_579_545, 48_000), (1_789_773, 44_100), (1 << 32, 8000), (7, 7), (8000, 22_050)]
 
+// The same rate, a nudged one, a usual one or any at all.
+fn next_rate(edit rng: random.Rng, rate: Int) -> Int {
+  usual = rates[rng.below(rates.size)]
+  nudged = (rate + rng.between(-240, 240)).clamp(1, 1 << 32)
+  [rate, rate, nudged, usual.0, usual.1, 1 + (rng.below(1 << 32) >> rng.below(33))][rng.below(6)]
+}
+
 test "a buffer agrees with the plain version, refusals and all" (seed: u32) {
   var rng = random.new(seed)
   (clock_rate, sample_rate) = rates[rng.below(rates.size)]
   capacity = rng.between(1, 90)
   var buffer = Buffer.new(clock_rate, sample_rate, capacity)
   var model = Model { clock_rate, sample_rate, capacity }
+  changes_rates = each(false, true)
   for _ in 0..60 {
     room = buffer.room()
     expect model.fits(room) and not model.fits(room + 1)
 
     clocks = [0, -1, room, room + 1, rng.below(room + 1), rng.below(room + 1)][rng.below(6)]
-    match rng.below(3) {
+    match rng.below(if changes_rates { 4 } else { 3 }) {
       0 => {
         delta = rng.between(-65_535, 65_535) >> rng.below(8)
         buffer.add_edge(clocks, delta) catch _ {
@@ -70,7 +103,7 @@ test "a buffer agrees with the plain version, refusals and all" (seed: u32) {
         }
 
         expect model.fits(clocks)
-        model.edges.push(Edge { clock: model.clock + clocks, delta })
+        model.add_edge(clocks, delta)
       }
       1 => {
         buffer.advance(clocks) catch _ {
@@ -81,13 +114,25 @@ test "a buffer agrees with the plain version, refusals and all" (seed: u32) {
         expect model.fits(clocks)
         model.clock += clocks
       }
-      else => {
+      2 => {
         most = rng.below(capacity + 2)
         expect read_up_to(edit buffer, most) == model.read(most)
+      }
+      else => {
+        new_clock = next_rate(edit rng, model.clock_rate)
+        new_sample = next_rate(edit rng, model.sample_rate)
+        wait = model.set_rates(new_clock, new_sample)
+        buffer.set_rates(new_clock, new_sample) catch refusal {
+          expect wait > 0 and refusal == EdgesAhead { clocks: wait }
+          continue
+        }
+
+        expect wait == 0
       }
     }
 
     expect buffer.level == model.edges.sum(edge => edge.delta)
+    expect buffer.clock_rate() == model.clock_rate and buffer.sample_rate() == model.sample_rate
   }
 }
 
@@ -123,9 +168,47 @@ test "the samples are the same in long stretches and in short ones" (seed: u32) 
   expect render(edges, 15_000, rng.between(2, 3000), rng.between(1, 100)) == at_once
 }
 
+// Each frame has its own rates, and an edge on its last clock, where the next change comes.
+test "with the same changes of rates, the samples are the same however time and reads are cut" (
+  seed: u32,
+) {
+  var rng = random.new(seed), whole = Buffer.new(1, 1, capacity: 4000), pieces = copy whole
+  var samples = List<i16>()
+  for _ in 0..20 {
+    clock_rate = [1_000_000, 1_789_773, 3_579_545][rng.below(3)]
+    sample_rate = rng.between(8000, 96_000)
+    delta = rng.between(-4000, 4000)
+    var left = rng.below(2000) >> rng.below(8)
+    whole.set_rates(clock_rate, sample_rate)
+    whole.add_edge(left, delta)
+    whole.advance(left)
+
+    pieces.set_rates(clock_rate, sample_rate)
+    while left > 0 {
+      stretch = 1 + (rng.below(left) >> rng.below(4))
+      pieces.advance(stretch)
+      left -= stretch
+      samples.append(read_up_to(edit pieces, rng.below(20)))
+    }
+
+    pieces.add_edge(0, delta)
+  }
+
+  tail = whole.clocks_until(whole.ready() + taps)
+  whole.advance(tail)
+  pieces.advance(tail)
+  expect samples + read_up_to(edit pieces, 4000) == read_up_to(edit whole, 4000)
+  expect whole.is_settled() and pieces.is_settled()
+}
+
 test "after a million edges, the sound settles on exactly their sum" {
   var rng = random.new(1), buffer = Buffer.new(3_579_545, 48_000, capacity: 500), level = 0
+  changes_rates = each(false, true)
   for _ in 0..1000 {
+    if changes_rates {
+      buffer.set_rates(rng.between(3_000_000, 8_000_000), rng.between(8000, 48_000))
+    }
+
     for _ in 0..1000 {
       target = rng.between(-32_768, 32_767)
       buffer.add_edge(rng.below(20_000), target - level)
