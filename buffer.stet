@@ -262,6 +262,8 @@ fn Buffer.waiting(self) -> [Edge] { @batch[..@batched] }
 
 internal spec fn Buffer.time(self) -> Timeline { @timeline }
 
+internal spec fn Buffer.clocks_to_last_edge(self) -> Int { @lead }
+
 // The exact height of the sound, in units, once some more samples have been read. With the time and
 // the level, that's all that decides what a buffer does.
 internal spec fn Buffer.height_after(self, samples: Int) -> Int {

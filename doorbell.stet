@@ -52,11 +52,30 @@ pub type Doorbell { player: Player, buffer: Buffer }
   claim @buffer.time().clock_rate == clock_rate and @buffer.time().capacity == buffer_capacity
   // The sound settles on exactly what the voices put out.
   claim @buffer.level == @player.level()
+  // The chip adds no edge ahead of time, so a change of rate is never refused.
+  claim @buffer.clocks_to_last_edge() == 0
 
 pub fn Doorbell.new(sample_rate: Rate) -> Doorbell {
   claim result.is_at_rest() and result.buffer.time().sample_rate == sample_rate
 
   Doorbell { player: Player.new(), buffer: Buffer.new(clock_rate, sample_rate, buffer_capacity) }
+}
+
+pub fn Doorbell.sample_rate(self) -> Rate { @buffer.sample_rate() }
+
+// Changes the sample rate from the next clock, which is when a ring would begin. The tune goes on.
+pub fn Doorbell.set_sample_rate(edit self, sample_rate: Rate) {
+  claim @sample_rate() == sample_rate
+  claim @player == old @player and @buffer.time().now == (old @buffer).time().now
+  claim every samples: Size {
+    @buffer.height_after(samples) == (old @buffer).height_after(samples)
+  }
+
+  claim @is_at_rest() == (old self).is_at_rest()
+  claim never allocates
+  claim never panics
+
+  @buffer.set_rates(clock_rate, sample_rate) catch _ { never }
 }
 
 // Starts a tune on the next clock, in place of what's left of the last one. Voices that fade go on

@@ -182,7 +182,13 @@ const sample_rates = [8000, 44_100, 48_000, 192_000, 10_000_000, 1 << 32]
 test "the sound is the same whatever the sizes of the calls to render" (seed: u32) {
   var rng = random.new(seed), whole = Doorbell.new(sample_rates[rng.below(sample_rates.size)])
   var pieces = copy whole
+  changes_rate = each(false, true)
   for chime in Chime.all {
+    if changes_rate {
+      whole.set_sample_rate(sample_rates[rng.below(sample_rates.size)])
+      pieces.set_sample_rate(whole.sample_rate())
+    }
+
     whole.ring(chime.notes())
     pieces.ring(chime.notes())
     expected = whole.samples(rng.below(9000))
@@ -194,5 +200,62 @@ test "the sound is the same whatever the sizes of the calls to render" (seed: u3
     }
 
     expect samples == expected
+  }
+}
+
+test "a tune goes on in time after a change of sample rate" {
+  var bell = Doorbell.new(10_000)
+  bell.ring([beep(1000, 100), beep(0, 0)])
+  _ = bell.samples(500)
+  expect bell.sample_rate() == 10_000
+  bell.set_sample_rate(20_000)
+  expect bell.sample_rate() == 20_000
+
+  samples = bell.samples(1100)
+  expect samples[..1000].all(sample => sample == 1000)
+  expect samples[1014..1016] == [863, 131]
+  expect samples[1032..].all(sample => sample == 0)
+  expect not bell.is_ringing()
+}
+
+test "a doorbell at rest stays at rest at any new sample rate" {
+  var bell = Doorbell.new(each(1, 48_000, 1 << 32))
+  _ = bell.samples(7)
+  bell.set_sample_rate(each(1, 48_000, 1 << 32))
+  expect not bell.is_ringing() and bell.samples(3000).all(sample => sample == 0)
+}
+
+test "the samples that are left over from a clock come first after a change" {
+  var kept = Doorbell.new(1 << 32)
+  kept.ring([beep(1000, 1), beep(0, 0)])
+  _ = kept.samples(1)
+  var slowed = copy kept
+  slowed.set_sample_rate(8000)
+  expect slowed.samples(1198) == kept.samples(1198)
+  expect slowed.samples(41).last() == 0 and not slowed.is_ringing()
+}
+
+// The plain side works out each clock's level from that clock's number alone.
+test "every note and flip keeps its clock, however the sample rate changes" (seed: u32) {
+  var rng = random.new(seed), bell = Doorbell.new(48_000)
+  var plain = Buffer.new(clock_rate, 48_000, capacity: 2000), clock = 0
+  first = Tone { half_period: rng.between(9, 300), volume: 3000 }
+  second = Tone { half_period: rng.between(9, 300), volume: 1000 }
+  bell.ring([first, second].map(tone => Note { voice: 0, tone, wait_ms: 1 }))
+  wait = clock_rate / 1000
+  while clock < 2 * wait {
+    bell.set_sample_rate(sample_rates[rng.below(sample_rates.size)])
+    plain.set_rates(clock_rate, bell.sample_rate())
+    var expected = List.filled(rng.below(plain.ready() + 8), i16(0))
+    while plain.ready() < expected.size {
+      (tone, age) = if clock < wait { (first, clock) } else { (second, clock - wait) }
+      level = if age / tone.half_period % 2 == 0 { tone.volume } else { -tone.volume }
+      if level != plain.level { plain.add_edge(0, level - plain.level) }
+      plain.advance(1)
+      clock += 1
+    }
+
+    _ = plain.read(edit expected)
+    expect bell.samples(expected.size) == expected
   }
 }
