@@ -4,6 +4,7 @@
 // adds one scaled response to those rises, and reading sums them. It's all integer addition until a
 // sample leaves, so the order and grouping of the calls can't change the sound.
 
+import cost
 import ./overflow { too_loud }
 import ./response { phases, taps, unit }
 import ./rises {
@@ -95,6 +96,7 @@ pub fn Buffer.set_rates(edit self, clock_rate: Rate, sample_rate: Rate) fails Ed
 
   claim never allocates
   claim never panics
+  claim cost.steps() <= 100
 
   if clock_rate == @clock_rate() and sample_rate == @sample_rate() { return }
   if @lead > 0 { fail EdgesAhead { clocks: @lead } }
@@ -264,8 +266,8 @@ internal spec fn Buffer.time(self) -> Timeline { @timeline }
 
 internal spec fn Buffer.clocks_to_last_edge(self) -> Int { @lead }
 
-// The exact height of the sound, in units, once some more samples have been read. With the time and
-// the level, that's all that decides what a buffer does.
+// The exact height of the sound, in units, once some more samples have been read. With the time,
+// the level and the lead, that's all that decides what a buffer does.
 internal spec fn Buffer.height_after(self, samples: Int) -> Int {
   @rises.height_after(samples) + steps(@batch[..@batched], samples)
 }
@@ -275,10 +277,11 @@ internal spec fn Buffer.is_settled_after(self, first: Int) -> Bool {
   every samples: Size { samples < first or @height_after(samples) == @level * unit }
 }
 
-// Whether two buffers have the same time, level and sound to come, however they store them.
+// Whether two buffers have the same time, level, lead and sound to come, however they store them.
 internal spec fn Buffer.sounds_like(self, other: Buffer) -> Bool {
   @timeline == other.timeline
     and @level == other.level
+    and @lead == other.lead
     and every samples: Size { @height_after(samples) == other.height_after(samples) }
 }
 
@@ -295,7 +298,7 @@ pub proof fn ends_at_level(buffer: Buffer, samples: Int) {
 pub proof fn alike_throughout(one: Buffer, other: Buffer) {
   spec size = one.time().capacity + 2 * taps
 
-  require one.time() == other.time(), one.level == other.level
+  require one.time() == other.time(), one.level == other.level, one.lead == other.lead
   require every samples in 0..size { one.height_after(samples) == other.height_after(samples) }
 
   claim one.sounds_like(other)

@@ -142,6 +142,7 @@ pub fn Chip.run(edit self, clocks: Int, edit buffer: Buffer) fails DoesNotFit {
     }
 
     invariant buffer.level == old buffer.level + @level() - (old self).level()
+    invariant has_no_new_edge_past(buffer, old buffer, clocks)
     invariant every samples: Size {
       buffer.height_after(samples)
         == (old buffer).height_after(samples) + mix(old self, number, clocks, time, samples)
@@ -172,6 +173,7 @@ fn Voice.run(edit self, clocks: Int, edit buffer: Buffer) fails DoesNotFit {
   require 0 <= clocks <= buffer.room()
   claim succeeds and self == (old self).after(clocks) and buffer.time() == time
   claim buffer.level == old buffer.level + @level - old @level
+  claim has_no_new_edge_past(buffer, old buffer, clocks)
   claim every samples: Size {
     buffer.height_after(samples)
       == (old buffer).height_after(samples) + (old self).sound(clocks, time, samples)
@@ -187,6 +189,7 @@ fn Voice.run(edit self, clocks: Int, edit buffer: Buffer) fails DoesNotFit {
   while next_flip < clocks and @is_sounding() {
     invariant (old self).after(done)
       == Voice { ..self, countdown: if @is_sounding() { next_flip - done } else { 0 } }
+    invariant has_no_new_edge_past(buffer, old buffer, clocks)
     invariant every samples: Size {
       buffer.height_after(samples)
         == (old buffer).height_after(samples) + (old self).sound(done, time, samples)

@@ -20,6 +20,7 @@ pub spec fn follows(after: Buffer, before: Buffer, jumps: [Int], count: Int) -> 
   count >= 0
     and after.time().is_later(before.time(), jumps.size, count)
     and after.level == before.level + jumps.sum()
+    and after.clocks_to_last_edge() == max(before.clocks_to_last_edge() - jumps.size, 0)
     and every samples: Size {
       after.height_after(samples)
         == before.height_after(count + samples) + sound(jumps, before.time(), count + samples)

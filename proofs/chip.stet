@@ -17,6 +17,11 @@ spec fn mix(chip: Chip, count: Int, clocks: Int, time: Timeline, samples: Int) -
   mix(chip, count - 1, clocks, time, samples) + chip.voices[count - 1].sound(clocks, time, samples)
 }
 
+// Whether a buffer's last edge will be where it would have been, once some clocks have passed.
+spec fn has_no_new_edge_past(buffer: Buffer, before: Buffer, clocks: Int) -> Bool {
+  max(buffer.clocks_to_last_edge(), clocks) == max(before.clocks_to_last_edge(), clocks)
+}
+
 // Until its next flip, a voice only counts down.
 proof fn waits(start: Voice, from: Int, to: Int, time: Timeline) {
   spec voice = start.after(from)
