@@ -10,6 +10,7 @@ must terminate
 
 part proofs/doorbell
 
+import cost
 import ./buffer
 import ./chimes
 import ./chip
@@ -89,6 +90,7 @@ pub fn Doorbell.sample_rate(self) -> Rate { @buffer.sample_rate() }
 // Changes the sample rate from the next clock, which is when a ring would begin. The tune goes on.
 pub fn Doorbell.set_sample_rate(edit self, sample_rate: Rate) {
   claim @sample_rate() == sample_rate
+  claim if sample_rate == (old self).sample_rate() { identical(self, old self) }
   claim @player == old @player and @buffer.time().now == (old @buffer).time().now
   claim every samples: Size {
     @buffer.height_after(samples) == (old @buffer).height_after(samples)
@@ -97,6 +99,7 @@ pub fn Doorbell.set_sample_rate(edit self, sample_rate: Rate) {
   claim @is_at_rest() == (old self).is_at_rest()
   claim never allocates
   claim never panics
+  claim cost.steps() <= 200
 
   @buffer.set_rates(clock_rate, sample_rate) catch _ { never }
 }
@@ -191,6 +194,11 @@ internal spec fn Doorbell.has_played(self, before: Doorbell, clocks: Int, sample
   clocks >= 0
     and @player == before.player.after(clocks)
     and follows(@buffer, before.buffer, before.player.jumps(clocks), samples)
+}
+
+// Whether the tune has gone on for some clocks since `before`, at whatever sample rates.
+internal spec fn Doorbell.is_further_on(self, before: Doorbell, clocks: Int) -> Bool {
+  clocks >= 0 and @player == before.player.after(clocks)
 }
 
 // Whether the last note has been struck, and every voice has stopped, after some clocks.

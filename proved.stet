@@ -7,11 +7,13 @@
 import ./buffer { Buffer, alike_throughout }
 import ./chip { Chip, chip_runs_on, longest_fade }
 import ./doorbell {
-  Doorbell, Note, comes_to_rest, later_sample, play_alike, plays_on, stands_in, stops_on_any_bell,
+  Doorbell, Note, comes_to_rest, later_sample, play_alike, plays_on, stands_in, still_stops,
+  stops_on_any_bell,
 }
 import ./response { taps }
 import ./rises { Delta }
 import ./sound { follows_on }
+import ./timeline { Rate, later_timelines_agree, rounds_alike }
 
 // Two short stretches leave the buffer exactly as one long one does.
 pub fn stretches_join(start: Buffer, first: Int, second: Int) -> ProofOnly<Bool> {
@@ -86,6 +88,97 @@ pub fn alike_stay_alike(
 
   proof_only(a_count == b_count and from_a == from_b and a.sounds_like(b))
 }
+
+// Tries a change of rates, and returns the clocks to advance first if it's refused.
+fn refusal(edit buffer: Buffer, clock_rate: Rate, sample_rate: Rate) -> Int? {
+  buffer.set_rates(clock_rate, sample_rate) catch ahead { return ahead.clocks }
+  none
+}
+
+// Nor can they be told apart by a change of rates, or by its refusal.
+pub fn alike_change_alike(
+  one: Buffer,
+  other: Buffer,
+  clock_rate: Rate,
+  sample_rate: Rate,
+) -> ProofOnly<Bool> {
+  proved require one.sounds_like(other)
+  claim result
+
+  var a = copy one, b = copy other
+  from_a = refusal(edit a, clock_rate, sample_rate)
+  from_b = refusal(edit b, clock_rate, sample_rate)
+  proof_only(from_a == from_b and a.sounds_like(b))
+}
+
+// It makes no difference whether samples are read before a change of rates or after.
+pub fn read_crosses_change(
+  start: Buffer,
+  count: Size,
+  clock_rate: Rate,
+  sample_rate: Rate,
+) -> ProofOnly<Bool> {
+  claim result
+
+  var before = copy start, after = copy start
+  var early = List.filled(count, i16(0)), late = List.filled(count, i16(0))
+  early_count = before.read(edit early)
+  proof rounds_alike(before.time(), start.time(), early_count, clock_rate, sample_rate)
+  from_before = refusal(edit before, clock_rate, sample_rate)
+  from_after = refusal(edit after, clock_rate, sample_rate)
+  late_count = after.read(edit late)
+  proof later_timelines_agree(before.time(), after.time())
+  proof alike_throughout(before, after)
+
+  proof_only(
+    early_count == late_count
+      and early == late
+      and from_before == from_after
+      and before.sounds_like(after)
+  )
+}
+
+// There's always room for the clocks that a refusal names. They're enough, and no fewer are.
+pub fn refusal_names_fewest(
+  start: Buffer,
+  clock_rate: Rate,
+  sample_rate: Rate,
+  clocks: Int,
+) -> ProofOnly<Bool> {
+  require clocks >= 0
+  claim succeeds and result
+
+  var buffer = copy start
+  wait = refusal(edit buffer, clock_rate, sample_rate) else return proof_only(true)
+  buffer.advance(min(clocks, wait))
+  again = refusal(edit buffer, clock_rate, sample_rate)
+  proof_only((again is none) == (clocks >= wait))
+}
+
+pub data Frame { sample_rate: Rate, clocks: Int, most_read: Size }
+
+// However often the sample rate changes, the count of samples is only rounded down once.
+pub fn sample_rates_keep_time(start: Buffer, frames: [Frame]) -> ProofOnly<Bool> {
+  claim if succeeds { result }
+
+  clock_rate = start.clock_rate()
+  var buffer = copy start
+  spec var total = 0
+  for at, frame in frames {
+    invariant buffer.clock_rate() == clock_rate
+    invariant total * clock_rate + buffer.time().now == start.time().now + ticks_in(frames[..at])
+
+    var out = List.filled(frame.most_read, i16(0))
+    buffer.set_rates(clock_rate, frame.sample_rate)
+    buffer.advance(frame.clocks)
+    count = buffer.read(edit out)
+    spec total += count
+  }
+
+  proof_only(total + buffer.ready() == (start.time().now + ticks_in(frames)).floor_div(clock_rate))
+}
+
+spec fn ticks_in(frames: [Frame]) -> Int { frames.sum(frame => frame.clocks * frame.sample_rate) }
 
 // A buffer settles on exactly its level within 32 samples of the last edge,
 // which here is the last of some that come in any order.
@@ -172,12 +265,13 @@ pub fn renders_join(start: Doorbell, first: Size, second: Size) -> ProofOnly<Boo
 }
 
 // Doorbells that sound alike give the same samples and stay alike, whether or not they're rung
-// again.
+// again or given a new sample rate.
 pub fn bells_stay_alike(
   one: Doorbell,
   other: Doorbell,
   rings: Bool,
   notes: [Note],
+  sample_rate: Rate,
   count: Size,
 ) -> ProofOnly<Bool> {
   proved require one.sounds_like(other)
@@ -190,6 +284,8 @@ pub fn bells_stay_alike(
     b.ring(notes)
   }
 
+  a.set_sample_rate(sample_rate)
+  b.set_sample_rate(sample_rate)
   spec (rung_a, rung_b) = (a, b)
   a.render(edit from_a)
   b.render(edit from_b)
@@ -223,4 +319,27 @@ pub proof fn tunes_end_anywhere(
 
   stops_on_any_bell(one, other, notes, clocks)
   comes_to_rest(later, other.rung(notes), clocks + longest_fade, later_count)
+}
+
+// It also comes to an end if the sample rate changes on the way. `changed` is the other doorbell
+// just after the last of those changes.
+pub proof fn tunes_end_after_changes(
+  notes: [Note],
+  one: Doorbell,
+  clocks: Int,
+  other: Doorbell,
+  changed: Doorbell,
+  played: Int,
+  later: Doorbell,
+  count: Int,
+) {
+  require one.rung(notes).stops_within(clocks), changed.is_further_on(other.rung(notes), played)
+  require later.has_played(changed, changed.clocks_for(count), count)
+  require count >= changed.samples_past(clocks + longest_fade)
+
+  claim not later.is_ringing()
+
+  stops_on_any_bell(one, other, notes, clocks)
+  still_stops(changed, other.rung(notes), played, clocks + longest_fade)
+  comes_to_rest(later, changed, clocks + longest_fade, count)
 }

@@ -195,3 +195,18 @@ pub proof fn later_timelines_agree(one: Timeline, other: Timeline) {
   require one.has_settings_of(other), one.now == other.now
   claim one == other
 }
+
+// Only the part of a sample is rounded, so it doesn't matter how many whole ones have been read.
+pub proof fn rounds_alike(
+  later: Timeline,
+  time: Timeline,
+  samples: Int,
+  clock_rate: Rate,
+  sample_rate: Rate,
+) {
+  require later.is_later(time, 0, samples)
+  claim later.at_rates(clock_rate, sample_rate).now
+    == time.at_rates(clock_rate, sample_rate).now - samples * clock_rate
+
+  prove later.now * clock_rate == time.now * clock_rate - samples * clock_rate * time.clock_rate
+}

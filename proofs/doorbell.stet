@@ -173,3 +173,12 @@ internal proof fn stops_on_any_bell(one: Doorbell, other: Doorbell, notes: [Note
 
   ends_on_any_player(one.player, other.player, notes, clocks)
 }
+
+internal proof fn still_stops(bell: Doorbell, start: Doorbell, played: Int, clocks: Int) {
+  require bell.is_further_on(start, played), start.stops_within(clocks)
+  claim bell.stops_within(clocks)
+
+  runs_on(start.player, played, clocks)
+  runs_on(start.player, clocks, played)
+  stays_silent(start.player.after(clocks), played)
+}
