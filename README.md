@@ -32,6 +32,9 @@ Ringing again drops the rest of the last tune. Voices that fade go on, and those
 on the next clock, as the new tune begins. So `ring([])` stops a held tone. To hold one under several
 tunes, drive the chip yourself.
 
+`set_sample_rate(rate)` changes the sample rate from the next clock, and `sample_rate()` reads it
+back. It's never refused, and the tune goes on with every note and flip on the same clock.
+
 ## Use the buffer in your emulator
 ```stet
 import sound/doorbell { Buffer }
@@ -65,11 +68,66 @@ fn main() {
 | `ready()` | How many samples can be read |
 | `room()` | The most clocks that `add_edge` and `advance` accept. Past it, or before 0, they fail with `DoesNotFit` |
 | `clocks_until(samples)` | How far to advance for that many to be ready, up to the capacity. It's within `room()` unless the clock is slower than the samples |
+| `set_rates(clock_rate, sample_rate)` | Counts later clocks at new rates. While an edge lies later than now, it fails with `EdgesAhead` |
+| `clock_rate()`, `sample_rate()` | The rates. Pass one to `set_rates` to change only the other |
 | `level`, `is_settled()` | The sum of all edges, and whether they have all been read out |
 
 The filter is flat to a third of the sample rate, and stops at half of it. An edge is spread over 32
 samples, and is halfway up 14.5 samples after its time, so advance by 32 more samples to hear the
 last one out. Samples clip at 16 bits, and a step overshoots by 9%. No steady offset is removed.
+
+## Keep a device's queue filled
+An emulator follows its display, and the audio device has a clock of its own, so its queue slowly
+runs dry or overflows. To cure that, nudge the sample rate at the start of each frame.
+```stet
+import sound/doorbell { Buffer, choose_sample_rate }
+
+const clock_rate = 1_789_773
+const device_rate = 48_000
+const frame = 29_781  // Sixty of these come 78 samples short of a second.
+
+fn main() {
+  var buffer = Buffer.new(clock_rate, device_rate, capacity: 1024)
+  var samples = [i16(0); 1024], next_flip = 0
+  var queued = 2048  // This stands in for your device. Ask it how many samples it has queued.
+  for refresh in 0..3600 {
+    speed = if 600 <= refresh < 900 { 4 } else { 1 }  // Fast-forward for five seconds.
+    buffer.set_rates(speed * clock_rate, choose_sample_rate(device_rate, queued, wanted: 2048))
+    for _ in 0..speed {
+      while next_flip < frame {
+        target = if buffer.level > 0 { -8000 } else { 8000 }
+        buffer.add_edge(next_flip, target - buffer.level)
+        next_flip += 2034
+      }
+
+      buffer.advance(frame)
+      next_flip -= frame
+    }
+
+    queued += buffer.read(edit samples)  // Send that many samples to the device.
+    queued -= 800                        // It plays these while you wait for the display.
+  }
+
+  Console.print("{queued} samples are queued after a minute.")
+}
+```
+`choose_sample_rate` adds rate × (wanted − queued) / (200 × wanted) to the device's rate, with that
+nudge rounded toward zero. A queue of more than twice what you want counts as twice, so the pitch
+never moves by more than half a percent, and a larger mismatch can't be made up. The answer is at most
+2^32. The queue settles where the nudge matches the mismatch, which here is about 1,374 samples.
+
+**To fast-forward,** multiply the clock rate by the speed, and run that many frames for each one that
+you show, as above. The device gets as many samples as before, at a higher pitch. A double-speed mode
+is the same change, with twice the clocks in each frame. For a doorbell, divide its sample rate by the
+speed.
+
+A change takes effect now. Ready samples, the level and the capacity stay, and every edge keeps its
+place among the samples and sounds out in full. The part of a sample that has passed carries over
+exactly, except that a new clock rate C rounds it down to a multiple of 1/C.
+
+A change is refused while any edge lies later than now, even one of size 0 or one that another
+cancels. That changes nothing, and `EdgesAhead.clocks` is the fewest clocks to advance first. Asking
+for the rates that the buffer already has always succeeds.
 
 ## Drive the chip yourself
 A `Chip` has four voices, and counts at `clock_rate`, which is 3,579,545 Hz. Make its buffer with
@@ -114,8 +172,9 @@ These are proved of the tuned code that you call, for every rate, size and order
   exact place, and changes no other sound. `read` gives the nearest sample to the running sum of
   those, clipped, and leaves the rest of the sound and of `out` alone.
 - **The sizes of calls make no difference.** Two short stretches, reads, runs of the chip or renders
-  give the same samples as one long one, and leave the same sound to come, even if you then add edges
-  or ring again. It makes no difference whether an edge is added before a stretch ends or after.
+  give the same samples as one long one, and leave the same sound to come, even if you then add edges,
+  ring again or change the rates. It makes no difference whether an edge is added before a stretch
+  ends or after, or whether samples are read before a change of rates or after.
 - The chip and the doorbell sound exactly as they would if they were run one clock at a time, with
   each note struck on its clock. A voice stops exactly when it's at 0 and its next flip would leave
   it there, and `hush` stops that voice alone, on the next clock.
@@ -124,22 +183,33 @@ These are proved of the tuned code that you call, for every rate, size and order
 - A doorbell is ringing exactly while it has a note to strike, a voice that hasn't stopped or sound
   that hasn't settled. After that, every sample is 0 until it's rung.
 - Ringing hushes each voice that has no fade, on the next clock, and leaves the others as they were.
-- **A tune that ends on a new doorbell also ends when it's rung in the middle of any other.** The
-  proof allows it ten thousand years longer, to cover the slowest fade. That it ends once the earlier
-  notes have faded is only tested.
+- **A tune that ends on a new doorbell also ends when it's rung in the middle of any other.** That
+  holds even if the sample rate changes on the way. The proof allows it ten thousand years longer, to
+  cover the slowest fade. That it ends once the earlier notes have faded is only tested.
 - An edge or a stretch is refused exactly when it's in the past or would overfill the buffer, and a
   refusal changes nothing, in the buffer or the chip. A buffer that holds the samples of one clock
   always has room to advance once it has been read.
 - A buffer's time is exact. Neither advancing nor reading gains or loses any part of a sample.
+  However often the sample rate changes, the samples made are the sum of clocks × sample rate / clock
+  rate, rounded down once. A new clock rate C rounds the time down to a multiple of 1/C of a sample.
+- **A change of rates leaves the sound that you've added as it is,** and the level, the ready samples
+  and the capacity too. A settled buffer stays settled. A doorbell never refuses a change, keeps its
+  place in its tune, and stays at rest if it was.
+- A buffer refuses a change exactly when the rates differ and an edge lies later than now. That
+  changes nothing, and nor does asking for the same rates. There's always room to advance by the
+  clocks that a refusal names. They're enough, and no fewer are.
+- `choose_sample_rate` follows its formula, stays within half a percent of the device's rate, and
+  never nudges the wrong way.
 - Every call ends, and nothing panics except as the last section says. `add_edge`, `advance`, `read`,
-  `run` and `render` never allocate.
+  `run`, `render` and changes of rates never allocate. A change's work has a fixed limit, at any
+  capacity.
 
 Where the proofs stop:
 - They're about calls that return, so they say nothing once a sum has overflowed.
 - Of the table, they only know that each response has 32 taps and the same total. They'd hold for a
   bad filter too.
 - They start from a `Tone`'s registers, and not from its pitch and half-life.
-- They say nothing about speed.
+- Apart from the limit on a change's work, they say nothing about speed.
 
 ## What's only tested
 - False tones. At sample rates from 44.1 kHz up, with clocks from 1 to 8 MHz, all of them together
@@ -151,6 +221,8 @@ Where the proofs stop:
   chip stops. It goes on rising for faster waves that your own chip puts in a buffer, so it's best to
   mute those too. One of 1.79 MHz leaves something at least 55 dB down at 44.1, 48 and 96 kHz, but
   only 40 dB down at an unlucky rate.
+- Once a change of rates is 32 samples past, the limits on false tones are those of the new rates.
+- Choosing the sample rate in each frame keeps a device's queue filled for an hour.
 - The filter's shape, and that an edge is halfway up after 14.5 samples.
 - `Tone.of` gives the right pitch and fade. The voices can't clip, and a tune of fading notes comes
   to an end.
