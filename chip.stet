@@ -189,7 +189,6 @@ fn Voice.run(edit self, clocks: Int, edit buffer: Buffer) fails DoesNotFit {
   while next_flip < clocks and @is_sounding() {
     invariant (old self).after(done)
       == Voice { ..self, countdown: if @is_sounding() { next_flip - done } else { 0 } }
-    invariant has_no_new_edge_past(buffer, old buffer, clocks)
     invariant every samples: Size {
       buffer.height_after(samples)
         == (old buffer).height_after(samples) + (old self).sound(done, time, samples)

@@ -127,6 +127,8 @@ pub fn read_crosses_change(
   from_before = refusal(edit before, clock_rate, sample_rate)
   from_after = refusal(edit after, clock_rate, sample_rate)
   late_count = after.read(edit late)
+
+  // Both have come to the same time, so only the sound that they hold is left to compare.
   proof later_timelines_agree(before.time(), after.time())
   proof alike_throughout(before, after)
 

@@ -59,6 +59,7 @@ pub proof fn followers_are_alike(
   require follows(one, before, jumps, count), follows(other, before, jumps, count)
   claim one.sounds_like(other)
 
+  // The rest of a timeline follows from its settings and its time.
   later_timelines_agree(one.time(), other.time())
 }
 
