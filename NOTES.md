@@ -34,8 +34,8 @@ None.
   time exact in 64 bits. It reserves 8 bytes a sample, and up to 16 KB for edges that are waiting to
   be added. Half of those 8 are only written for a leap of more than a sample's whole range.
 - A clock may be slower than the sample rate. The buffer then has to hold the samples of one clock,
-  or it runs out of room to advance for good. It also needs that much capacity to spare beyond what
-  you ask of `clocks_until`, or `advance` may refuse the answer.
+  or it runs out of room to advance until you change its rates. It also needs that much capacity to
+  spare beyond what you ask of `clocks_until`, or `advance` may refuse the answer.
 - Whether an edge lies later than now goes by its clock. So when a new clock rate rounds the time
   down, an edge that was at now still doesn't hold up the next change.
 - Above the chip's clock rate, one clock makes several samples, so a doorbell may have up to 1,199
@@ -43,7 +43,7 @@ None.
 - A struck voice starts high on the next clock, and stops once its volume has faded below 1.
 - A tune that begins by striking a voice that was holding a tone takes it over with no gap.
 - The 200 kHz limit is on a tone's half period. Striking and hushing a chip yourself every few clocks
-  can still make a faster wave.
+  can still make a faster wave, and so can fast-forwarding.
 - A note's wait is rounded down to a whole clock.
 - A pitch is rounded to a half period of whole clocks, which is about 0.1% out at 4 kHz and 0.6% at
   20 kHz, at worst. A half-life is rounded down to a step of damping, so at 4 kHz a minute becomes
