@@ -235,10 +235,11 @@ test "the samples that are left over from a clock come first after a change" {
   expect slowed.samples(41).last() == 0 and not slowed.is_ringing()
 }
 
-// The plain side works out each clock's level from that clock's number alone.
+// The plain side works out each clock's level from that clock's number alone. It reads only after
+// it has advanced, so at the highest rate it has to hold two clocks of 1,200 samples.
 test "every note and flip keeps its clock, however the sample rate changes" (seed: u32) {
   var rng = random.new(seed), bell = Doorbell.new(48_000)
-  var plain = Buffer.new(clock_rate, 48_000, capacity: 2000), clock = 0
+  var plain = Buffer.new(clock_rate, 48_000, capacity: 2500), clock = 0
   first = Tone { half_period: rng.between(9, 300), volume: 3000 }
   second = Tone { half_period: rng.between(9, 300), volume: 1000 }
   bell.ring([first, second].map(tone => Note { voice: 0, tone, wait_ms: 1 }))
