@@ -149,7 +149,7 @@ Once a buffer is made, no call's work follows its capacity. But `is_settled` has
 any edges at the far end that cancel each other exactly.
 
 The table was timed on one core of a shared Xeon with AVX-512, which is about half as fast as that
-EPYC.
+EPYC. A change of rates takes about 30 ns there.
 
 | Sound | Time |
 |-|-:|
@@ -201,15 +201,14 @@ These are proved of the tuned code that you call, for every rate, size and order
 - `choose_sample_rate` follows its formula, stays within half a percent of the device's rate, and
   never nudges the wrong way.
 - Every call ends, and nothing panics except as the last section says. `add_edge`, `advance`, `read`,
-  `run`, `render` and changes of rates never allocate. A change's work has a fixed limit, at any
-  capacity.
+  `run`, `render` and changes of rates never allocate.
 
 Where the proofs stop:
 - They're about calls that return, so they say nothing once a sum has overflowed.
 - Of the table, they only know that each response has 32 taps and the same total. They'd hold for a
   bad filter too.
 - They start from a `Tone`'s registers, and not from its pitch and half-life.
-- Apart from the limit on a change's work, they say nothing about speed.
+- They say nothing about speed.
 
 ## What's only tested
 - False tones. At sample rates from 44.1 kHz up, with clocks from 1 to 8 MHz, all of them together
@@ -222,6 +221,7 @@ Where the proofs stop:
   mute those too. One of 1.79 MHz leaves something at least 55 dB down at 44.1, 48 and 96 kHz, but
   only 40 dB down at an unlucky rate.
 - Once a change of rates is 32 samples past, the limits on false tones are those of the new rates.
+- A change's work doesn't grow with the capacity.
 - Choosing the sample rate in each frame keeps a device's queue filled for an hour.
 - The filter's shape, and that an edge is halfway up after 14.5 samples.
 - `Tone.of` gives the right pitch and fade. The voices can't clip, and a tune of fading notes comes

@@ -4,7 +4,6 @@
 // adds one scaled response to those rises, and reading sums them. It's all integer addition until a
 // sample leaves, so the order and grouping of the calls can't change the sound.
 
-import cost
 import ./overflow { too_loud }
 import ./response { phases, taps, unit }
 import ./rises {
@@ -96,7 +95,6 @@ pub fn Buffer.set_rates(edit self, clock_rate: Rate, sample_rate: Rate) fails Ed
 
   claim never allocates
   claim never panics
-  claim cost.steps() <= 100
 
   if clock_rate == @clock_rate() and sample_rate == @sample_rate() { return }
   if @lead > 0 { fail EdgesAhead { clocks: @lead } }

@@ -219,3 +219,12 @@ test "rates that leave no room for a clock can be changed back" {
   buffer.set_rates(1_000_000, 10_000)
   expect buffer == before
 }
+
+// Going through the whole buffer for each change would take far longer than a test may.
+test "a change's work doesn't follow the capacity, wherever the sound is" {
+  var buffer = small_buffer(capacity: 1 << 22)
+  buffer.fill(each(Filling.all))
+  buffer.advance(buffer.room())
+  for change in 0..100_000 { buffer.set_rates(1_000_000 + change / 2, 10_000 + change) }
+  expect buffer.ready() == 1 << 22
+}

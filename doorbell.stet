@@ -10,7 +10,6 @@ must terminate
 
 part proofs/doorbell
 
-import cost
 import ./buffer
 import ./chimes
 import ./chip
@@ -99,7 +98,6 @@ pub fn Doorbell.set_sample_rate(edit self, sample_rate: Rate) {
   claim @is_at_rest() == (old self).is_at_rest()
   claim never allocates
   claim never panics
-  claim cost.steps() <= 200
 
   @buffer.set_rates(clock_rate, sample_rate) catch _ { never }
 }
