@@ -1,7 +1,9 @@
 # Notes
 
 ## Open questions
-None.
+- What should happen when I ask for a capacity that's too small for the ready samples, or for an edge
+  that's ahead? The ticket doesn't say. Dropping them would break rules 2 and 5, and keeping them or
+  shrinking later would break rule 13. So the change is refused, as rule 12 says.
 
 ## Rules that must always hold
 1. I hear no false tones, however high a note I play on the chip. At sample rates from 44.1 kHz up,
@@ -10,7 +12,7 @@ None.
    that's held for some seconds. Once a change of rates is 32 samples past, they're those of the new
    rates.
 2. The level never drifts. Once my edges have settled, the samples are exactly their sum, however
-   many there have been, and however many changes of rates.
+   many there have been, and however many changes of rates or capacity.
 3. I get the same samples whether I feed time in long stretches or short ones, and however many I
    read at once, so long as I make the same changes of rates on the same clocks.
 4. An edge that won't fit is refused, and the sound that's waiting is untouched. An edge that fits
@@ -28,14 +30,25 @@ None.
 9. A change to other rates is refused exactly while an edge lies later than now. The refusal changes
    nothing, and tells me the fewest clocks to advance first. A doorbell never refuses one.
 10. The sample rate that's chosen for a device's queue is within half a percent of the device's.
+11. A change of capacity never drops, repeats or moves sound, and keeps the rates and the time. A
+    buffer that I've grown gives the same samples as one that was that large from the start, given the
+    same accepted edges, stretches and changes of rates.
+12. A capacity is refused exactly when more samples than that are ready, or an edge that I've added
+    wouldn't fit in it. So growing is never refused. The refusal changes nothing, and tells me the
+    least capacity that would do.
+13. A change of capacity takes effect now. Once a buffer is smaller, it holds no more memory than a new
+    one of that capacity.
+14. Asking for the capacity that a buffer already has changes nothing. Once a buffer is made, only a
+    change to another capacity allocates, and its work is at most in proportion to the two capacities.
 
 ## Other rules
 - Rates go from 1 Hz to 2^32 Hz, and a buffer holds up to 2^30 samples. Those limits keep its
   time exact in 64 bits. It reserves 8 bytes a sample, and up to 16 KB for edges that are waiting to
   be added. Half of those 8 are only written for a leap of more than a sample's whole range.
+- While its capacity is changing, a buffer has the memory for both the old one and the new.
 - A clock may be slower than the sample rate. The buffer then has to hold the samples of one clock,
-  or it runs out of room to advance until you change its rates. It also needs that much capacity to
-  spare beyond what you ask of `clocks_until`, or `advance` may refuse the answer.
+  or it runs out of room to advance until you change its rates or grow it. It also needs that much
+  capacity to spare beyond what you ask of `clocks_until`, or `advance` may refuse the answer.
 - Whether an edge lies later than now goes by its clock. So when a new clock rate rounds the time
   down, an edge that was at now still doesn't hold up the next change.
 - Above the chip's clock rate, one clock makes several samples, so a doorbell may have up to 1,199
