@@ -31,6 +31,15 @@ EdgesAhead is Shown {
   }
 }
 
+// The ready samples and the edges that are ahead need a capacity of at least this many samples.
+pub data CapacityTooSmall { needed: Capacity }
+
+CapacityTooSmall is Shown {
+  fn text(self) -> Text {
+    "the sound that's waiting needs a capacity of at least {@needed}"
+  }
+}
+
 // Edges are collected, and added together when the batch is full or samples are read. That keeps a
 // caller's loop short, and lets the responses be added in the fastest order.
 pub type Buffer {
@@ -62,7 +71,7 @@ pub fn Buffer.new(clock_rate: Rate, sample_rate: Rate, capacity: Capacity) -> Bu
   Buffer {
     timeline: Timeline.new(clock_rate, sample_rate, capacity),
     rises: Rises.new(capacity),
-    batch: List.filled(min(2 * capacity, max_batch), Edge.new(0, 0)),
+    batch: new_batch(capacity),
     batched: 0,
     reach: 0,
     lead: 0,
@@ -99,6 +108,29 @@ pub fn Buffer.set_rates(edit self, clock_rate: Rate, sample_rate: Rate) fails Ed
   if clock_rate == @clock_rate() and sample_rate == @sample_rate() { return }
   if @lead > 0 { fail EdgesAhead { clocks: @lead } }
   @timeline = @timeline.at_rates(clock_rate, sample_rate)
+}
+
+pub fn Buffer.capacity(self) -> Capacity { @timeline.capacity }
+
+// Holds up to `capacity` unread samples from now on, in the memory that a new buffer would take.
+// The time and the sound stay as they are, so a capacity is refused if it's too small for the ready
+// samples or for an edge that's ahead. Growing is never refused.
+pub fn Buffer.set_capacity(edit self, capacity: Capacity) fails CapacityTooSmall {
+  if capacity == @capacity() { return }
+  needed = @timeline.capacity_for(@lead)
+  if capacity < needed { fail CapacityTooSmall { needed } }
+
+  // The waiting edges are added first, since the new batch may be too short for them.
+  reach = max(@reach, @rises.add(@batch[..@batched]))
+  self = Buffer {
+    timeline: @timeline.with_capacity(capacity),
+    rises: @rises.with_capacity(capacity, reach),
+    batch: new_batch(capacity),
+    batched: 0,
+    reach,
+    lead: @lead,
+    level: @level,
+  }
 }
 
 // How many samples can be read.
@@ -247,6 +279,10 @@ pub fn Buffer.read(edit self, edit out: [i16]) -> Size {
   }
 
   count
+}
+
+fn new_batch(capacity: Capacity) -> List<Edge> {
+  List.filled(min(2 * capacity, max_batch), Edge.new(0, 0))
 }
 
 data BatchIsFull {}

@@ -228,3 +228,117 @@ test "a change's work doesn't follow the capacity, wherever the sound is" {
   for change in 0..100_000 { buffer.set_rates(1_000_000 + change / 2, 10_000 + change) }
   expect buffer.ready() == 1 << 22
 }
+
+test "a frame that doesn't fit at a new sample rate does once the buffer has grown" {
+  var buffer = Buffer.new(1_789_773, 48_000, capacity: 1024)
+  buffer.set_rates(1_789_773, 96_000)
+  expect buffer.advance(29_781) fails DoesNotFit { room: 19_109, .. }
+  expect buffer.capacity() == 1024
+  buffer.set_capacity(2048)
+  expect buffer.capacity() == 2048 and buffer.room() == 38_200
+  expect buffer.clock_rate() == 1_789_773 and buffer.sample_rate() == 96_000
+  buffer.advance(29_781)
+  expect buffer.ready() == 1597
+}
+
+test "growing in the middle of a frame keeps the waiting sound, and makes room for an edge" {
+  var buffer = small_buffer()
+  buffer.add_edge(0, 1000)
+  buffer.advance(1050)
+  expect buffer.add_edge(20_000, -400) fails DoesNotFit { .. }
+  buffer.set_capacity(300)
+  expect buffer.ready() == 10 and buffer.room() == 29_049 and buffer.clocks_until(300) == 28_950
+
+  buffer.add_edge(20_000, -400)
+  buffer.advance(29_049)
+  samples = buffer.read_up_to(300)
+  expect samples.size == 300
+  expect samples[14..16] == [134, 866] and samples[31..210].all(sample => sample == 1000)
+  expect samples[224..227] == [1026, 800, 574] and samples[241..].all(sample => sample == 600)
+}
+
+test "an edge that's ahead still holds up a change of rates once the buffer has grown" {
+  var buffer = small_buffer()
+  buffer.add_edge(5000, 7)
+  buffer.advance(300)
+  buffer.set_capacity(101)
+  expect buffer.room() == 9899
+  expect buffer.set_rates(1_000_000, 20_000) fails EdgesAhead { clocks: 4700 }
+}
+
+test "a buffer that has shrunk keeps its level, and has less room" {
+  var buffer = small_buffer(capacity: 1000)
+  buffer.add_edge(0, 500)
+  buffer.advance(10_050)
+  expect buffer.read_up_to(1000).size == 100
+  buffer.set_capacity(10)
+  expect buffer.room() == 1049
+  expect buffer.add_edge(1050, 1) fails DoesNotFit { .. }
+  buffer.advance(1049)
+  expect buffer.ready() == 10 and buffer.read_up_to(1000) == List.filled(10, i16(500))
+}
+
+test "a change of capacity keeps the part of a sample that has passed" {
+  var buffer = Buffer.new(7, 1, capacity: 4)
+  buffer.advance(12)
+  expect buffer.read_up_to(4).size == 1
+  buffer.set_capacity(1)
+  expect buffer.clocks_until(1) == 2 and buffer.room() == 8
+  buffer.set_capacity(1_000_000)
+  expect buffer.clocks_until(1) == 2 and buffer.room() == 7_000_001
+}
+
+test "a full buffer can keep its capacity, or grow by one" {
+  var buffer = small_buffer()
+  buffer.advance(10_099)
+  buffer.set_capacity(100)
+  expect buffer.ready() == 100 and buffer.room() == 0
+  buffer.set_capacity(101)
+  expect buffer.ready() == 100 and buffer.room() == 100
+}
+
+test "a capacity that's too small for the ready samples is refused until they're read" {
+  var buffer = small_buffer()
+  buffer.add_edge(30, 500)
+  buffer.advance(6099)
+  before = copy buffer
+  expect buffer.set_capacity(each(1, 59)) fails CapacityTooSmall { needed: 60 }
+  expect buffer == before
+  _ = buffer.read_up_to(1)
+  buffer.set_capacity(59)
+  expect buffer.ready() == 59 and buffer.room() == 0
+}
+
+test "a capacity that's too small for an edge is refused, even if it's 0 or another cancels it" {
+  var buffer = small_buffer()
+  (first, second) = each((7, 0), (0, 0), (7, -7))
+  for delta in [first, second] { buffer.add_edge(5099, delta) }
+  buffer.advance(300)
+  before = copy buffer
+  expect buffer.set_capacity(49) fails CapacityTooSmall { needed: 50 }
+  expect buffer == before
+
+  // That leaves just the room that a change of rates asks for.
+  buffer.set_capacity(50)
+  expect buffer.room() == 4799
+  expect buffer.set_rates(1_000_000, 20_000) fails EdgesAhead { clocks: 4799 }
+}
+
+test "a refused capacity says what's needed" {
+  expect "{CapacityTooSmall { needed: 60 }}"
+    == "the sound that's waiting needs a capacity of at least 60"
+}
+
+// The first 80 edges leave their batch, and the rest are too many for the smallest buffer's.
+test "the tails of edges outlast a change of capacity, wherever the ring has got to" {
+  var kept = small_buffer(capacity: 40)
+  for _ in 0..each(0..80) { _ = kept.play(1) }
+  for clocks in 100..200 { kept.add_edge(clocks, 300) }
+  var changed = copy kept
+  changed.set_capacity(each(1, 39, 41, 2000))
+  for _ in 0..40 {
+    expect changed.is_settled() == kept.is_settled() and changed.play(1) == kept.play(1)
+  }
+
+  expect changed.is_settled() and changed.play(1) == [30_000]
+}

@@ -32,6 +32,7 @@ pub type Buffer = buffer.Buffer
 pub type Delta = rises.Delta
 pub type DoesNotFit = buffer.DoesNotFit
 pub type EdgesAhead = buffer.EdgesAhead
+pub type CapacityTooSmall = buffer.CapacityTooSmall
 pub type Rate = timeline.Rate
 pub type Capacity = timeline.Capacity
 

@@ -87,6 +87,17 @@ pub fn Rises.new(capacity: Capacity) -> Rises {
   }
 }
 
+// The same sound in a ring of another capacity, which starts at the oldest unread sample. Nothing
+// may rise past the reach, so the cells beyond it aren't touched in either ring.
+pub fn Rises.with_capacity(self, capacity: Capacity, reach: Size) -> Rises {
+  require reach <= capacity + taps
+
+  var moved = Rises.new(capacity)
+  moved.height = @height
+  for sample in 0..reach { moved.set_rise(sample, @rise_to(sample)) }
+  moved
+}
+
 // How many unread samples it takes to get past these edges. Those with no delta don't count.
 pub inline fn reach_of(edges: [Edge]) -> Size {
   claim are_over_by(edges, result)
@@ -421,6 +432,14 @@ fn Rises.rise_to(self, sample: Size) -> i128 {
   cell = @head + sample
   straight = if cell < @lows.size { @rise(cell) } else { 0 }
   if sample < @ring_size() <= cell { straight + @rise(cell - @ring_size()) } else { straight }
+}
+
+fn Rises.set_rise(edit self, cell: Int, rise: i128) {
+  require 0 <= cell < @lows.size and -(1 << 65) < rise < 1 << 65
+
+  low = i32.wrap(rise)
+  @lows[cell] = low
+  @set_high(cell, i32.of((rise - low) >> 32) else too_loud())
 }
 
 // A word that's already right isn't written, so that the high words take no memory until they're

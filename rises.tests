@@ -80,8 +80,26 @@ test "rises that cancel across the ring's end are flat" {
   expect out.all(sample => sample == 0) and rises.height == 0 and rises.is_all_flat_with([])
 }
 
+test "wide rises move to a ring of another capacity, from both sides of the old one's end" {
+  var rises = Rises.new(40), out = [i16(0); 70]
+  rises.read(edit out)
+  first = each(-2_000_000_000, 0, 2_000_000_000)
+  second = each(-1_900_000_000, 5, 2_000_000_000)
+  for _ in 0..3 {
+    rises.add_to_first_cells(i32(first))
+    rises.add_with_carries(rises.ring_size(), [i32(second); taps])
+  }
+
+  moved = rises.with_capacity(each(2, 100), reach: 2 + taps)
+  for cell in 0..moved.lows.size {
+    expect moved.rise(cell) == if 2 <= cell < 2 + taps { 3 * (first + second) } else { 0 }
+  }
+
+  expect moved.wide_count == moved.highs.count(high => high != 0)
+}
+
 // Getting here by edges would take billions of them, so each of these starts a step from the limit.
-type Overflow = narrow_height | wide_height | carry | fold
+type Overflow = narrow_height | wide_height | carry | fold | new_capacity
 
 fn overflow(kind: Overflow, sign: Int) {
   var rises = Rises.new(40), out = [i16(0); 1]
@@ -101,6 +119,12 @@ fn overflow(kind: Overflow, sign: Int) {
       rises.set_high(0, largest_high)
       rises.set_high(rises.ring_size(), i32(sign))
       rises.fold_overhang()
+    }
+    :new_capacity => {
+      rises.head = rises.ring_size() - 1
+      rises.set_high(0, largest_high)
+      rises.set_high(rises.ring_size(), i32(sign))
+      _ = rises.with_capacity(50, reach: 1 + taps)
     }
   }
 }

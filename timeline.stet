@@ -95,6 +95,13 @@ pub fn Timeline.clocks_until(self, samples: Size) -> Int {
   max(samples * @clock_rate - @now, 0).ceil_div(@sample_rate)
 }
 
+// The least capacity in which a time, given in clocks from now, would still fit.
+pub fn Timeline.capacity_for(self, clocks: Int) -> Capacity {
+  require 0 <= clocks <= @room()
+
+  max((@now + clocks * @sample_rate) / @clock_rate, 1)
+}
+
 // Where a time falls, given in clocks from now, or none if it doesn't fit.
 pub inline fn Timeline.place(self, clocks: Int) -> Place? {
   claim (result is not none) == @fits(clocks)
@@ -134,6 +141,14 @@ pub fn Timeline.at_rates(self, clock_rate: Rate, sample_rate: Rate) -> Timeline 
   now = @ready() * clock_rate + Int(part)
   start = Timeline.new(clock_rate, sample_rate, @capacity)
   Timeline { ..start, now, spare: (start.end() - 1 - now) / sample_rate }
+}
+
+// The same moment, with room for another number of samples.
+pub fn Timeline.with_capacity(self, capacity: Capacity) -> Timeline {
+  require @ready() <= capacity
+
+  start = Timeline.new(@clock_rate, @sample_rate, capacity)
+  Timeline { ..start, now: @now, spare: (start.end() - 1 - @now) / @sample_rate }
 }
 
 // Forgets the oldest samples, once they have been read.
