@@ -2,7 +2,7 @@
 // scratch. The two share only the table.
 
 import random
-import ./buffer { Buffer, EdgesAhead }
+import ./buffer { Buffer, CapacityTooSmall, EdgesAhead }
 import ./response { phases, taps, unit }
 
 data Edge { clock: Int, delta: Int }
@@ -37,6 +37,20 @@ fn Model.set_rates(edit self, clock_rate: Int, sample_rate: Int) -> Int {
   @clock_rate = clock_rate
   @sample_rate = sample_rate
   0
+}
+
+// Returns the capacity that's needed, which is 0 if the change was made.
+fn Model.set_capacity(edit self, capacity: Int) -> Int {
+  var changed = Model { ..self, capacity }
+  while not changed.holds_its_sound() { changed.capacity += 1 }
+  if changed.capacity > capacity { return changed.capacity }
+
+  @capacity = capacity
+  0
+}
+
+fn Model.holds_its_sound(self) -> Bool {
+  @fits(0) and @edges.all(edge => edge.position / phases - @samples_read <= @capacity)
 }
 
 fn Model.add_edge(edit self, clocks: Int, delta: Int) {
@@ -82,20 +96,24 @@ fn next_rate(edit rng: random.Rng, rate: Int) -> Int {
   [rate, rate, nudged, usual.0, usual.1, 1 + (rng.below(1 << 32) >> rng.below(33))][rng.below(6)]
 }
 
+type Call = add_edge | advance | read | set_rates | set_capacity
+
 test "a buffer agrees with the plain version, refusals and all" (seed: u32) {
   var rng = random.new(seed)
   (clock_rate, sample_rate) = rates[rng.below(rates.size)]
   capacity = rng.between(1, 90)
   var buffer = Buffer.new(clock_rate, sample_rate, capacity)
   var model = Model { clock_rate, sample_rate, capacity }
-  changes_rates = each(false, true)
-  for _ in 0..60 {
+  var calls: List<Call> = [:add_edge, :advance, :read]
+  if each(false, true) { calls.push(:set_rates) }
+  if each(false, true) { calls.push(:set_capacity) }
+  for _ in 0..20 * calls.size {
     room = buffer.room()
     expect model.fits(room) and not model.fits(room + 1)
 
     clocks = [0, -1, room, room + 1, rng.below(room + 1), rng.below(room + 1)][rng.below(6)]
-    match rng.below(if changes_rates { 4 } else { 3 }) {
-      0 => {
+    match calls[rng.below(calls.size)] {
+      :add_edge => {
         delta = rng.between(-65_535, 65_535) >> rng.below(8)
         buffer.add_edge(clocks, delta) catch _ {
           expect not model.fits(clocks)
@@ -105,7 +123,7 @@ test "a buffer agrees with the plain version, refusals and all" (seed: u32) {
         expect model.fits(clocks)
         model.add_edge(clocks, delta)
       }
-      1 => {
+      :advance => {
         buffer.advance(clocks) catch _ {
           expect not model.fits(clocks)
           continue
@@ -114,11 +132,11 @@ test "a buffer agrees with the plain version, refusals and all" (seed: u32) {
         expect model.fits(clocks)
         model.clock += clocks
       }
-      2 => {
-        most = rng.below(capacity + 2)
+      :read => {
+        most = rng.below(model.capacity + 2)
         expect read_up_to(edit buffer, most) == model.read(most)
       }
-      else => {
+      :set_rates => {
         new_clock = next_rate(edit rng, model.clock_rate)
         new_sample = next_rate(edit rng, model.sample_rate)
         wait = model.set_rates(new_clock, new_sample)
@@ -129,10 +147,22 @@ test "a buffer agrees with the plain version, refusals and all" (seed: u32) {
 
         expect wait == 0
       }
+      :set_capacity => {
+        near = [model.capacity, buffer.ready(), rng.below(90)][rng.below(3)]
+        new_capacity = max(near + rng.between(-1, 1), 1)
+        needed = model.set_capacity(new_capacity)
+        buffer.set_capacity(new_capacity) catch refusal {
+          expect needed > 0 and refusal == CapacityTooSmall { needed }
+          continue
+        }
+
+        expect needed == 0
+      }
     }
 
     expect buffer.level == model.edges.sum(edge => edge.delta)
     expect buffer.clock_rate() == model.clock_rate and buffer.sample_rate() == model.sample_rate
+    expect buffer.capacity() == model.capacity
   }
 }
 
@@ -201,9 +231,35 @@ test "with the same changes of rates, the samples are the same however time and 
   expect whole.is_settled() and pieces.is_settled()
 }
 
+test "a buffer that grows whenever something doesn't fit sounds as a large one does" (seed: u32) {
+  var rng = random.new(seed)
+  var grown = Buffer.new(1, 1, capacity: 1), large = Buffer.new(1, 1, capacity: 2000)
+  for frame in 1..=12 {
+    clock_rate = [1_000_000, 1_789_773, 3_579_545][rng.below(3)]
+    sample_rate = rng.between(8000, 96_000)
+    grown.set_rates(clock_rate, sample_rate)
+    large.set_rates(clock_rate, sample_rate)
+
+    length = rng.below(200 * frame)
+    for _ in 0..rng.below(10) {
+      (clocks, delta) = (rng.below(length + 1), rng.between(-4000, 4000))
+      while grown.room() < clocks { grown.set_capacity(grown.capacity() + rng.between(1, 30)) }
+      grown.add_edge(clocks, delta)
+      large.add_edge(clocks, delta)
+    }
+
+    while grown.room() < length { grown.set_capacity(grown.capacity() + rng.between(1, 30)) }
+    grown.advance(length)
+    large.advance(length)
+    most = rng.below(100)
+    expect read_up_to(edit grown, most) == read_up_to(edit large, most)
+    expect grown.is_settled() == large.is_settled()
+  }
+}
+
 test "after a million edges, the sound settles on exactly their sum" {
   var rng = random.new(1), buffer = Buffer.new(3_579_545, 48_000, capacity: 500), level = 0
-  changes_rates = each(false, true)
+  (changes_rates, changes_capacity) = each((false, false), (true, false), (true, true))
   for _ in 0..1000 {
     if changes_rates {
       buffer.set_rates(rng.between(3_000_000, 8_000_000), rng.between(8000, 48_000))
@@ -215,6 +271,7 @@ test "after a million edges, the sound settles on exactly their sum" {
       level = target
     }
 
+    if changes_capacity { buffer.set_capacity(rng.between(400, 1500)) }
     buffer.advance(20_000 + buffer.clocks_until(taps))
     expect read_up_to(edit buffer, 500).last() == i16(level)
   }
