@@ -1,4 +1,5 @@
 import random
+import sim
 import ./response { taps }
 
 // A buffer in which a sample lasts 100 clocks.
@@ -341,4 +342,22 @@ test "the tails of edges outlast a change of capacity, wherever the ring has got
   }
 
   expect changed.is_settled() and changed.play(1) == [30_000]
+}
+
+test "asking for the same capacity changes nothing, and allocates nothing" {
+  var buffer = small_buffer()
+  buffer.add_edge(30, 500)
+  buffer.advance(150)
+  before = copy buffer
+  expect sim.bytes_allocated(() => buffer.set_capacity(100)) == 0
+  expect buffer == before
+}
+
+test "a change of capacity allocates just what a new buffer does" {
+  var buffer = small_buffer(capacity: 5000)
+  buffer.add_edge(30, 500)
+  capacity = each(1, 100, 4999, 100_000)
+  as_new = sim.bytes_allocated(() => { _ = small_buffer(capacity) })
+  expect sim.bytes_allocated(() => buffer.set_capacity(capacity)) == as_new
+  expect 8 * capacity <= as_new <= 8 * (capacity + 64) + 16 * 1024
 }
