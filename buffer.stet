@@ -54,6 +54,11 @@ pub type Buffer {
   claim @rises.size() == @timeline.capacity + 2 * taps
   claim @rises.has_room_for(@batch[..@batched])
   claim 0 <= @lead <= @timeline.room()
+  // With the size of `rises`, this says that the capacity alone decides the sizes of the lists.
+  claim @batch.size == min(2 * @timeline.capacity, max_batch)
+  // No edge lies past the lead, so a capacity that has room for the lead holds all of the sound.
+  claim @reach <= @timeline.ready_after(@lead) + taps
+  claim every edge in @batch[..@batched] { edge.place() / phases <= @timeline.ready_after(@lead) }
   // No drift: what has been read and what's waiting always add up to exactly the edges' sum.
   claim @rises.height + @rises.total() + @batch[..@batched].sum(edge => edge.delta()) * unit
     == @level * unit
@@ -116,6 +121,20 @@ pub fn Buffer.capacity(self) -> Capacity { @timeline.capacity }
 // The time and the sound stay as they are, so a capacity is refused if it's too small for the ready
 // samples or for an edge that's ahead. Growing is never refused.
 pub fn Buffer.set_capacity(edit self, capacity: Capacity) fails CapacityTooSmall {
+  // It's refused exactly when the ready samples and those up to the last edge wouldn't fit.
+  claim fails == (capacity < (old @timeline).ready_after(old @lead))
+  claim if fails CapacityTooSmall { needed } { needed == @timeline.ready_after(@lead) }
+  claim if capacity >= (old self).capacity() { succeeds }
+  claim if fails or capacity == (old self).capacity() { identical(self, old self) }
+  claim if succeeds { @capacity() == capacity }
+
+  // No time or sound is dropped, repeated or moved.
+  claim @timeline.is_moment_of(old @timeline) and @level == old @level and @lead == old @lead
+  claim every samples: Size { @height_after(samples) == (old self).height_after(samples) }
+  claim @ready() == (old self).ready() and @is_settled() == (old self).is_settled()
+
+  claim never panics except [too_loud]
+
   if capacity == @capacity() { return }
   needed = @timeline.capacity_for(@lead)
   if capacity < needed { fail CapacityTooSmall { needed } }

@@ -91,16 +91,34 @@ pub fn Rises.new(capacity: Capacity) -> Rises {
 // may rise past the reach, so the cells beyond it aren't touched in either ring.
 pub fn Rises.with_capacity(self, capacity: Capacity, reach: Size) -> Rises {
   require reach <= capacity + taps
+  proved require every samples: Size {
+    samples < reach or @height_after(samples) == @height + @total()
+  }
+
+  claim result.size() == capacity + 2 * taps and result.height == @height
+  claim every samples: Size { result.height_after(samples) == @height_after(samples) } by {
+    heights_move(result, self, reach, samples)
+  }
+
+  claim result.total() == @total() by {
+    heights_move(result, self, reach, result.size())
+    ends_at_total(result, result.size())
+  }
 
   var moved = Rises.new(capacity)
   moved.height = @height
-  for sample in 0..reach { moved.set_rise(sample, @rise_to(sample)) }
+  for sample in 0..reach {
+    invariant moved.size() == capacity + 2 * taps and moved.starts_with(self, sample)
+
+    moved.set_rise(sample, @rise_to(sample))
+  }
+
   moved
 }
 
 // How many unread samples it takes to get past these edges. Those with no delta don't count.
 pub inline fn reach_of(edges: [Edge]) -> Size {
-  claim are_over_by(edges, result)
+  claim are_over_by(edges, result) and is_end_of_one(edges, result)
 
   var farthest = -taps * phases
   for edge in edges {
@@ -164,7 +182,7 @@ fn sum_window(edges: [Edge], start: Size, edit window: [Int]) {
 // Adds each edge's response, and returns their reach, which costs least to find here.
 pub simd fn Rises.add(edit self, edges: [Edge]) -> Size {
   proved require @has_room_for(edges)
-  claim are_over_by(edges, result)
+  claim are_over_by(edges, result) and is_end_of_one(edges, result)
   claim every samples: Size {
     @height_after(samples) == (old self).height_after(samples) + steps(edges, samples)
   } by {
@@ -436,6 +454,10 @@ fn Rises.rise_to(self, sample: Size) -> i128 {
 
 fn Rises.set_rise(edit self, cell: Int, rise: i128) {
   require 0 <= cell < @lows.size and -(1 << 65) < rise < 1 << 65
+  claim @has_shape_of(old self) and @height == old @height
+  claim every other in 0..@lows.size {
+    @cell(other) == if other == cell { rise } else { (old self).cell(other) }
+  }
 
   low = i32.wrap(rise)
   @lows[cell] = low
@@ -482,6 +504,11 @@ spec fn are_over_by(edges: [Edge], first: Int) -> Bool {
   every samples: Size {
     samples < first or steps(edges, samples) == edges.sum(edge => edge.delta()) * unit
   }
+}
+
+// Whether a reach goes no further than the response of one of the edges.
+spec fn is_end_of_one(edges: [Edge], reach: Int) -> Bool {
+  reach == 0 or any edge in edges { reach == edge.place() / phases + taps }
 }
 
 // What a cell holds, or 0 if there's no such cell.

@@ -98,6 +98,8 @@ pub fn Timeline.clocks_until(self, samples: Size) -> Int {
 // The least capacity in which a time, given in clocks from now, would still fit.
 pub fn Timeline.capacity_for(self, clocks: Int) -> Capacity {
   require 0 <= clocks <= @room()
+  claim result == max(@ready_after(clocks), 1)
+  claim @ready() <= result <= @capacity
 
   max((@now + clocks * @sample_rate) / @clock_rate, 1)
 }
@@ -146,6 +148,7 @@ pub fn Timeline.at_rates(self, clock_rate: Rate, sample_rate: Rate) -> Timeline 
 // The same moment, with room for another number of samples.
 pub fn Timeline.with_capacity(self, capacity: Capacity) -> Timeline {
   require @ready() <= capacity
+  claim result.is_moment_of(self) and result.capacity == capacity
 
   start = Timeline.new(@clock_rate, @sample_rate, capacity)
   Timeline { ..start, now: @now, spare: (start.end() - 1 - @now) / @sample_rate }
@@ -185,6 +188,11 @@ pub spec fn Timeline.has_settings_of(self, other: Timeline) -> Bool {
   @clock_rate == other.clock_rate
     and @sample_rate == other.sample_rate
     and @capacity == other.capacity
+}
+
+// Whether the two have the same rates and time, whatever their capacities.
+pub spec fn Timeline.is_moment_of(self, other: Timeline) -> Bool {
+  @clock_rate == other.clock_rate and @sample_rate == other.sample_rate and @now == other.now
 }
 
 // Whether this is what the other becomes, once some clocks have passed and some samples are read.

@@ -51,6 +51,20 @@ proof fn heights_follow(after: Rises, before: Rises, count: Int) {
   }
 }
 
+// Whether the cells hold just the rises to the other's first few unread samples, from cell 0 on.
+spec fn Rises.starts_with(self, other: Rises, count: Int) -> Bool {
+  @head == 0 and @height == other.height and every cell in 0..@lows.size {
+    @cell(cell) == if cell < count { other.ahead(cell) } else { 0 }
+  }
+}
+
+proof fn heights_move(moved: Rises, rises: Rises, reach: Int, samples: Int) {
+  require moved.starts_with(rises, reach), 0 <= reach <= moved.size(), samples >= 0
+  claim moved.height_after(samples) == rises.height_after(min(samples, reach))
+
+  if samples > 0 { heights_move(moved, rises, reach, samples - 1) }
+}
+
 spec fn is_small(edge: Edge) -> Bool { -32_768 <= edge.delta() <= 32_767 }
 
 spec fn all_small(edges: [Edge]) -> Bool {
