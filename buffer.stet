@@ -338,6 +338,14 @@ internal spec fn Buffer.sounds_like(self, other: Buffer) -> Bool {
     and every samples: Size { @height_after(samples) == other.height_after(samples) }
 }
 
+// The same, except that their capacities may differ.
+internal spec fn Buffer.has_sound_of(self, other: Buffer) -> Bool {
+  @timeline.is_moment_of(other.timeline)
+    and @level == other.level
+    and @lead == other.lead
+    and every samples: Size { @height_after(samples) == other.height_after(samples) }
+}
+
 // Whatever has been done to a buffer, its sound ends on exactly the sum of its edges.
 pub proof fn ends_at_level(buffer: Buffer, samples: Int) {
   require samples >= buffer.time().capacity + 2 * taps
@@ -358,5 +366,23 @@ pub proof fn alike_throughout(one: Buffer, other: Buffer) {
 
   prove every samples: Size { one.height_after(samples) == other.height_after(samples) } by {
     if samples >= size { ends_at_level(one, samples) }
+  }
+}
+
+// If their capacities differ, that's as far as the larger one does.
+pub proof fn same_sound_throughout(small: Buffer, large: Buffer) {
+  spec size = large.capacity() + 2 * taps
+
+  require small.time().is_moment_of(large.time()), small.capacity() <= large.capacity()
+  require small.level == large.level, small.lead == large.lead
+  require every samples in 0..size { small.height_after(samples) == large.height_after(samples) }
+
+  claim small.has_sound_of(large)
+
+  prove every samples: Size { small.height_after(samples) == large.height_after(samples) } by {
+    if samples >= size {
+      ends_at_level(small, samples)
+      ends_at_level(large, samples)
+    }
   }
 }

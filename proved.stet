@@ -4,7 +4,7 @@
 // law whose name ends in `join` does the same for its kind of call. Those that only leave two
 // values sounding alike rely on a law that says they then stay alike.
 
-import ./buffer { Buffer, alike_throughout }
+import ./buffer { Buffer, alike_throughout, same_sound_throughout }
 import ./chip { Chip, chip_runs_on, longest_fade }
 import ./doorbell {
   Doorbell, Note, comes_to_rest, later_sample, play_alike, plays_on, stands_in, still_stops,
@@ -13,7 +13,7 @@ import ./doorbell {
 import ./response { taps }
 import ./rises { Delta }
 import ./sound { follows_on }
-import ./timeline { Rate, later_timelines_agree, rounds_alike }
+import ./timeline { Capacity, Rate, later_timelines_agree, rounds_alike }
 
 // Two short stretches leave the buffer exactly as one long one does.
 pub fn stretches_join(start: Buffer, first: Int, second: Int) -> ProofOnly<Bool> {
@@ -181,6 +181,91 @@ pub fn sample_rates_keep_time(start: Buffer, frames: [Frame]) -> ProofOnly<Bool>
 }
 
 spec fn ticks_in(frames: [Frame]) -> Int { frames.sum(frame => frame.clocks * frame.sample_rate) }
+
+// Tries a change of capacity, and returns the one that's needed if it's refused.
+fn capacity_refusal(edit buffer: Buffer, capacity: Capacity) -> Capacity? {
+  buffer.set_capacity(capacity) catch small { return small.needed }
+  none
+}
+
+// Buffers that sound alike can't be told apart by a change of capacity, or by its refusal.
+pub fn alike_resize_alike(one: Buffer, other: Buffer, capacity: Capacity) -> ProofOnly<Bool> {
+  proved require one.sounds_like(other)
+  claim result
+
+  var a = copy one, b = copy other
+  from_a = capacity_refusal(edit a, capacity)
+  from_b = capacity_refusal(edit b, capacity)
+  proof later_timelines_agree(a.time(), b.time())
+  proof_only(from_a == from_b and a.sounds_like(b))
+}
+
+pub type Call =
+  | add_edge(Int, Delta)
+  | advance(Int)
+  | read(Size)
+  | set_rates(Rate, Rate)
+  | set_capacity(Capacity)
+
+// A buffer that grows, or even shrinks, gives the samples of one that's large from the start. The
+// large one accepts every edge, stretch and change of rates that the other does.
+pub fn grown_sounds_as_large(
+  clock_rate: Rate,
+  sample_rate: Rate,
+  first: Capacity,
+  largest: Capacity,
+  calls: [Call],
+) -> ProofOnly<Bool> {
+  require first <= largest
+  require not calls.any(call => call is :set_capacity(capacity) and capacity > largest)
+  claim succeeds and result
+
+  var grown = Buffer.new(clock_rate, sample_rate, first)
+  var large = Buffer.new(clock_rate, sample_rate, largest)
+  for call in calls {
+    invariant grown.has_sound_of(large) and grown.capacity() <= largest
+    invariant large.capacity() == largest
+
+    if not answer_alike(edit grown, edit large, call) { return proof_only(false) }
+  }
+
+  proof_only(grown.has_sound_of(large))
+}
+
+// Makes a call of `grown`, and of `large` too unless it's refused or is a change of capacity.
+// Returns whether they gave the same samples.
+fn answer_alike(edit grown: Buffer, edit large: Buffer, call: Call) -> Bool {
+  proved require grown.has_sound_of(large) and grown.capacity() <= large.capacity()
+  proved require if call is :set_capacity(capacity) { capacity <= large.capacity() }
+  claim succeeds and result
+  claim grown.has_sound_of(large) and grown.capacity() <= large.capacity()
+  claim large.capacity() == (old large).capacity()
+
+  match call {
+    :add_edge(clocks, delta) => {
+      grown.add_edge(clocks, delta) catch _ { return true }
+      large.add_edge(clocks, delta)
+    }
+    :advance(clocks) => {
+      grown.advance(clocks) catch _ { return true }
+      large.advance(clocks)
+    }
+    :read(most) => {
+      var from_grown = List.filled(most, i16(0)), from_large = List.filled(most, i16(0))
+      grown_count = grown.read(edit from_grown)
+      large_count = large.read(edit from_large)
+      proof same_sound_throughout(grown, large)
+      return grown_count == large_count and from_grown == from_large
+    }
+    :set_rates(clock_rate, sample_rate) => {
+      grown.set_rates(clock_rate, sample_rate) catch _ { return true }
+      large.set_rates(clock_rate, sample_rate)
+    }
+    :set_capacity(capacity) => _ = capacity_refusal(edit grown, capacity)
+  }
+
+  true
+}
 
 // A buffer settles on exactly its level within 32 samples of the last edge,
 // which here is the last of some that come in any order.
