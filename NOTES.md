@@ -43,8 +43,9 @@
 
 ## Other rules
 - Rates go from 1 Hz to 2^32 Hz, and a buffer holds up to 2^30 samples. Those limits keep its
-  time exact in 64 bits. It reserves 8 bytes a sample, and up to 16 KB for edges that are waiting to
-  be added. Half of those 8 are only written for a leap of more than a sample's whole range.
+  time exact in 64 bits. It reserves 8 bytes a sample, 512 for the tails of edges, and up to 16 KB
+  for edges that are waiting to be added. Half of those 8 are only written for a leap of more than a
+  sample's whole range.
 - While its capacity is changing, a buffer has the memory for both the old one and the new.
 - A clock may be slower than the sample rate. The buffer then has to hold the samples of one clock,
   or it runs out of room to advance until you change its rates or grow it. It also needs that much

@@ -70,6 +70,8 @@ fn main() {
 | `clocks_until(samples)` | How far to advance for that many to be ready, up to the capacity. It's within `room()` unless the clock is slower than the samples |
 | `set_rates(clock_rate, sample_rate)` | Counts later clocks at new rates. While an edge lies later than now, it fails with `EdgesAhead` |
 | `clock_rate()`, `sample_rate()` | The rates. Pass one to `set_rates` to change only the other |
+| `set_capacity(capacity)` | Grows or shrinks the buffer. If the ready samples or an edge wouldn't fit, it fails with `CapacityTooSmall` |
+| `capacity()` | The most samples that can be ready |
 | `level`, `is_settled()` | The sum of all edges, and whether they have all been read out |
 
 The filter is flat to a third of the sample rate, and stops at half of it. An edge is spread over 32
@@ -129,6 +131,39 @@ A change is refused while any edge lies later than now, even one of size 0 or on
 cancels. That changes nothing, and `EdgesAhead.clocks` is the fewest clocks to advance first. Asking
 for the rates that the buffer already has always succeeds.
 
+## Change the capacity
+You can ask for any capacity that a new buffer takes, even in the middle of a frame. So when an edge
+or a stretch doesn't fit, make room and try it again.
+```stet
+import sound/doorbell { Buffer }
+
+const frame = 29_781
+
+fn main() {
+  var buffer = Buffer.new(clock_rate: 1_789_773, sample_rate: 48_000, capacity: 1024)
+  var samples = [i16(0); 2048]
+  buffer.set_rates(buffer.clock_rate(), 96_000)  // The player has moved to a faster device.
+  while buffer.room() < frame { buffer.set_capacity(2 * buffer.capacity()) }
+  buffer.advance(frame)
+  count = buffer.read(edit samples)
+  Console.print("{count} samples, from a buffer of {buffer.capacity()}")
+
+  buffer.set_capacity(1024)  // They've been read, so it can shrink.
+}
+```
+A change takes effect now, and `room()`, what fits and the limit on `clocks_until` all follow it. The
+rates, the part of a sample that has passed, the level and all the sound that you've added stay.
+
+Growing is never refused. Shrinking is refused if more samples are ready than the new capacity, or if
+an edge that you've added wouldn't fit in it, even one of size 0 or one that another cancels. That
+changes nothing, and `CapacityTooSmall.needed` is the least capacity that would do. To go below that,
+advance to your last edge and read first. You needn't wait for the sound to settle.
+
+A change allocates what a new buffer of that capacity would, and then frees all that the buffer had.
+Stet's allocator may keep some of that for reuse, and not return it to the system at once. So it's
+best not to make one in an audio callback. Asking for the capacity that the buffer already has changes
+nothing, and allocates nothing.
+
 ## Drive the chip yourself
 A `Chip` has four voices, and counts at `clock_rate`, which is 3,579,545 Hz. Make its buffer with
 that rate. `strike(voice, tone)` starts a voice, `hush(voice)` stops it, and
@@ -145,11 +180,13 @@ Reading after every edge takes about 20 ns for the pair, and samples that clip t
 These times are at 48 kHz, on one core of an EPYC with AVX-512. With only AVX2, the session as a whole
 takes about a tenth longer.
 
-Once a buffer is made, no call's work follows its capacity. But `is_settled` has to look back past
-any edges at the far end that cancel each other exactly.
+Once a buffer is made, no call's work follows its capacity, except that of a change to another
+capacity. But `is_settled` has to look back past any edges at the far end that cancel each other
+exactly.
 
 The table was timed on one core of a shared Xeon with AVX-512, which is about half as fast as that
-EPYC. A change of rates takes about 30 ns there.
+EPYC. A change of rates takes about 30 ns there, and a change of capacity about 5 ns for each sample
+up to the last edge.
 
 | Sound | Time |
 |-|-:|
@@ -198,6 +235,12 @@ These are proved of the tuned code that you call, for every rate, size and order
 - A buffer refuses a change exactly when the rates differ and an edge lies later than now. That
   changes nothing, and nor does asking for the same rates. There's always room to advance by the
   clocks that a refusal names. They're enough, and no fewer are.
+- **A change of capacity leaves the sound that you've added as it is,** and the level, the rates and
+  the time too. A buffer that has grown or shrunk gives the same samples as one that always had its
+  largest capacity, given the same reads and the same accepted edges, stretches and changes of rates.
+- A capacity is refused exactly when the ready samples or an edge wouldn't fit, so growing never is.
+  A refusal names the least that would do. It changes nothing, and nor does asking for the same
+  capacity.
 - `choose_sample_rate` follows its formula, stays within half a percent of the device's rate, and
   never nudges the wrong way.
 - Every call ends, and nothing panics except as the last section says. `add_edge`, `advance`, `read`,
@@ -221,7 +264,9 @@ Where the proofs stop:
   mute those too. One of 1.79 MHz leaves something at least 55 dB down at 44.1, 48 and 96 kHz, but
   only 40 dB down at an unlucky rate.
 - Once a change of rates is 32 samples past, the limits on false tones are those of the new rates.
-- A change's work doesn't grow with the capacity.
+- The work of a change of rates doesn't grow with the capacity.
+- A change of capacity allocates just what a new buffer does, and shrinking gives the memory back.
+  Asking for the same capacity allocates nothing.
 - Choosing the sample rate in each frame keeps a device's queue filled for an hour.
 - The filter's shape, and that an edge is halfway up after 14.5 samples.
 - `Tone.of` gives the right pitch and fade. The voices can't clip, and a tune of fading notes comes
@@ -237,5 +282,5 @@ wrong thing.
 ## What's checked at run time
 A number outside its type's range panics, as does asking `clocks_until` for more than the capacity.
 So does a sum that outgrows 64 bits, which takes billions of the largest edges in one direction.
-Edges are added in batches, so that panic may come from a later `add_edge` or `read`. It's the one
-call of `panic` that `stet add` reports.
+Edges are added in batches, so that panic may come from a later `add_edge`, `read` or
+`set_capacity`. It's the one call of `panic` that `stet add` reports.
