@@ -380,9 +380,6 @@ pub proof fn same_sound_throughout(small: Buffer, large: Buffer) {
   claim small.has_sound_of(large)
 
   prove every samples: Size { small.height_after(samples) == large.height_after(samples) } by {
-    if samples >= size {
-      ends_at_level(small, samples)
-      ends_at_level(large, samples)
-    }
+    if samples >= size { ends_at_level(small, samples) }
   }
 }

@@ -128,8 +128,10 @@ pub fn read_crosses_change(
   from_after = refusal(edit after, clock_rate, sample_rate)
   late_count = after.read(edit late)
 
-  // Both have come to the same time, so only the sound that they hold is left to compare.
+  // Both have come to the same time.
   proof later_timelines_agree(before.time(), after.time())
+
+  // So only the sound that they hold is left to compare.
   proof alike_throughout(before, after)
 
   proof_only(
@@ -223,8 +225,8 @@ pub fn grown_sounds_as_large(
   var grown = Buffer.new(clock_rate, sample_rate, first)
   var large = Buffer.new(clock_rate, sample_rate, largest)
   for call in calls {
+    // The two only ever differ in their capacity.
     invariant grown.has_sound_of(large) and grown.capacity() <= largest
-    invariant large.capacity() == largest
 
     if not answer_alike(edit grown, edit large, call) { return proof_only(false) }
   }

@@ -100,14 +100,12 @@ pub fn Rises.with_capacity(self, capacity: Capacity, reach: Size) -> Rises {
     heights_move(result, self, reach, samples)
   }
 
-  claim result.total() == @total() by {
-    heights_move(result, self, reach, result.size())
-    ends_at_total(result, result.size())
-  }
+  claim result.total() == @total() by { ends_at_total(result, result.size()) }
 
   var moved = Rises.new(capacity)
   moved.height = @height
   for sample in 0..reach {
+    // The rises so far lie in order from cell 0, however the old ring had wrapped.
     invariant moved.size() == capacity + 2 * taps and moved.starts_with(self, sample)
 
     moved.set_rise(sample, @rise_to(sample))
