@@ -200,41 +200,34 @@ The first two are the session in bench/session.stet, whose whole process peaks a
 responses is 128 KB of that. The rest are from bench/main.stet.
 
 ## What's proved
-These are proved of the tuned code that you call, for every rate, size and order of calls.
-- **The level can't drift.** Every response adds up to the same total, and what has been read and
-  what's waiting always add up to exactly the sum of the edges. A buffer settles within 32 samples
-  of its last edge. It then stays settled until the next, and every sample is that sum, clipped.
-  `is_settled` is true exactly when the sound is at that sum and will stay there.
-- **Every sample is right, settled or not.** An edge adds its response, scaled by its delta, at its
-  exact place, and changes no other sound. `read` gives the nearest sample to the running sum of
-  those, clipped, and leaves the rest of the sound and of `out` alone.
+These are proved of the code that you call, for every rate, size and order of calls.
+
+The buffer:
+- **The level can't drift.** A buffer settles within 32 samples of its last edge. From then until the
+  next edge, every sample is exactly the sum of all the edges, clipped to 16 bits. `is_settled` is
+  true exactly when the sound is at that sum and will stay there.
+- **Every sample follows from the edges, settled or not.** An edge adds one smoothed step from a
+  table, scaled by its delta, and changes no other sound. The step starts at the edge's time, rounded
+  down to 1/4096 of a sample. `read` gives the sum of the steps, rounded and clipped, and leaves the
+  rest of the sound and of `out` alone.
 - **The sizes of calls make no difference.** Two short stretches, reads, runs of the chip or renders
   give the same samples as one long one, and leave the same sound to come, even if you then add edges,
   ring again or change the rates. It makes no difference whether an edge is added before a stretch
   ends or after, or whether samples are read before a change of rates or after.
-- The chip and the doorbell sound exactly as they would if they were run one clock at a time, with
-  each note struck on its clock. A voice stops exactly when it's at 0 and its next flip would leave
-  it there, and `hush` stops that voice alone, on the next clock.
-- No voice plays a tone above 200 kHz. Striking one with a half period of 8 or fewer leaves the chip
-  exactly as hushing it does.
-- A doorbell is ringing exactly while it has a note to strike, a voice that hasn't stopped or sound
-  that hasn't settled. After that, every sample is 0 until it's rung.
-- Ringing hushes each voice that has no fade, on the next clock, and leaves the others as they were.
-- **A tune that ends on a new doorbell also ends when it's rung in the middle of any other.** That
-  holds even if the sample rate changes on the way. The proof allows it ten thousand years longer, to
-  cover the slowest fade. That it ends once the earlier notes have faded is only tested.
 - An edge or a stretch is refused exactly when it's in the past or would overfill the buffer, and a
-  refusal changes nothing, in the buffer or the chip. A buffer that holds the samples of one clock
-  always has room to advance once it has been read.
+  refusal changes nothing, in the buffer or the chip. Once you've read all that's ready, there's room
+  to advance, unless one clock makes more samples than the capacity.
 - A buffer's time is exact. Neither advancing nor reading gains or loses any part of a sample.
   However often the sample rate changes, the samples made are the sum of clocks × sample rate / clock
   rate, rounded down once. A new clock rate C rounds the time down to a multiple of 1/C of a sample.
+
+Changes of rates and capacity:
 - **A change of rates leaves the sound that you've added as it is,** and the level, the ready samples
   and the capacity too. A settled buffer stays settled. A doorbell never refuses a change, keeps its
   place in its tune, and stays at rest if it was.
-- A buffer refuses a change exactly when the rates differ and an edge lies later than now. That
-  changes nothing, and nor does asking for the same rates. There's always room to advance by the
-  clocks that a refusal names. They're enough, and no fewer are.
+- A buffer refuses new rates exactly when an edge lies later than now. The refusal changes nothing,
+  and names the fewest clocks to advance first, for which there's always room. Asking for the same
+  rates always succeeds, and changes nothing.
 - **A change of capacity leaves the sound that you've added as it is,** and the level, the rates and
   the time too. A buffer that has grown or shrunk gives the same samples as one that always had its
   largest capacity, given the same reads and the same accepted edges, stretches and changes of rates.
@@ -243,13 +236,30 @@ These are proved of the tuned code that you call, for every rate, size and order
   capacity.
 - `choose_sample_rate` follows its formula, stays within half a percent of the device's rate, and
   never nudges the wrong way.
+
+The chip and the doorbell:
+- They sound exactly as they would if they were run one clock at a time, with each note struck on its
+  clock. Left alone, a voice stops only once its volume has faded below 1. `hush` stops that voice
+  alone, on the next clock.
+- At the chip's own clock rate, no voice plays a tone above 200 kHz. Striking one with a half period
+  of 8 clocks or fewer is the same as hushing it. Fast-forwarding, or striking a voice every few
+  clocks, can still make a faster wave.
+- A doorbell is ringing exactly while it has a note to strike, a voice that hasn't stopped or sound
+  that hasn't settled. After that, every sample is 0 until it's rung.
+- Ringing hushes each voice that has no fade, on the next clock, and leaves the others as they were.
+- **A tune that ends on a new doorbell also ends when it's rung in the middle of any other,** even if
+  the sample rate changes on the way. How soon is only tested: it ends once the earlier notes have
+  faded too. The proof allows it over ten thousand years, to cover the slowest fade.
+
+All calls:
 - Every call ends, and nothing panics except as the last section says. `add_edge`, `advance`, `read`,
   `run`, `render` and changes of rates never allocate.
 
 Where the proofs stop:
-- They're about calls that return, so they say nothing once a sum has overflowed.
-- Of the table, they only know that each response has 32 taps and the same total. They'd hold for a
-  bad filter too.
+- They don't say that the sound is free of false tones. Of the table, they only know that each step
+  takes 32 samples and rises by the same total, so they'd hold for a bad filter too.
+- They say nothing of a call that runs out of memory, or panics because a sum has overflowed. That
+  real loads don't overflow is only tested.
 - They start from a `Tone`'s registers, and not from its pitch and half-life.
 - They say nothing about speed.
 
@@ -259,10 +269,12 @@ Where the proofs stop:
   sampling a 1 kHz note leaves them only 17 dB down. A voice at full volume just meets those
   limits over a few seconds, though at rare rates a tenth of a second can measure 1.3 dB worse. A
   quieter one may not meet them, because of the rounding to 16 bits.
-- Above 20 kHz, that limit rises by 6 dB an octave, to 55 dB down at 200 kHz, where the doorbell's
+- Those limits are for sound that doesn't clip, so keep your own chip's square waves within ±25,000.
+  At ±32,767, a 1 kHz note clips, and leaves false tones only 34 dB down.
+- Above 20 kHz, the limit rises by 6 dB an octave, to 55 dB down at 200 kHz, where the doorbell's
   chip stops. It goes on rising for faster waves that your own chip puts in a buffer, so it's best to
   mute those too. One of 1.79 MHz leaves something at least 55 dB down at 44.1, 48 and 96 kHz, but
-  only 40 dB down at an unlucky rate.
+  only 40 dB down at an unlucky rate. Fast-forwarding can take the doorbell's chip past 200 kHz too.
 - Once a change of rates is 32 samples past, the limits on false tones are those of the new rates.
 - The work of a change of rates doesn't grow with the capacity.
 - A change of capacity allocates just what a new buffer does, and shrinking gives the memory back.
