@@ -57,3 +57,62 @@ README.md or NOTES.md names each of these gaps, so I don't count them as bugs.
 5. **With a slow clock, a shrink can leave a buffer with no room.** A buffer of 1,000, 48,000 and 100
    accepts a capacity of 10. It then has nothing to read, and refuses to advance by one clock. Growing
    it to 48 frees it. You accepted this of a new buffer. Should a shrink be allowed to do it?
+
+## 2027-01-07, of c6b6d9b
+I looked where the last review didn't, and found one more bug, which is also slow work in
+`is_settled()`. I found no wrong sample, lost sound or unexpected panic. The code hasn't changed since
+that review, so its bug and its five questions still stand.
+
+### What I tried
+I used a separate program that had the package by `stet add`. The times are from optimized builds,
+unless I say otherwise.
+- The same random calls on 3,000 buffers and 3,000 doorbells, in plain, `--no-avx512`, `--min` and
+  `--dev` builds, and the first 300 of each under `stet run --wasm` and `--js`. They read into slices
+  at odd offsets, and went back to saved copies. Every build gave the same samples and answers.
+- `stet release` of a caller, which passes, and a build for arm64, which I didn't run.
+- Ten minutes of ding-dong under `stet run`: 1.3 s as Wasm and 12 s as JavaScript, with the native
+  checksum.
+- A number just outside its range, for each kind of argument. Each panics or fails as README.md says.
+- A billion edges of +65,535 on one clock, a shrink, and a billion of -65,535. They left no trace.
+- False tones of one voice at 300,000 random notes and nudged rates, and in 2,700 cases whose period
+  is, or nearly is, a simple fraction of samples. Held for five seconds, the 300 worst all met rule 1,
+  the closest by 0.2 dB.
+- A tune of two million notes, an hour recorded by doubling the capacity, and a thousand changes to
+  2^30 and back. None took two seconds.
+- The demo with a link, a folder, a missing folder, a named pipe, /dev/stdout and a name that isn't
+  UTF-8. Each gives a WAV file or a clear error. On /dev/stdout, the "Saved" line follows the sound.
+
+### Bug
+1. **Asking `is_settled()` often between reads makes ten minutes of sound take minutes.** No edges
+   have to cancel, and a buffer of one frame is enough.
+   - Input: make a buffer of 3,579,545, 48,000 and 1,024. Flip between +8,000 and -8,000 every 54
+     clocks, which is about as many edges as bench/session.stet's chip makes. Feed it in scanlines of
+     228 clocks: add that line's edges, advance, and ask `is_settled()`. Read after every 262 lines.
+     Run 36,000 such frames, which is ten minutes.
+   - Right answer: it takes seconds. SPEC.md and rule 6 say so, and the only cost of `is_settled` that
+     README.md gives is for edges that cancel. Without the question, the loop takes 0.45 s. If it also
+     reads after every line, just before it asks, it takes 1.6 s.
+   - What it did: it took 90 to 130 s in three runs, or 10 µs and more for each answer. Asking after
+     every edge took 37 s for one minute of sound. Asking once a frame costs little, and so does
+     asking with a plain 440 Hz note.
+
+### For the owner to decide
+README.md or NOTES.md names each of these gaps, or comes close, so I don't count them as bugs.
+1. **README.md's ±25,000 isn't safe for a square channel with a duty cycle,** as on the NES. In a
+   buffer of 1,789,773 and 48,000, a wave of ±25,000 that's high for 93 clocks in 744 (2.4 kHz) clips,
+   and leaves false tones 51 dB down. One that's high for 36 in 144 (12.4 kHz) leaves them 34 dB down.
+   At ±23,000, nothing clipped at duties of 1/8, 1/4 and 1/2, from 500 Hz to 18.6 kHz. Should
+   README.md give that figure?
+2. **Going back to a saved chip, with the same buffer, leaves an offset that adds up until it drowns
+   the sound.** NOTES.md only warns of moving a chip to a new buffer. Strike four voices at 440 Hz,
+   with volume 4,095 and a half-life of 200 ms, run 1,000 clocks, and copy the chip. Let it die away,
+   put the copy back, and repeat. The level ends at -16,380, then -32,760, then -49,140, and the sound
+   clips from the first time. An emulator's save states and rewind would do this, unless they copy the
+   buffer too. Should README.md say to save both?
+3. **With a slow clock, `advance` refuses what `clocks_until` has just answered.** In a buffer of
+   32,768, 48,000 and 1,024, as for a watch crystal, advance by `clocks_until(1024)` and read it all.
+   That was refused 75 times in 1,000, where I advanced by `room()` instead. Is a warning enough?
+4. **A rest at the end of a tune doesn't count as ringing.** Play a tone for 100 ms, and end it with a
+   note of volume 0 and a wait of 900 ms. At 48 kHz, `is_ringing()` turns false after 4,830 samples,
+   just as with no wait. So an alarm that rings again whenever the bell stops has no gap between its
+   beeps. Should the last note's wait count?
