@@ -40,6 +40,7 @@
     one of that capacity.
 14. Asking for the capacity that a buffer already has changes nothing. Once a buffer is made, only a
     change to another capacity allocates, and its work is at most in proportion to the two capacities.
+15. At a steady clock rate, a wave that stays within ±18,000 never clips.
 
 ## Other rules
 - Rates go from 1 Hz to 2^32 Hz, and a buffer holds up to 2^30 samples. Those limits keep its

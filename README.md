@@ -76,7 +76,11 @@ fn main() {
 
 The filter is flat to a third of the sample rate, and stops at half of it. An edge is spread over 32
 samples, and is halfway up 14.5 samples after its time, so advance by 32 more samples to hear the
-last one out. Samples clip at 16 bits, and a step overshoots by 9%. No steady offset is removed.
+last one out. No steady offset is removed.
+
+**Keep your chip's output within ±18,000.** At a steady clock rate, no wave of any shape within that
+clips. A louder one may, even though it fits in 16 bits, and then has loud false tones. A step
+overshoots by 9%, and the ripples of several steps can add up to 75%.
 
 ## Keep a device's queue filled
 An emulator follows its display, and the audio device has a clock of its own, so its queue slowly
@@ -269,8 +273,10 @@ Where the proofs stop:
   sampling a 1 kHz note leaves them only 17 dB down. A voice at full volume just meets those
   limits over a few seconds, though at rare rates a tenth of a second can measure 1.3 dB worse. A
   quieter one may not meet them, because of the rounding to 16 bits.
-- Those limits are for sound that doesn't clip, so keep your own chip's square waves within ±25,000.
-  At ±32,767, a 1 kHz note clips, and leaves false tones only 34 dB down.
+- Those limits are for sound that doesn't clip. At ±25,000, a 12.4 kHz note with a duty of a quarter
+  clips, and leaves false tones only 34 dB down.
+- No wave within ±18,000 clips at a steady clock rate. A test works out the worst one from the table,
+  and its loudest sample is 31,588.
 - Above 20 kHz, the limit rises by 6 dB an octave, to 55 dB down at 200 kHz, where the doorbell's
   chip stops. It goes on rising for faster waves that your own chip puts in a buffer, so it's best to
   mute those too. One of 1.79 MHz leaves something at least 55 dB down at 44.1, 48 and 96 kHz, but

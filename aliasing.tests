@@ -192,6 +192,23 @@ test "at an unlucky rate, a megahertz wave leaves more than at the usual ones" {
   expect Wave { half_period: 1, sample_rate: 48_000, clock_rate: 1 << 22 }.leftovers() < -51.0
 }
 
+// Only its offset and its fundamental lie below half the sample rate.
+test "a 12.4 kHz note with a duty of a quarter, at the safe level, is about 78 dB down" {
+  wave = Wave { half_period: 72, sample_rate: 48_000, clock_rate: 1_789_773, amplitude: 18_000 }
+  var buffer = Buffer.new(wave.clock_rate, wave.sample_rate, 2 * wave.length)
+  var samples = List.filled(settling + wave.length, i16(0))
+  clocks = buffer.clocks_until(samples.size)
+  for clock in 0..clocks by 144 {
+    buffer.add_edge(clock, wave.amplitude - buffer.level)
+    buffer.add_edge(clock + 36, -2 * wave.amplitude)
+  }
+
+  buffer.advance(clocks)
+  _ = buffer.read(edit samples)
+  centered = samples[settling..].map(sample => F64(sample) + F64(wave.amplitude) / 2.0)
+  expect (wave.false_tones(centered) + 78.0).abs() < 1.0
+}
+
 test "the note itself comes through at its own pitch and at full strength" {
   wave = Wave { half_period: each(4068, 853, 149), sample_rate: 48_000 }
   var samples = wave.band_limited()

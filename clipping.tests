@@ -4,7 +4,7 @@ import random
 import ./buffer { Buffer }
 import ./response { phases, taps }
 
-const safe_level = 25_000
+const safe_level = 18_000
 
 fn is_clipped(sample: i16) -> Bool { sample == i16.min_value() or sample == i16.max_value() }
 
@@ -27,7 +27,13 @@ fn pulses(level: Int) -> List<i16> {
 }
 
 test "narrow pulses at the safe level don't clip" {
-  expect pulses(safe_level).count(is_clipped) == 0
+  samples = pulses(safe_level)
+  expect samples.count(is_clipped) == 0
+  expect samples.max() == 9861 and samples.min() == -25_829
+}
+
+test "louder pulses may clip" {
+  expect pulses(23_000).count(is_clipped) == 1 and pulses(25_000).count(is_clipped) == 77
 }
 
 // The loudest sample that any wave within a level can make, or with a negative level the lowest.
@@ -51,7 +57,10 @@ fn step_height(clock: Int) -> Int {
 }
 
 test "the worst of all waves at the safe level doesn't clip" {
-  expect not worst_wave(each(safe_level, -safe_level)).any(is_clipped)
+  sign = each(1, -1)
+  samples = worst_wave(sign * safe_level)
+  expect not samples.any(is_clipped)
+  expect samples.last() == i16(sign * 31_588) and samples.all(sample => Int(sample).abs() <= 31_588)
 }
 
 // Flips about 1.25 samples apart are in step with the filter's ripple.
