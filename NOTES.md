@@ -41,6 +41,8 @@
 14. Asking for the capacity that a buffer already has changes nothing. Once a buffer is made, only a
     change to another capacity allocates, and its work is at most in proportion to the two capacities.
 15. At a steady clock rate, a wave that stays within ±18,000 never clips.
+16. Asking whether the sound has settled after each read still leaves ten minutes of sound taking
+    seconds.
 
 ## Other rules
 - Rates go from 1 Hz to 2^32 Hz, and a buffer holds up to 2^30 samples. Those limits keep its

@@ -185,8 +185,8 @@ These times are at 48 kHz, on one core of an EPYC with AVX-512. With only AVX2, 
 takes about a tenth longer.
 
 Once a buffer is made, no call's work follows its capacity, except that of a change to another
-capacity. But `is_settled` has to look back past any edges at the far end that cancel each other
-exactly.
+capacity. Just after a read, `is_settled` looks at no more than 2,080 samples. While edges are waiting
+to be added, it has to sum them, and look back past any at the far end that cancel.
 
 The table was timed on one core of a shared Xeon with AVX-512, which is about half as fast as that
 EPYC. A change of rates takes about 30 ns there, and a change of capacity about 5 ns for each sample

@@ -7,8 +7,8 @@
 import ./overflow { too_loud }
 import ./response { phases, taps, unit }
 import ./rises {
-  Delta, Edge, Rises, ends_at_total, max_batch, reach_of, step, step_settles, steps, steps_settle,
-  steps_start_flat,
+  Delta, Edge, Rises, ends_at_total, far_moves_follow, max_batch, horizon, reach_of, stays_still,
+  step, step_settles, steps, steps_settle, steps_start_flat,
 }
 import ./running_sum { nearest }
 import ./timeline { Capacity, Rate, Timeline }
@@ -48,6 +48,7 @@ pub type Buffer {
   batch: List<Edge>,
   batched: Size,            // How many edges at the start of the batch are waiting.
   reach: Size,              // How many unread samples it takes to get past the edges in `rises`.
+  far_moves: Size,          // At how many of the far samples the sound in `rises` moves.
   lead: Int,                // The clocks until the last edge of any size, or 0 if it isn't ahead.
   pub readonly level: Int,  // The sum of every edge, which is where the sound will settle.
 } where batched <= batch.size and 1 <= batch.size <= max_batch
@@ -62,10 +63,9 @@ pub type Buffer {
   // No drift: what has been read and what's waiting always add up to exactly the edges' sum.
   claim @rises.height + @rises.total() + @batch[..@batched].sum(edge => edge.delta()) * unit
     == @level * unit
-  // Nothing rises past the reach, so `is_settled` needn't look there.
-  claim every samples: Size {
-    samples < @reach or @rises.height_after(samples) == @rises.height + @rises.total()
-  }
+  // With these two, `is_settled` only has to look at the near samples, up to the reach.
+  claim @rises.is_over_by(@reach)
+  claim @far_moves == @rises.far_moves()
 
 // Makes a silent buffer that holds up to `capacity` unread samples. The rates are in hertz.
 pub fn Buffer.new(clock_rate: Rate, sample_rate: Rate, capacity: Capacity) -> Buffer {
@@ -73,12 +73,15 @@ pub fn Buffer.new(clock_rate: Rate, sample_rate: Rate, capacity: Capacity) -> Bu
   claim result.timeline.clock_rate == clock_rate and result.timeline.sample_rate == sample_rate
   claim result.timeline.capacity == capacity and result.timeline.now == 0 and result.lead == 0
 
+  rises = Rises.new(capacity)
+  proof stays_still(rises, 0)
   Buffer {
     timeline: Timeline.new(clock_rate, sample_rate, capacity),
-    rises: Rises.new(capacity),
+    rises,
     batch: new_batch(capacity),
     batched: 0,
     reach: 0,
+    far_moves: 0,
     lead: 0,
     level: 0,
   }
@@ -140,13 +143,16 @@ pub fn Buffer.set_capacity(edit self, capacity: Capacity) fails CapacityTooSmall
   if capacity < needed { fail CapacityTooSmall { needed } }
 
   // The waiting edges are added first, since the new batch may be too short for them.
-  reach = max(@reach, @rises.add(@batch[..@batched]))
+  @rises.add(@batch[..@batched], edit @reach, edit @far_moves)
+  rises = @rises.with_capacity(capacity, @reach)
+  proof far_moves_follow(rises, @rises, 0, @reach)
   self = Buffer {
     timeline: @timeline.with_capacity(capacity),
-    rises: @rises.with_capacity(capacity, reach),
+    rises,
     batch: new_batch(capacity),
     batched: 0,
-    reach,
+    reach: @reach,
+    far_moves: @far_moves,
     lead: @lead,
     level: @level,
   }
@@ -183,14 +189,18 @@ pub fn Buffer.clocks_until(self, samples: Size) -> Int {
 }
 
 // Whether every edge has been read out in full, so that each sample from here on is just the level.
-// It looks back from the farthest edge, so it's only slow if edges there cancel each other exactly.
 pub fn Buffer.is_settled(self) -> Bool {
   claim result == @is_settled_after(0)
   claim never panics
   claim terminates
 
   prove @height_after(0) == @rises.height by { steps_start_flat(@waiting()) }
-  @rises.is_flat_with(@waiting(), max(@reach, reach_of(@waiting())))
+  if @batched > 0 {
+    return @rises.is_flat_with(@waiting(), max(@reach, reach_of(@waiting())))
+  }
+
+  proof stays_still(@rises, @reach)
+  @far_moves == 0 and @rises.count_moves(0, min(@reach, horizon)) == 0
 }
 
 // Records that the level jumps by delta, some clocks from now. Edges can be added in any order.
@@ -222,7 +232,7 @@ pub inline fn Buffer.add_edge(edit self, clocks: Int, delta: Delta) fails DoesNo
 
   place = @timeline.place(clocks) else fail DoesNotFit { clocks, room: @room() }
   slot = @free_slot() catch _ {
-    @reach = max(@reach, @rises.add(@batch))
+    @rises.add(@batch, edit @reach, edit @far_moves)
     0
   }
 
@@ -281,11 +291,21 @@ pub fn Buffer.read(edit self, edit out: [i16]) -> Size {
 
   // An edge's place is counted from the oldest unread sample, which is about to change.
   if @batched > 0 {
-    @reach = max(@reach, @rises.add(@batch[..@batched]))
+    @rises.add(@batch[..@batched], edit @reach, edit @far_moves)
     @batched = 0
   }
 
+  spec before = @rises
+  prove @reach <= @capacity() + taps
+  come_near = if @far_moves > 0 {
+    @rises.count_moves(horizon, min(horizon + count, @reach))
+  } else {
+    0
+  }
+
   @rises.read(edit out[..count])
+  proof far_moves_follow(@rises, before, count, @reach)
+  @far_moves -= come_near
   @timeline.drop(count)
   @reach = max(@reach - count, 0)
 

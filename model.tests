@@ -301,6 +301,45 @@ fn Tape.read(edit self, count: Size) -> List<i16> {
   samples
 }
 
+fn Tape.is_settled(self) -> Bool {
+  @rises[min(@samples_read, @rises.size)..].all(rise => rise == 0)
+}
+
+// Most edges are cancelled later, in any order, if they aren't past by then. The largest leap by
+// more than a low word holds.
+test "whether it has settled agrees with the plain version, however edges cancel" (seed: u32) {
+  var rng = random.new(seed), tape = Tape {}, now = 0, uncancelled = List<Edge>()
+  var buffer = Buffer.new(3_579_545, 48_000, capacity: [2, 90, 2100, 5000][rng.below(4)])
+  for _ in 0..60 {
+    clocks = rng.below(buffer.room() + 1) >> [0, 0, 4, 8][rng.below(4)]
+    match rng.below(10) {
+      0..=2 => {
+        edge = Edge { clock: now + clocks, delta: [0, 1, -700, 65_535][rng.below(4)] }
+        for _ in 0..rng.between(1, 2) {
+          buffer.add_edge(clocks, edge.delta)
+          tape.add_edge(edge.clock, edge.delta)
+          uncancelled.push(edge)
+        }
+      }
+      3..=6 => if not uncancelled.is_empty() {
+        edge = uncancelled.swap_remove(rng.below(uncancelled.size))
+        buffer.add_edge(edge.clock - now, -edge.delta)
+        tape.add_edge(edge.clock, -edge.delta)
+      }
+      7..=8 => {
+        buffer.advance(clocks)
+        now += clocks
+        uncancelled.retain(edge => edge.clock >= now)
+        samples = read_up_to(edit buffer, buffer.ready() >> rng.below(2))
+        expect samples == tape.read(samples.size)
+      }
+      else => if rng.chance(0.3) { buffer.set_capacity(buffer.capacity() + 1) }
+    }
+
+    expect buffer.is_settled() == tape.is_settled()
+  }
+}
+
 // Each frame has two channels, which are anything from silent to far too loud, and which end at 0
 // so that the sound passes in and out of clipping. Some edges are repeated, to pile up on one
 // sample.

@@ -21,6 +21,14 @@ pub type Delta = Int where -65_535 <= it <= 65_535
 // The most edges that are added in one batch. It's enough for a busy frame, and stays in the cache.
 pub const max_batch = 2048
 
+// The unread samples from this one on are far. A count is kept of those at which the sound moves,
+// so that nothing has to look through them. A frame's samples are near, and are spared the
+// counting.
+pub const horizon = 2048 + taps
+
+// Counting this many samples costs about as much as giving an edge a run of its own.
+const widest_gap = 256
+
 const place_bits = 44
 
 type EdgeBits = Int where (-65_535 << place_bits) <= it < (65_536 << place_bits)
@@ -91,10 +99,7 @@ pub fn Rises.new(capacity: Capacity) -> Rises {
 // may rise past the reach, so the cells beyond it aren't touched in either ring.
 pub fn Rises.with_capacity(self, capacity: Capacity, reach: Size) -> Rises {
   require reach <= capacity + taps
-  proved require every samples: Size {
-    samples < reach or @height_after(samples) == @height + @total()
-  }
-
+  proved require @is_over_by(reach)
   claim result.size() == capacity + 2 * taps and result.height == @height
   claim every samples: Size { result.height_after(samples) == @height_after(samples) } by {
     heights_move(result, self, reach, samples)
@@ -131,6 +136,59 @@ pub inline fn reach_of(edges: [Edge]) -> Size {
   }
 
   reach
+}
+
+// The first unread sample that any of these edges falls in.
+inline fn start_of(edges: [Edge]) -> Size {
+  claim every edge in edges { result <= edge.place() / phases }
+
+  var earliest = 1 << place_bits
+  for edge in edges { earliest = min(earliest, edge.place()) }
+  earliest / phases
+}
+
+// How many of the rises to a range of unread samples aren't 0.
+pub simd fn Rises.count_moves(self, start: Size, end: Size) -> Size {
+  proved require end <= @ring_size() <= 1 << 31
+  claim result == @moves(start, end)
+
+  // While the high words are all 0, the low ones stand in for them, so that they aren't touched.
+  highs = if @wide_count == 0 { @lows[..] } else { @highs[..] }
+  var count: Size = 0, at = start
+  while at < end {
+    invariant start <= at <= max(start, end) and count == @moves(start, at)
+    decreases end - at
+
+    cell = @head + at
+    if @ring_size() <= cell < @lows.size {
+      // This rise is split between the overhang and the start of the ring.
+      count += Int(@rise_to(at) != 0)
+      at += 1
+    } else {
+      first = if cell < @ring_size() { cell } else { cell - @ring_size() }
+      size = min(end - at, @ring_size() - first)
+      proof words_move(self, @lows[first..first + size], highs[first..first + size], at, size)
+      proof moves_join(self, start, at, at + size)
+      count += count_nonzero(@lows[first..first + size], highs[first..first + size])
+      at += size
+    }
+  }
+
+  count
+}
+
+inline fn count_nonzero(lows: [i32], highs: [i32]) -> Size {
+  require highs.size == lows.size and lows.size <= 1 << 31
+  claim result == nonzero(lows, highs, lows.size)
+
+  var count: u32 = 0
+  for at in 0..lows.size {
+    invariant count == nonzero(lows, highs, at)
+
+    count += if (lows[at] | highs[at]) != 0 { 1 } else { 0 }
+  }
+
+  Int(count)
 }
 
 // Whether the rises to the first few unread samples would all be 0, if these edges were added. It
@@ -177,10 +235,44 @@ fn sum_window(edges: [Edge], start: Size, edit window: [Int]) {
   }
 }
 
-// Adds each edge's response, and returns their reach, which costs least to find here.
-pub simd fn Rises.add(edit self, edges: [Edge]) -> Size {
+// Adds each edge's response, and keeps the reach and the count of far moves up to date. That takes
+// counting before and after, so far edges go in runs that lie close together.
+pub simd fn Rises.add(edit self, edges: [Edge], edit reach: Size, edit far_moves: Size) {
+  proved require @has_room_for(edges) and @ring_size() <= 1 << 31
+  proved require @is_over_by(reach) and far_moves == @far_moves()
+  claim @is_over_by(reach) and far_moves == @far_moves()
+  claim reach == old reach or is_end_of_one(edges, reach)
+  claim @has_gained(old self, edges)
+
+  var done: Size = 0, most = max(edges.size, 1)
+  while done < edges.size {
+    invariant done <= edges.size and most >= 1 and @has_gained(old self, edges[..done])
+    invariant @is_over_by(reach) and far_moves == @far_moves()
+    invariant reach == old reach or is_end_of_one(edges, reach)
+    decreases (edges.size - done, most)
+
+    run = edges[done..min(done + most, edges.size)]
+    end = reach_of(run)
+    is_far = end > horizon
+    start = if is_far { max(start_of(run), horizon) } else { horizon }
+    if run.size > 1 and end - start > widest_gap * run.size {
+      most = run.size / 2
+      continue
+    }
+
+    spec before = self
+    lost = if is_far { @count_moves(start, min(end, reach)) } else { 0 }
+    @add_run(run)
+    proof far_moves_change(self, before, run, start, end, reach)
+    if is_far { far_moves = far_moves - lost + @count_moves(start, end) }
+    reach = max(reach, end)
+    done += run.size
+    most = 2 * run.size
+  }
+}
+
+inline fn Rises.add_run(edit self, edges: [Edge]) {
   proved require @has_room_for(edges)
-  claim are_over_by(edges, result) and is_end_of_one(edges, result)
   claim every samples: Size {
     @height_after(samples) == (old self).height_after(samples) + steps(edges, samples)
   } by {
@@ -194,11 +286,9 @@ pub simd fn Rises.add(edit self, edges: [Edge]) -> Size {
     steps_settle(edges, @lows.size)
   }
 
-  reach = reach_of(edges)
-
   // Testing the whole batch once is cheaper than testing each edge, and nearly always passes.
   if are_small(edges) {
-    if add_wrapping(edit @lows, @head, edges, 1) { return reach }
+    if add_wrapping(edit @lows, @head, edges, 1) { return }
     _ = add_wrapping(edit @lows, @head, edges, -1)
 
     // Taking the responses away restores every word, even one that wrapped in between.
@@ -222,8 +312,6 @@ pub simd fn Rises.add(edit self, edges: [Edge]) -> Size {
 
     @add_with_carries(edge.cell(@head, @ring_size()), edge.rises())
   }
-
-  reach
 }
 
 // Adds the responses to the low words, or with a sign of -1 takes them away again, which is exact
@@ -540,6 +628,34 @@ spec fn Rises.is_empty(self) -> Bool {
 // Whether the height wouldn't change for some samples, if these edges were added.
 pub spec fn Rises.stays_flat(self, edges: [Edge], count: Int) -> Bool {
   every samples in 0..count + 1 { @height_after(samples) + steps(edges, samples) == @height }
+}
+
+// Whether this is what `before` becomes, once the edges are added.
+spec fn Rises.has_gained(self, before: Rises, edges: [Edge]) -> Bool {
+  @lows.size == before.lows.size
+    and @height == before.height
+    and @total() == before.total() + edges.sum(edge => edge.delta()) * unit
+    and every samples: Size {
+      @height_after(samples) == before.height_after(samples) + steps(edges, samples)
+    }
+}
+
+// At how many of a range of unread samples the height changes.
+pub spec fn Rises.moves(self, start: Int, end: Int) -> Int {
+  claim 0 <= result <= max(end - start, 0)
+  decreases end - start
+
+  if end <= start { return 0 }
+  @moves(start, end - 1) + Int(@height_after(end) != @height_after(end - 1))
+}
+
+pub spec fn Rises.far_moves(self) -> Int { @moves(horizon, @lows.size) }
+
+// Whether the height has reached its last value, once some samples have been read.
+pub spec fn Rises.is_over_by(self, reach: Int) -> Bool {
+  every samples: Size {
+    samples < reach or @height_after(samples) == @height + @total()
+  }
 }
 
 // How many cells there are.

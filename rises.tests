@@ -22,9 +22,9 @@ test "rises that need both words cancel exactly, wherever the ring has got to" {
   delta = each(32_767, -65_535)
   ups = List.filled(100, Edge.new(5 * phases + 77, delta))
   downs = List.filled(100, Edge.new(5 * phases + 77, -delta))
-  _ = rises.add(ups)
+  rises.add_run(ups)
   expect rises.wide_count > 0 and not rises.is_all_flat_with([]) and rises.is_all_flat_with(downs)
-  _ = rises.add(downs)
+  rises.add_run(downs)
   expect rises.is_all_flat_with([])
 }
 
@@ -33,7 +33,7 @@ test "a small edge carries out of a low word that's nearly full" {
   start = each(-1, 1) * each((1 << 30) - 1, 1 << 30, 3 << 29, (1 << 31) - 1, 1 << 31, 1 << 32)
   delta = each(-32_769, -32_768, -1, 1, 32_767, 32_768, 65_535)
   for part in 0..4 { rises.add_to_first_cells(i32((start + part).floor_div(4))) }
-  _ = rises.add([Edge.new(0, delta)])
+  rises.add_run([Edge.new(0, delta)])
   for cell, step in response.at(0) { expect rises.rise(cell) == start + Int(step) * delta }
 }
 

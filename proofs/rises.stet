@@ -267,3 +267,136 @@ pub proof fn steps_add(place: Int, delta: Int, other_delta: Int, samples: Int) {
     == step(place, delta, samples) + step(place, other_delta, samples)
   claim step(place, 0, samples) == 0
 }
+
+// How many of the first few pairs of words aren't both 0.
+spec fn nonzero(lows: [i32], highs: [i32], count: Int) -> Int {
+  require count <= lows.size, count <= highs.size
+  claim 0 <= result <= max(count, 0)
+
+  if count <= 0 { return 0 }
+  nonzero(lows, highs, count - 1) + Int(lows[count - 1] != 0 or highs[count - 1] != 0)
+}
+
+proof fn words_move(rises: Rises, lows: [i32], highs: [i32], start: Int, count: Int) {
+  require start >= 0, 0 <= count <= lows.size, count <= highs.size
+  require every at in 0..count {
+    (rises.ahead(start + at) != 0) == (lows[at] != 0 or highs[at] != 0)
+  }
+
+  claim rises.moves(start, start + count) == nonzero(lows, highs, count)
+
+  if count > 0 { words_move(rises, lows, highs, start, count - 1) }
+}
+
+proof fn moves_join(rises: Rises, start: Int, middle: Int, end: Int) {
+  require start <= middle <= end
+  claim rises.moves(start, end) == rises.moves(start, middle) + rises.moves(middle, end)
+  decreases end - middle
+
+  if middle < end { moves_join(rises, start, middle, end - 1) }
+}
+
+// The sound has no moves just where its height stays the same.
+pub proof fn stillness(rises: Rises, start: Int, end: Int) {
+  claim (rises.moves(start, end) == 0)
+    == every samples in start..end + 1 { rises.height_after(samples) == rises.height_after(start) }
+  decreases end - start
+
+  if start < end { stillness(rises, start, end - 1) }
+}
+
+// A sound moves at as many samples if it's raised by some height, or some earlier samples are read.
+pub proof fn same_moves(after: Rises, before: Rises, start: Int, end: Int, count: Int, lift: Int) {
+  require start >= end or every samples in start..end + 1 {
+    after.height_after(samples) == before.height_after(count + samples) + lift
+  }
+
+  claim after.moves(start, end) == before.moves(count + start, count + end)
+  decreases end - start
+
+  if start < end { same_moves(after, before, start, end - 1, count, lift) }
+}
+
+// Counting can stop at the reach.
+pub proof fn moves_end(rises: Rises, reach: Int, start: Int, end: Int) {
+  require rises.is_over_by(reach), start >= 0, end <= 1 << 50
+  claim rises.moves(start, end) == rises.moves(start, min(end, reach))
+  decreases end - start
+
+  if end > max(start, reach) { moves_end(rises, reach, start, end - 1) }
+}
+
+proof fn steps_wait(edges: [Edge], samples: Int) {
+  require every edge in edges { samples <= edge.place() / phases }
+  claim steps(edges, samples) == 0
+
+  if edges.last() is some(last) {
+    steps_wait(edges[..edges.size - 1], samples)
+    step_settles(last.place(), last.delta(), samples)
+  }
+}
+
+// Edges only change the count between their start and their end.
+proof fn far_moves_change(
+  after: Rises,
+  before: Rises,
+  edges: [Edge],
+  start: Int,
+  end: Int,
+  reach: Int,
+) {
+  require after.size() == before.size(), 0 <= end <= before.size(), before.is_over_by(reach)
+  require start >= horizon,
+    start == horizon or every edge in edges { start <= edge.place() / phases }
+  require are_over_by(edges, end)
+  require every samples: Size {
+    after.height_after(samples) == before.height_after(samples) + steps(edges, samples)
+  }
+
+  claim after.far_moves() - after.moves(start, end)
+    == before.far_moves() - before.moves(start, min(end, reach))
+  claim before.moves(start, min(end, reach)) <= before.far_moves()
+
+  last = max(end, horizon)
+  first = min(start, last)
+  size = max(before.size(), horizon)
+  if first > horizon {
+    prove every samples in horizon..first + 1 { steps(edges, samples) == 0 } by {
+      steps_wait(edges, samples)
+    }
+  }
+
+  same_moves(after, before, horizon, first, 0, 0)
+  same_moves(after, before, last, size, 0, edges.sum(edge => edge.delta()) * unit)
+  moves_join(after, horizon, first, last)
+  moves_join(after, horizon, last, size)
+  moves_join(before, horizon, first, last)
+  moves_join(before, horizon, last, size)
+  moves_end(before, reach, start, end)
+}
+
+// Reading brings some far samples near. With no samples read, this is about a change of capacity.
+pub proof fn far_moves_follow(after: Rises, before: Rises, count: Int, reach: Int) {
+  require before.is_over_by(reach), 0 <= count <= before.size()
+  require reach <= before.size(), reach <= count + after.size()
+  require every samples: Size {
+    after.height_after(samples) == before.height_after(count + samples)
+  }
+
+  claim after.far_moves() == before.far_moves() - before.moves(horizon, min(horizon + count, reach))
+
+  same_moves(after, before, horizon, after.size(), count, 0)
+  moves_end(before, reach, horizon + count, count + after.size())
+  moves_end(before, reach, horizon, before.size())
+  if horizon + count <= reach { moves_join(before, horizon, horizon + count, reach) }
+}
+
+pub proof fn stays_still(rises: Rises, reach: Int) {
+  require rises.is_over_by(reach), 0 <= reach <= rises.size()
+  claim (rises.far_moves() == 0 and rises.moves(0, min(reach, horizon)) == 0)
+    == every samples: Size { rises.height_after(samples) == rises.height }
+
+  moves_end(rises, reach, horizon, rises.size())
+  if horizon <= reach { moves_join(rises, 0, horizon, reach) }
+  stillness(rises, 0, reach)
+}
