@@ -1,5 +1,6 @@
-// Plays ten minutes of each kind of sound through a large buffer, and keeps asking whether it has
-// settled. Each has to take only seconds, whether it's read as it's made or all at the end.
+// Plays ten minutes of each kind of sound through a large buffer, and asks whether it has settled
+// after every edge, stretch and read. Each has to take only seconds, whether it's read as it's made
+// or all at the end.
 
 import doorbell { Buffer, clock_rate }
 
@@ -30,7 +31,10 @@ type Session {
 
 fn Session.ask(edit self) { @times_settled += Int(@buffer.is_settled()) }
 
-fn Session.add_edge(edit self, clocks: Int, delta: Int) { @buffer.add_edge(clocks, delta) }
+fn Session.add_edge(edit self, clocks: Int, delta: Int) {
+  @buffer.add_edge(clocks, delta)
+  @ask()
+}
 
 fn Session.read(edit self) {
   _ = @buffer.read(edit @block)
@@ -57,6 +61,7 @@ fn Session.play_line(edit self) {
   @flips += count
   @next_flip += count * half_period - line
   @buffer.advance(line)
+  @ask()
 }
 
 fn Session.play_frame(edit self) {
