@@ -1,6 +1,11 @@
 # Notes
 
 ## Open questions
+- May voices that cancel exactly be slower for a program that never asks whether the sound has
+  settled? I asked that such a program keep its speed. But `is_settled` can't change the buffer, so
+  rule 16 needs edges to be added as soon as they cancel. Two busy voices in opposite phase, fed by
+  scanlines, take 1.8 s for ten minutes, and not 0.8 s. The other way is for `is_settled` to edit the
+  buffer, and then a caller that only reads one couldn't ask.
 - What should happen when I ask for a capacity that's too small for the ready samples, or for an edge
   that's ahead? The ticket doesn't say. Dropping them would break rules 2 and 5, and keeping them or
   shrinking later would break rule 13. So the change is refused, as rule 12 says.
@@ -41,8 +46,8 @@
 14. Asking for the capacity that a buffer already has changes nothing. Once a buffer is made, only a
     change to another capacity allocates, and its work is at most in proportion to the two capacities.
 15. At a steady clock rate, a wave that stays within ±18,000 never clips.
-16. Asking whether the sound has settled after each read still leaves ten minutes of sound taking
-    seconds.
+16. Asking whether the sound has settled after each edge, stretch or read still leaves ten minutes of
+    sound taking seconds.
 
 ## Other rules
 - Rates go from 1 Hz to 2^32 Hz, and a buffer holds up to 2^30 samples. Those limits keep its

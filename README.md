@@ -185,8 +185,15 @@ These times are at 48 kHz, on one core of an EPYC with AVX-512. With only AVX2, 
 takes about a tenth longer.
 
 Once a buffer is made, no call's work follows its capacity, except that of a change to another
-capacity. Just after a read, `is_settled` looks at no more than 2,080 samples. While edges are waiting
-to be added, it has to sum them, and look back past any at the far end that cancel.
+capacity.
+
+You can ask `is_settled` after every edge, stretch or read. Most answers take a nanosecond or two. The
+most that one can cost is a look through the next 2,080 samples, which takes about 0.2 µs, and that's
+usually when edges have cancelled. The slowest case tried is two busy voices in opposite phase, asked
+after each of 80 million edges, where ten minutes of sound takes 6 s.
+
+Edges are added at once when they may have cancelled the sound, whether or not you ask. So voices that
+cancel exactly, and are fed in short stretches, take two or three times as long as ones that don't.
 
 The table was timed on one core of a shared Xeon with AVX-512, which is about half as fast as that
 EPYC. A change of rates takes about 30 ns there, and a change of capacity about 5 ns for each sample

@@ -7,11 +7,12 @@
 import ./overflow { too_loud }
 import ./response { phases, taps, unit }
 import ./rises {
-  Delta, Edge, Rises, ends_at_total, far_moves_follow, max_batch, horizon, reach_of, stays_still,
-  step, step_settles, steps, steps_settle, steps_start_flat,
+  Delta, Edge, Rises, ends_at_total, far_moves_follow, max_batch, horizon, stays_still, step,
+  step_settles, steps, steps_settle, steps_start_flat,
 }
 import ./running_sum { nearest }
 import ./timeline { Capacity, Rate, Timeline }
+import ./watch { Watch, edge_misses, everywhere }
 
 // The time was in the past, or more than `room` clocks away.
 pub data DoesNotFit { clocks: Int, room: Int }
@@ -41,7 +42,8 @@ CapacityTooSmall is Shown {
 }
 
 // Edges are collected, and added together when the batch is full or samples are read. That keeps a
-// caller's loop short, and lets the responses be added in the fastest order.
+// caller's loop short, and lets the responses be added in the fastest order. They're also added as
+// soon as they may have settled the sound, so that `is_settled` never has to sum them.
 pub type Buffer {
   timeline: Timeline,
   rises: Rises,
@@ -49,6 +51,7 @@ pub type Buffer {
   batched: Size,            // How many edges at the start of the batch are waiting.
   reach: Size,              // How many unread samples it takes to get past the edges in `rises`.
   far_moves: Size,          // At how many of the far samples the sound in `rises` moves.
+  watch: Watch,             // Where an edge could settle the sound.
   lead: Int,                // The clocks until the last edge of any size, or 0 if it isn't ahead.
   pub readonly level: Int,  // The sum of every edge, which is where the sound will settle.
 } where batched <= batch.size and 1 <= batch.size <= max_batch
@@ -66,6 +69,8 @@ pub type Buffer {
   // With these two, `is_settled` only has to look at the near samples, up to the reach.
   claim @rises.is_over_by(@reach)
   claim @far_moves == @rises.far_moves()
+  // Edges only wait while something shows that the sound hasn't settled.
+  claim @watch.holds(@rises, @batch[..@batched], @level)
 
 // Makes a silent buffer that holds up to `capacity` unread samples. The rates are in hertz.
 pub fn Buffer.new(clock_rate: Rate, sample_rate: Rate, capacity: Capacity) -> Buffer {
@@ -82,6 +87,7 @@ pub fn Buffer.new(clock_rate: Rate, sample_rate: Rate, capacity: Capacity) -> Bu
     batched: 0,
     reach: 0,
     far_moves: 0,
+    watch: everywhere,
     lead: 0,
     level: 0,
   }
@@ -153,6 +159,7 @@ pub fn Buffer.set_capacity(edit self, capacity: Capacity) fails CapacityTooSmall
     batched: 0,
     reach: @reach,
     far_moves: @far_moves,
+    watch: everywhere,
     lead: @lead,
     level: @level,
   }
@@ -195,12 +202,9 @@ pub fn Buffer.is_settled(self) -> Bool {
   claim terminates
 
   prove @height_after(0) == @rises.height by { steps_start_flat(@waiting()) }
-  if @batched > 0 {
-    return @rises.is_flat_with(@waiting(), max(@reach, reach_of(@waiting())))
-  }
-
   proof stays_still(@rises, @reach)
-  @far_moves == 0 and @rises.count_moves(0, min(@reach, horizon)) == 0
+  if @batched > 0 or @watch != everywhere or @far_moves > 0 { return false }
+  @rises.count_moves(0, min(@reach, horizon)) == 0
 }
 
 // Records that the level jumps by delta, some clocks from now. Edges can be added in any order.
@@ -245,6 +249,12 @@ pub inline fn Buffer.add_edge(edit self, clocks: Int, delta: Delta) fails DoesNo
     samples < place / phases + taps or step(place, delta, samples) == delta * unit
   } by {
     step_settles(place, delta, samples)
+  }
+
+  prove @reach <= @rises.size()
+  proof edge_misses(@watch, @rises, @batch[..slot], old @level, Edge.new(place, delta))
+  @watch.pass(place) catch _ {
+    @batched = @watch.renew(@batch[..@batched], @level, edit @rises, edit @reach, edit @far_moves)
   }
 }
 
@@ -306,6 +316,7 @@ pub fn Buffer.read(edit self, edit out: [i16]) -> Size {
   @rises.read(edit out[..count])
   proof far_moves_follow(@rises, before, count, @reach)
   @far_moves -= come_near
+  @watch = Watch.at_height(@rises.height)
   @timeline.drop(count)
   @reach = max(@reach - count, 0)
 

@@ -75,8 +75,6 @@ test "a buffer is settled once the tail of its last edge has been read" {
   expect buffer.is_settled()
 }
 
-// With a pair of edges further on, the larger buffer is looked through in several windows, and the
-// nearer edges cross between two of them.
 test "edges that cancel leave a buffer settled, whether or not one has left its batch" {
   var buffer = small_buffer(capacity: each(5, 1100))
   clocks = min(50_050, buffer.room() - 1)
@@ -91,6 +89,23 @@ test "edges that cancel leave a buffer settled, whether or not one has left its 
   expect not late.is_settled()
   buffer.add_edge(clocks, -700)
   expect buffer.is_settled()
+}
+
+// Adding each edge at once would meet every claim. This wave starts from rest, and keeps coming
+// back to it. The second voice goes over the same samples, and may cancel the first.
+test "ordinary edges still wait in their batch" {
+  var buffer = small_buffer(capacity: 2000)
+  half_period = each(30, 700, 5000)
+  for level in [1000, each(300, -1000)] {
+    var count = 0, batches = 0
+    for clocks in 0..200_000 by half_period {
+      buffer.add_edge(clocks, if count % 2 == 0 { level } else { -level })
+      count += 1
+      batches += Int(buffer.batched == 0)
+    }
+
+    expect batches <= 4 + 2 * taps * 100 / half_period
+  }
 }
 
 // Where a buffer's sound is. An edge with no delta isn't sound, wherever it is.

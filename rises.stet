@@ -120,7 +120,7 @@ pub fn Rises.with_capacity(self, capacity: Capacity, reach: Size) -> Rises {
 }
 
 // How many unread samples it takes to get past these edges. Those with no delta don't count.
-pub inline fn reach_of(edges: [Edge]) -> Size {
+inline fn reach_of(edges: [Edge]) -> Size {
   claim are_over_by(edges, result) and is_end_of_one(edges, result)
 
   var farthest = -taps * phases
@@ -189,50 +189,6 @@ inline fn count_nonzero(lows: [i32], highs: [i32]) -> Size {
   }
 
   Int(count)
-}
-
-// Whether the rises to the first few unread samples would all be 0, if these edges were added. It
-// starts from the last of them, and stops at the first that isn't.
-pub fn Rises.is_flat_with(self, edges: [Edge], samples: Size) -> Bool {
-  require edges.size <= max_batch
-  proved require @has_room_for(edges)
-  claim result == @stays_flat(edges, samples)
-
-  proof flat_rises(self, edges, samples)
-
-  // The edges are summed for a window of samples at a time, so that they take little memory.
-  var window = [0; 512], end = samples
-  while end > 0 {
-    invariant end <= samples and @cancels(edges, end, samples)
-
-    start = max(end - window.size, 0)
-    sum_window(edges, start, edit window[..end - start])
-    for at in reverse start..end {
-      if @rise_to(at) != -i128(window[at - start]) { return false }
-    }
-
-    end = start
-  }
-
-  true
-}
-
-// Works out what the edges add to the rises, from one unread sample on.
-fn sum_window(edges: [Edge], start: Size, edit window: [Int]) {
-  require edges.size <= max_batch
-  claim every at in 0..window.size { window[at] == in_rise(edges, start + at) }
-
-  for edit rise in window { rise = 0 }
-  for done, edge in edges {
-    invariant every k in 0..window.size {
-      window[k] == in_rise(edges[..done], start + k) and window[k].abs() <= done << 31
-    }
-
-    first = edge.place() / phases - start
-    if first + taps <= 0 or first >= window.size { continue }
-    rises = edge.rises()
-    for at in max(first, 0)..min(first + taps, window.size) { window[at] += rises[at - first] }
-  }
 }
 
 // Adds each edge's response, and keeps the reach and the count of far moves up to date. That takes
@@ -530,7 +486,7 @@ fn Rises.rise(self, cell: Int) -> i128 {
   i128(@highs[cell]) * (1 << 32) + i128(@lows[cell])
 }
 
-fn Rises.rise_to(self, sample: Size) -> i128 {
+pub fn Rises.rise_to(self, sample: Size) -> i128 {
   claim result == @ahead(sample) and -(1 << 65) < result < 1 << 65
 
   cell = @head + sample
@@ -593,7 +549,7 @@ spec fn are_over_by(edges: [Edge], first: Int) -> Bool {
 }
 
 // Whether a reach goes no further than the response of one of the edges.
-spec fn is_end_of_one(edges: [Edge], reach: Int) -> Bool {
+pub spec fn is_end_of_one(edges: [Edge], reach: Int) -> Bool {
   reach == 0 or any edge in edges { reach == edge.place() / phases + taps }
 }
 
@@ -625,13 +581,8 @@ spec fn Rises.is_empty(self) -> Bool {
   every cell in 0..@lows.size { @cell(cell) == 0 }
 }
 
-// Whether the height wouldn't change for some samples, if these edges were added.
-pub spec fn Rises.stays_flat(self, edges: [Edge], count: Int) -> Bool {
-  every samples in 0..count + 1 { @height_after(samples) + steps(edges, samples) == @height }
-}
-
 // Whether this is what `before` becomes, once the edges are added.
-spec fn Rises.has_gained(self, before: Rises, edges: [Edge]) -> Bool {
+pub spec fn Rises.has_gained(self, before: Rises, edges: [Edge]) -> Bool {
   @lows.size == before.lows.size
     and @height == before.height
     and @total() == before.total() + edges.sum(edge => edge.delta()) * unit

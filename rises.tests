@@ -4,7 +4,7 @@ import tasks
 
 fn Rises.add_to_first_cells(edit self, rise: i32) { @add_with_carries(0, [rise; taps]) }
 
-fn Rises.is_all_flat_with(self, edges: [Edge]) -> Bool { @is_flat_with(edges, @lows.size) }
+fn Rises.is_flat(self) -> Bool { @count_moves(0, @ring_size()) == 0 }
 
 test "a cell holds any sum of rises" (terms: List<i32>) {
   var rises = Rises.new(1), total = 0
@@ -23,9 +23,9 @@ test "rises that need both words cancel exactly, wherever the ring has got to" {
   ups = List.filled(100, Edge.new(5 * phases + 77, delta))
   downs = List.filled(100, Edge.new(5 * phases + 77, -delta))
   rises.add_run(ups)
-  expect rises.wide_count > 0 and not rises.is_all_flat_with([]) and rises.is_all_flat_with(downs)
+  expect rises.wide_count > 0 and not rises.is_flat()
   rises.add_run(downs)
-  expect rises.is_all_flat_with([])
+  expect rises.is_flat()
 }
 
 test "a small edge carries out of a low word that's nearly full" {
@@ -72,12 +72,12 @@ test "rises that cancel across the ring's end are flat" {
   var rises = Rises.new(40), out = [i16(0); 50]
   rises.read(edit out)
   rises.add_to_first_cells(9)
-  expect not rises.is_all_flat_with([])
+  expect not rises.is_flat()
   rises.add_with_carries(rises.ring_size(), [i32(-9); taps])
-  expect rises.is_all_flat_with([])
+  expect rises.is_flat()
   rises.read(edit out)
   rises.read(edit out[..30])
-  expect out.all(sample => sample == 0) and rises.height == 0 and rises.is_all_flat_with([])
+  expect out.all(sample => sample == 0) and rises.height == 0 and rises.is_flat()
 }
 
 test "wide rises move to a ring of another capacity, from both sides of the old one's end" {

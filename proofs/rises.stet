@@ -165,37 +165,6 @@ proof fn heights_add(after: Rises, before: Rises, edges: [Edge], samples: Int) {
   }
 }
 
-// Whether these edges would cancel the rises to a range of unread samples.
-spec fn Rises.cancels(self, edges: [Edge], start: Int, end: Int) -> Bool {
-  every sample in start..end { @ahead(sample) + in_rise(edges, sample) == 0 }
-}
-
-proof fn height_stays(rises: Rises, edges: [Edge], samples: Int) {
-  require rises.cancels(edges, 0, samples), samples >= 0
-  claim rises.height_after(samples) + steps(edges, samples) == rises.height
-
-  steps_climb(edges, samples - 1)
-  if samples > 0 { height_stays(rises, edges, samples - 1) }
-}
-
-proof fn flat_rises(rises: Rises, edges: [Edge], count: Size) {
-  claim rises.stays_flat(edges, count) == rises.cancels(edges, 0, count)
-
-  if rises.cancels(edges, 0, count) {
-    prove every samples in 0..count + 1 {
-      rises.height_after(samples) + steps(edges, samples) == rises.height
-    } by {
-      height_stays(rises, edges, samples)
-    }
-  }
-
-  if rises.stays_flat(edges, count) {
-    prove every sample in 0..count { rises.ahead(sample) + in_rise(edges, sample) == 0 } by {
-      steps_climb(edges, sample)
-    }
-  }
-}
-
 // An edge adds nothing before its own sample, and exactly its delta from 32 samples later on.
 pub proof fn step_settles(place: Int, delta: Int, samples: Int) {
   claim if samples <= place.floor_div(phases) { step(place, delta, samples) == 0 }

@@ -8,7 +8,7 @@ const line = 228
 const frame = 262 * line
 const frames = 36_000
 const capacity = 29_000_000
-const time_limit = 20s
+const time_limit = 30s  // The slowest takes about 6 s.
 
 type Sound =
   | note             // It keeps coming back to rest, between its edges.

@@ -1,0 +1,107 @@
+// Watches the places where an edge could settle a buffer's sound.
+//
+// A sound has only settled if it never moves again. So one sample at which it moves shows that it
+// hasn't, until an edge reaches that sample. And a sound that's between two levels can't settle at
+// all before more of it is read.
+
+import ./overflow { too_loud }
+import ./response { phases, taps, unit }
+import ./rises { Edge, Rises, is_end_of_one, step, step_settles, steps, steps_add }
+
+pub data Watch { start: Int, end: Int }
+
+pub const everywhere = Watch { start: 0, end: 1 << 44 }
+const nowhere = Watch { start: 0, end: 0 }
+
+// The watch for a sound that has just been read up to this height.
+pub fn Watch.at_height(height: Int) -> Watch {
+  if height % unit == 0 { everywhere } else { nowhere }
+}
+
+data Watched {}
+
+// This fails, as `Buffer.free_slot` does, to keep the rare case out of a caller's loop.
+pub inline fn Watch.pass(self, place: Int) fails Watched {
+  if place < @end and place >= @start { fail Watched {} }
+}
+
+// Deals with the waiting edges, when the last of them is in a watched place. Returns how many are
+// still waiting. The rest have been added to the rises, or make no sound.
+pub simd fn Watch.renew(
+  edit self,
+  edges: [Edge],
+  level: Int,
+  edit rises: Rises,
+  edit reach: Size,
+  edit far_moves: Size,
+) -> Size {
+  spec earlier = edges[..max(edges.size - 1, 0)]
+  proved require edges.last() is some(last) and @holds(rises, earlier, level - last.delta())
+  proved require rises.has_room_for(edges) and rises.size() <= 1 << 31
+  proved require rises.is_over_by(reach)
+    and reach <= rises.size()
+    and far_moves == rises.far_moves()
+  claim result <= edges.size and @holds(rises, edges[..result], level)
+  claim rises.has_gained(old rises, edges[result..])
+  claim rises.is_over_by(reach) and far_moves == rises.far_moves()
+  claim reach == old reach or is_end_of_one(edges, reach)
+  claim never panics except [too_loud]
+
+  last = edges[edges.size - 1]
+  proof cancels(last)
+  if last.delta() == 0 { return edges.size - 1 }
+
+  // An edge waits for a second one if it can, since two that cancel needn't be added at all.
+  self = everywhere
+  if edges.size == 1 and rises.height != i128(level) * unit { return 1 }
+  if edges.size == 2 and edges[0].place() == last.place() and edges[0].delta() == -last.delta() {
+    return 0
+  }
+
+  rises.add(edges, edit reach, edit far_moves)
+
+  // The next edges will probably come a little later, so the best sample is behind this one. If it
+  // cancelled the sound there, the middle of the farthest edge is next best.
+  here = last.place() / phases
+  for sample in [here - 1, reach - taps / 2, here + taps / 2] {
+    if sample >= 0 and rises.rise_to(sample) != 0 {
+      self = Watch { start: (sample + 1 - taps) * phases, end: (sample + 1) * phases }
+      break
+    }
+  }
+
+  0
+}
+
+// Whether the watch is right about a sound, which is the rises and some waiting edges. If it is,
+// and any edge is waiting, the sound hasn't settled.
+pub spec fn Watch.holds(self, rises: Rises, edges: [Edge], level: Int) -> Bool {
+  if self == everywhere { return edges.size == 0 or rises.height != level * unit }
+  if self == nowhere { return rises.height % unit != 0 }
+
+  sample = @end / phases - 1
+  0 <= sample < 1 << 32
+    and @start == (sample + 1 - taps) * phases
+    and @end == (sample + 1) * phases
+    and rises.height_after(sample + 1) + steps(edges, sample + 1)
+      != rises.height_after(sample) + steps(edges, sample)
+}
+
+// An edge that isn't in a watched place leaves the watch right.
+pub proof fn edge_misses(watch: Watch, rises: Rises, edges: [Edge], level: Int, edge: Edge) {
+  require watch.holds(rises, edges, level)
+  claim watch.start <= edge.place() < watch.end
+    or watch.holds(rises, edges + [edge], level + edge.delta())
+
+  step_settles(edge.place(), edge.delta(), watch.end / phases - 1)
+  step_settles(edge.place(), edge.delta(), watch.end / phases)
+}
+
+proof fn cancels(edge: Edge) {
+  spec (place, delta) = (edge.place(), edge.delta())
+  claim every samples: Size {
+    step(place, delta, samples) + step(place, -delta, samples) == 0 and step(place, 0, samples) == 0
+  } by {
+    steps_add(place, delta, -delta, samples)
+  }
+}
