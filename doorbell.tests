@@ -176,6 +176,40 @@ test "a doorbell is still ringing while the tail of a sudden stop is unread" {
   expect not bell.is_ringing()
 }
 
+fn alarm(rest_ms: u32) -> List<Note> {
+  tone = Tone { half_period: 4068, volume: 3000 }
+  [Note { voice: 0, tone, wait_ms: 100 }, beep(0, rest_ms)]
+}
+
+test "a doorbell rings until the rest at the end of its tune is over" {
+  var resting = Doorbell.new(48_000), abrupt = Doorbell.new(48_000)
+  resting.ring(alarm(rest_ms: 900))
+  abrupt.ring(alarm(rest_ms: 0))
+  for count in 1..=48_000 {
+    expect resting.samples(1) == abrupt.samples(1)
+    expect resting.is_ringing() == (count < 48_000) and abrupt.is_ringing() == (count < 4830)
+  }
+}
+
+test "a last rest ends on the same clock after a change of sample rate" {
+  var bell = Doorbell.new(48_000)
+  bell.ring(alarm(rest_ms: 900))
+  _ = bell.samples(24_000)
+  bell.set_sample_rate(96_000)
+  _ = bell.samples(47_999)
+  expect bell.is_ringing()
+  expect bell.samples(1) == [0] and not bell.is_ringing()
+}
+
+test "ringing again drops what's left of a last rest" {
+  var bell = Doorbell.new(48_000)
+  bell.ring(alarm(rest_ms: 900))
+  _ = bell.samples(24_000)
+  expect bell.is_ringing()
+  bell.ring([])
+  expect not bell.is_ringing()
+}
+
 // At the last two rates, one clock makes several samples.
 const sample_rates = [8000, 44_100, 48_000, 192_000, 10_000_000, 1 << 32]
 
