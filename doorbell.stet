@@ -14,7 +14,7 @@ import ./buffer
 import ./chimes
 import ./chip
 import ./overflow { too_loud }
-import ./player { Player, ends_on_any_player, runs_on, stays_silent }
+import ./player { Player, counts_down, ends_on_any_player, length_of, runs_on, stays_silent }
 import ./response { taps }
 import ./rises
 import ./running_sum { nearest }

@@ -118,6 +118,13 @@ fn Player.wait(edit self, clocks: Size, edit buffer: Buffer) {
 
 // The rest is the player as it would run one clock at a time.
 
+// The clocks in all of a tune's waits, each rounded down.
+pub spec fn length_of(notes: [Note]) -> Int {
+  claim result >= 0
+
+  notes.sum(note => note.wait_ms * clock_rate / 1000)
+}
+
 pub spec fn Player.level(self) -> Int { @chip.level() }
 
 pub spec fn Player.started(self, notes: [Note]) -> Player {

@@ -6,9 +6,10 @@
 
 import ./buffer { Buffer, alike_throughout, same_sound_throughout }
 import ./chip { Chip, chip_runs_on, longest_fade }
+import ./player { length_of }
 import ./doorbell {
-  Doorbell, Note, comes_to_rest, later_sample, play_alike, plays_on, stands_in, still_stops,
-  stops_on_any_bell,
+  Doorbell, Note, comes_to_rest, later_sample, play_alike, plays_on, plays_through, stands_in,
+  still_stops, stops_on_any_bell,
 }
 import ./response { taps }
 import ./rises { Delta }
@@ -384,6 +385,15 @@ pub fn bells_stay_alike(
   }
 
   proof_only(from_a == from_b and a.sounds_like(b))
+}
+
+// A doorbell rings for at least as long as all of its tune's waits, whatever it was playing before,
+// and whatever the sample rates on the way.
+pub proof fn rings_through_its_waits(notes: [Note], bell: Doorbell, later: Doorbell, clocks: Int) {
+  require later.is_further_on(bell.rung(notes), clocks), clocks < length_of(notes)
+  claim later.is_ringing()
+
+  plays_through(bell, notes, clocks)
 }
 
 // A tune that comes to an end on one doorbell, such as a new one, comes to an end on any other,

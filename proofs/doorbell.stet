@@ -182,3 +182,10 @@ internal proof fn still_stops(bell: Doorbell, start: Doorbell, played: Int, cloc
   runs_on(start.player, clocks, played)
   stays_silent(start.player.after(clocks), played)
 }
+
+internal proof fn plays_through(bell: Doorbell, notes: [Note], clocks: Int) {
+  require 0 <= clocks < length_of(notes)
+  claim not bell.rung(notes).stops_within(clocks)
+
+  counts_down(bell.rung(notes).player, clocks)
+}

@@ -86,3 +86,24 @@ pub proof fn ends_on_any_player(one: Player, other: Player, notes: [Note], clock
   waits(fading, longest_fade)
   runs_on(other.started(notes), clocks, longest_fade)
 }
+
+pub spec fn Player.clocks_left(self) -> Int { @countdown + length_of(@notes[@next_note..]) }
+
+proof fn counts_a_clock(player: Player) {
+  claim player.tick().clocks_left() == max(player.clocks_left() - 1, 0)
+  decreases player.notes.size - player.next_note
+
+  if player.is_due() { counts_a_clock(player.struck()) }
+}
+
+// Each clock takes one off the waits that are left, and the tune isn't over while any are.
+pub proof fn counts_down(player: Player, clocks: Int) {
+  require clocks >= 0
+  claim player.after(clocks).clocks_left() == max(player.clocks_left() - clocks, 0)
+  claim player.after(clocks).is_playing() or player.clocks_left() <= clocks
+
+  if clocks > 0 {
+    counts_down(player, clocks - 1)
+    counts_a_clock(player.after(clocks - 1))
+  }
+}
