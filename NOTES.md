@@ -48,6 +48,7 @@
 15. At a steady clock rate, a wave that stays within ±18,000 never clips.
 16. Asking whether the sound has settled after each edge, stretch or read still leaves ten minutes of
     sound taking seconds.
+17. A doorbell rings for at least as long as all of its tune's waits, unless I ring it again.
 
 ## Other rules
 - Rates go from 1 Hz to 2^32 Hz, and a buffer holds up to 2^30 samples. Those limits keep its
@@ -66,7 +67,8 @@
 - A tune that begins by striking a voice that was holding a tone takes it over with no gap.
 - The 200 kHz limit is on a tone's half period. Striking and hushing a chip yourself every few clocks
   can still make a faster wave, and so can fast-forwarding.
-- A note's wait is rounded down to a whole clock.
+- A note's wait is rounded down to a whole clock, and rule 17 goes by the chip's clocks. So above the
+  chip's clock rate, a doorbell may stop ringing with silent samples left over from its last clock.
 - A pitch is rounded to a half period of whole clocks, which is about 0.1% out at 4 kHz and 0.6% at
   20 kHz, at worst. A half-life is rounded down to a step of damping, so at 4 kHz a minute becomes
   58 s, and the longest is 24 minutes.

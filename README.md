@@ -26,11 +26,12 @@ fn main() {
 ```
 For a tune of your own, pass `ring` a list of `Note { voice, tone, wait_ms }`, where a tone comes
 from `Tone.of(hertz, volume, half_life)`. A tone with no half-life holds until its voice is struck
-again, so end it with a note of volume 0.
+again, so end it with a note of volume 0. The doorbell rings until the last note's wait has been
+played too, so a tune that you repeat can end with a rest.
 
-Ringing again drops the rest of the last tune. Voices that fade go on, and those that hold are hushed
-on the next clock, as the new tune begins. So `ring([])` stops a held tone. To hold one under several
-tunes, drive the chip yourself.
+Ringing again drops what's left of the last tune, including that wait. Voices that fade go on, however
+slowly they fade, and those that hold are hushed on the next clock, as the new tune begins. So
+`ring([])` stops a held tone. To hold one under several tunes, drive the chip yourself.
 
 `set_sample_rate(rate)` changes the sample rate from the next clock, and `sample_rate()` reads it
 back. It's never refused, and the tune goes on with every note and flip on the same clock.
@@ -255,8 +256,10 @@ The chip and the doorbell:
 - At the chip's own clock rate, no voice plays a tone above 200 kHz. Striking one with a half period
   of 8 clocks or fewer is the same as hushing it. Fast-forwarding, or striking a voice every few
   clocks, can still make a faster wave.
-- A doorbell is ringing exactly while it has a note to strike, a voice that hasn't stopped or sound
-  that hasn't settled. After that, every sample is 0 until it's rung.
+- A doorbell is ringing exactly while it has a note to strike, a wait to finish, a voice that hasn't
+  stopped or sound that hasn't settled. After that, every sample is 0 until it's rung.
+- Unless it's rung again, it rings until its chip has played all of the tune's waits, each rounded
+  down to a whole clock, even if the sample rate changes on the way.
 - Ringing hushes each voice that has no fade, on the next clock, and leaves the others as they were.
 - **A tune that ends on a new doorbell also ends when it's rung in the middle of any other,** even if
   the sample rate changes on the way. How soon is only tested: it ends once the earlier notes have

@@ -2,8 +2,8 @@
 
 import ./chip { Tone, VoiceNumber, Volume, max_volume }
 
-// Strikes a voice, and then waits before the tune's next note. The voice rings on until it fades or
-// is struck again, so notes with no wait between them make a chord.
+// Strikes a voice, and then waits before the tune's next note or its end. The voice rings on until
+// it fades or is struck again, so notes with no wait between them make a chord.
 pub data Note { voice: VoiceNumber, tone: Tone, wait_ms: u32 }
 
 pub type Chime = ding_dong | westminster | trill

@@ -111,7 +111,8 @@ pub fn Doorbell.ring(edit self, notes: [Note]) {
   @player.start(notes)
 }
 
-// Whether there's sound still to come. Once there isn't, every sample is 0 until the next `ring`.
+// Whether there's sound still to come, or some of a note's wait. Once there's neither, every sample
+// is 0 until the next `ring`.
 pub fn Doorbell.is_ringing(self) -> Bool {
   claim result == not @is_at_rest()
 
@@ -200,7 +201,7 @@ internal spec fn Doorbell.is_further_on(self, before: Doorbell, clocks: Int) -> 
   clocks >= 0 and @player == before.player.after(clocks)
 }
 
-// Whether the last note has been struck, and every voice has stopped, after some clocks.
+// Whether the last note's wait is over, and every voice has stopped, after some clocks.
 internal spec fn Doorbell.stops_within(self, clocks: Int) -> Bool {
   clocks >= 0 and not @player.after(clocks).is_playing()
 }

@@ -201,6 +201,15 @@ test "a last rest ends on the same clock after a change of sample rate" {
   expect bell.samples(1) == [0] and not bell.is_ringing()
 }
 
+test "a tune of rests stops on the clock where its waits end, each rounded down" (seed: u32) {
+  var rng = random.new(seed), bell = Doorbell.new(clock_rate)
+  waits = List.filled_by(rng.below(4), _ => rng.below(3)) + [rng.between(1, 3)]
+  bell.ring(waits.map(wait => beep(0, u32(wait))))
+  _ = bell.samples(waits.sum(wait => [0, 3579, 7159, 10_738][wait]) - 1)
+  expect bell.is_ringing()
+  expect bell.samples(1) == [0] and not bell.is_ringing()
+}
+
 test "ringing again drops what's left of a last rest" {
   var bell = Doorbell.new(48_000)
   bell.ring(alarm(rest_ms: 900))

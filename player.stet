@@ -11,7 +11,7 @@ pub type Player {
   chip: Chip,
   notes: List<Note>,
   next_note: Size,
-  countdown: Size,  // The clocks until the next note is struck.
+  countdown: Size,  // The clocks that are left of the latest note's wait.
 } where next_note <= notes.size
 
 pub fn Player.new() -> Player {
@@ -31,10 +31,11 @@ pub fn Player.start(edit self, notes: [Note]) {
 }
 
 pub fn Player.is_playing(self) -> Bool {
-  // A tune is over once its last note has been struck and the chip has stopped, and no sooner.
-  claim (not result) == (@next_note == @notes.size and not @chip.is_sounding())
+  // A tune is over once its last note's wait has been played and the chip has stopped, and no
+  // sooner.
+  claim (not result) == (@next_note == @notes.size and @countdown == 0 and not @chip.is_sounding())
 
-  @has_notes() or @chip.is_sounding()
+  @has_notes() or @countdown > 0 or @chip.is_sounding()
 }
 
 // Runs the chip, and strikes each note on its clock.
@@ -109,11 +110,11 @@ fn Player.wait(edit self, clocks: Size, edit buffer: Buffer) {
     and follows(buffer, old buffer, (old self).jumps(clocks), 0)
   claim buffer.room() == (old buffer).room() - clocks
   claim @notes == old @notes and @next_note == old @next_note
-  claim if @has_notes() { @countdown == old @countdown - clocks }
+  claim @countdown == max(old @countdown - clocks, 0)
 
   proof waits(self, clocks)
   @chip.run(clocks, edit buffer) catch _ { never }
-  if @has_notes() { @countdown -= clocks }
+  @countdown = max(@countdown - clocks, 0)
 }
 
 // The rest is the player as it would run one clock at a time.
@@ -150,7 +151,7 @@ spec fn Player.tick(self) -> Player {
   decreases @notes.size - @next_note
 
   if @is_due() { return @struck().tick() }
-  Player { ..self, chip: @chip.after(1), countdown: @countdown - Int(@has_notes()) }
+  Player { ..self, chip: @chip.after(1), countdown: max(@countdown - 1, 0) }
 }
 
 pub spec fn Player.after(self, clocks: Int) -> Player {

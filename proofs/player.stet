@@ -16,7 +16,7 @@ proof fn waits(player: Player, clocks: Int) {
   claim player.after(clocks) == Player {
     ..player,
     chip: player.chip.after(clocks),
-    countdown: player.countdown - if player.has_notes() { clocks } else { 0 },
+    countdown: max(player.countdown - clocks, 0),
   }
 
   claim player.jumps(clocks) == player.chip.jumps(clocks)
@@ -93,7 +93,12 @@ proof fn counts_a_clock(player: Player) {
   claim player.tick().clocks_left() == max(player.clocks_left() - 1, 0)
   decreases player.notes.size - player.next_note
 
-  if player.is_due() { counts_a_clock(player.struck()) }
+  if player.is_due() {
+    rest = player.notes[player.next_note + 1..]
+    prove identical(player.notes[player.next_note..], [player.notes[player.next_note]] + rest)
+    prove player.struck().clocks_left() == player.clocks_left()
+    counts_a_clock(player.struck())
+  }
 }
 
 // Each clock takes one off the waits that are left, and the tune isn't over while any are.
