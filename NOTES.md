@@ -73,4 +73,5 @@
   20 kHz, at worst. A half-life is rounded down to a step of damping, so at 4 kHz a minute becomes
   58 s, and the longest is 24 minutes.
 - A chip isn't tied to a buffer. One with another clock rate shifts its pitch and speed, and moving it
-  to a new buffer while it's sounding leaves a steady offset there.
+  to a new buffer while it's sounding leaves a steady offset there. So does going back to a saved chip
+  without its buffer.

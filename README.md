@@ -179,6 +179,26 @@ The chip can't swing faster than 200 kHz. Striking a voice with a half period of
 the same as hushing it, on the chip or in a tune, at every sample rate. You can still make such a
 tone, so a sweep upward goes silent there and doesn't fail.
 
+## Save a state, and go back to it
+**Save a chip and its buffer together, and put both back together.** That goes for a chip of your own
+too. The buffer holds the sum of the chip's jumps, so a chip that goes back without it leaves a steady
+offset. Those add up each time until the sound clips, and nothing detects it.
+```stet
+import sound/doorbell { Buffer, Chip, Tone, clock_rate }
+
+fn main() {
+  var chip = Chip.new(), buffer = Buffer.new(clock_rate, 48_000, capacity: 1024)
+  chip.strike(0, Tone { half_period: 4068, volume: 4095 })
+  chip.run(1000, edit buffer)
+  saved = (copy chip, copy buffer)
+
+  chip.run(5000, edit buffer)
+  (chip, buffer) = copy saved
+  Console.print("The level is {buffer.level} again.")
+}
+```
+A `Doorbell` holds both, so one copy of it is enough.
+
 ## Speed
 An edge takes about 4 ns and a sample 0.1 ns, if you add a frame's edges and then read its samples.
 Reading after every edge takes about 20 ns for the pair, and samples that clip take about 1 ns each.

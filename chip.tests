@@ -88,6 +88,26 @@ test "a stretch that won't fit changes neither the chip nor the buffer" {
   expect (chip, buffer) == before
 }
 
+test "a chip and its buffer that are put back together play the same again, and end at 0" {
+  var chip = Chip.new(), buffer = new_buffer(capacity: 1024), plays = List<List<i16>>()
+  tone = Tone.of(440.0, 4095, half_life: 200ms) else panic("it's in range")
+  for voice in 0..voice_count { chip.strike(voice, tone) }
+  chip.run(1000, edit buffer)
+  saved = (copy chip, copy buffer)
+  for _ in 0..5 {
+    var samples = List<i16>()
+    while chip.is_sounding() or not buffer.is_settled() {
+      samples.append(chip.play(edit buffer, 1024))
+    }
+
+    expect buffer.level == 0 and samples.last() == 0 and samples.any(sample => sample > 16_000)
+    plays.push(samples)
+    (chip, buffer) = copy saved
+  }
+
+  expect plays.all(samples => samples == plays[0])
+}
+
 // The loudest sample comes when every voice is high wherever the step climbs, and low wherever it
 // falls, so its size is the distance that the step travels.
 test "the voices can't clip, however they're played" {
