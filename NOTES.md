@@ -6,16 +6,13 @@
   rule 16 needs edges to be added as soon as they cancel. Two busy voices in opposite phase, fed by
   scanlines, take 1.8 s for ten minutes, and not 0.8 s. The other way is for `is_settled` to edit the
   buffer, and then a caller that only reads one couldn't ask.
-- What should happen when I ask for a capacity that's too small for the ready samples, or for an edge
-  that's ahead? The ticket doesn't say. Dropping them would break rules 2 and 5, and keeping them or
-  shrinking later would break rule 13. So the change is refused, as rule 12 says.
 
 ## Rules that must always hold
 1. I hear no false tones, however high a note I play on the chip. At sample rates from 44.1 kHz up,
    all of them together are at least 80 dB below a loud note up to 4 kHz, 75 dB below one up to
    20 kHz, and 55 dB below one up to 200 kHz. A higher note is silent. The figures are for a note
    that's held for some seconds. Once a change of rates is 32 samples past, they're those of the new
-   rates.
+   rates. This rule is for the chip at its own clock rate, and not while I fast-forward.
 2. The level never drifts. Once my edges have settled, the samples are exactly their sum, however
    many there have been, and however many changes of rates or capacity.
 3. I get the same samples whether I feed time in long stretches or short ones, and however many I
@@ -55,7 +52,8 @@
   time exact in 64 bits. It reserves 8 bytes a sample, 512 for the tails of edges, and up to 16 KB
   for edges that are waiting to be added. Half of those 8 are only written for a leap of more than a
   sample's whole range.
-- While its capacity is changing, a buffer has the memory for both the old one and the new.
+- While its capacity is changing, a buffer has the memory for both the old one and the new. What it
+  frees may take a while to reach the system.
 - A clock may be slower than the sample rate. The buffer then has to hold the samples of one clock,
   or it runs out of room to advance until you change its rates or grow it. It also needs that much
   capacity to spare beyond what you ask of `clocks_until`, or `advance` may refuse the answer.
