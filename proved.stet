@@ -127,12 +127,17 @@ pub fn read_crosses_change(
   proof rounds_alike(before.time(), start.time(), early_count, clock_rate, sample_rate)
   from_before = refusal(edit before, clock_rate, sample_rate)
   from_after = refusal(edit after, clock_rate, sample_rate)
+  spec changed = after.time()
   late_count = after.read(edit late)
 
-  // Both have come to the same time.
+  // Both have read as many samples, whether or not the change was refused.
+  prove early_count == late_count and before.time().has_settings_of(changed)
+  prove before.time().now == changed.now - early_count * changed.clock_rate
+
+  // So both have come to the same time.
   proof later_timelines_agree(before.time(), after.time())
 
-  // So only the sound that they hold is left to compare.
+  // Only the sound that they hold is left to compare.
   proof alike_throughout(before, after)
 
   proof_only(
