@@ -7,7 +7,7 @@
 import ./overflow { too_loud }
 import ./response { phases, taps, unit }
 import ./rises {
-  Delta, Edge, Rises, ends_at_total, far_moves_follow, max_batch, horizon, stays_still, step,
+  Delta, Edge, Rises, ends_at_total, far_moves_follow, horizon, max_batch, stays_still, step,
   step_settles, steps, steps_settle, steps_start_flat,
 }
 import ./running_sum { nearest }
@@ -78,11 +78,9 @@ pub fn Buffer.new(clock_rate: Rate, sample_rate: Rate, capacity: Capacity) -> Bu
   claim result.timeline.clock_rate == clock_rate and result.timeline.sample_rate == sample_rate
   claim result.timeline.capacity == capacity and result.timeline.now == 0 and result.lead == 0
 
-  rises = Rises.new(capacity)
-  proof stays_still(rises, 0)
   Buffer {
     timeline: Timeline.new(clock_rate, sample_rate, capacity),
-    rises,
+    rises: Rises.new(capacity),
     batch: new_batch(capacity),
     batched: 0,
     reach: 0,

@@ -22,8 +22,7 @@ pub type Delta = Int where -65_535 <= it <= 65_535
 pub const max_batch = 2048
 
 // The unread samples from this one on are far. A count is kept of those at which the sound moves,
-// so that nothing has to look through them. A frame's samples are near, and are spared the
-// counting.
+// so that nothing has to look through them. A frame's samples are near, and aren't counted.
 pub const horizon = 2048 + taps
 
 // Counting this many samples costs about as much as giving an edge a run of its own.
@@ -183,8 +182,6 @@ inline fn count_nonzero(lows: [i32], highs: [i32]) -> Size {
 
   var count: u32 = 0
   for at in 0..lows.size {
-    invariant count == nonzero(lows, highs, at)
-
     count += if (lows[at] | highs[at]) != 0 { 1 } else { 0 }
   }
 

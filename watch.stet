@@ -6,7 +6,7 @@
 
 import ./overflow { too_loud }
 import ./response { phases, taps, unit }
-import ./rises { Edge, Rises, is_end_of_one, step, step_settles, steps, steps_add }
+import ./rises { Edge, Rises, is_end_of_one, step_settles, steps }
 
 pub data Watch { start: Int, end: Int }
 
@@ -26,7 +26,8 @@ pub inline fn Watch.pass(self, place: Int) fails Watched {
 }
 
 // Deals with the waiting edges, when the last of them is in a watched place. Returns how many are
-// still waiting. The rest have been added to the rises, or make no sound.
+// still waiting. The rest have been added to the rises, or make no sound. It's `simd` only so
+// that it isn't inlined into a caller's loop.
 pub simd fn Watch.renew(
   edit self,
   edges: [Edge],
@@ -48,7 +49,6 @@ pub simd fn Watch.renew(
   claim never panics except [too_loud]
 
   last = edges[edges.size - 1]
-  proof cancels(last)
   if last.delta() == 0 { return edges.size - 1 }
 
   // An edge waits for a second one if it can, since two that cancel needn't be added at all.
@@ -93,15 +93,7 @@ pub proof fn edge_misses(watch: Watch, rises: Rises, edges: [Edge], level: Int, 
   claim watch.start <= edge.place() < watch.end
     or watch.holds(rises, edges + [edge], level + edge.delta())
 
+  // Its step is over before the watched sample, or starts after it.
   step_settles(edge.place(), edge.delta(), watch.end / phases - 1)
   step_settles(edge.place(), edge.delta(), watch.end / phases)
-}
-
-proof fn cancels(edge: Edge) {
-  spec (place, delta) = (edge.place(), edge.delta())
-  claim every samples: Size {
-    step(place, delta, samples) + step(place, -delta, samples) == 0 and step(place, 0, samples) == 0
-  } by {
-    steps_add(place, delta, -delta, samples)
-  }
 }

@@ -96,7 +96,6 @@ proof fn counts_a_clock(player: Player) {
   if player.is_due() {
     rest = player.notes[player.next_note + 1..]
     prove identical(player.notes[player.next_note..], [player.notes[player.next_note]] + rest)
-    prove player.struck().clocks_left() == player.clocks_left()
     counts_a_clock(player.struck())
   }
 }

@@ -299,10 +299,7 @@ proof fn steps_wait(edges: [Edge], samples: Int) {
   require every edge in edges { samples <= edge.place() / phases }
   claim steps(edges, samples) == 0
 
-  if edges.last() is some(last) {
-    steps_wait(edges[..edges.size - 1], samples)
-    step_settles(last.place(), last.delta(), samples)
-  }
+  if edges.last() is some(last) { steps_wait(edges[..edges.size - 1], samples) }
 }
 
 // Edges only change the count between their start and their end.
@@ -335,6 +332,7 @@ proof fn far_moves_change(
     }
   }
 
+  // Before the edges the sound is as it was, and after them it's only raised.
   same_moves(after, before, horizon, first, 0, 0)
   same_moves(after, before, last, size, 0, edges.sum(edge => edge.delta()) * unit)
   moves_join(after, horizon, first, last)
@@ -356,8 +354,6 @@ pub proof fn far_moves_follow(after: Rises, before: Rises, count: Int, reach: In
 
   same_moves(after, before, horizon, after.size(), count, 0)
   moves_end(before, reach, horizon + count, count + after.size())
-  moves_end(before, reach, horizon, before.size())
-  if horizon + count <= reach { moves_join(before, horizon, horizon + count, reach) }
 }
 
 pub proof fn stays_still(rises: Rises, reach: Int) {
@@ -366,6 +362,5 @@ pub proof fn stays_still(rises: Rises, reach: Int) {
     == every samples: Size { rises.height_after(samples) == rises.height }
 
   moves_end(rises, reach, horizon, rises.size())
-  if horizon <= reach { moves_join(rises, 0, horizon, reach) }
   stillness(rises, 0, reach)
 }
