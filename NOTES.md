@@ -1,11 +1,14 @@
 # Notes
 
 ## Open questions
-- May voices that cancel exactly be slower for a program that never asks whether the sound has
-  settled? I asked that such a program keep its speed. But `is_settled` can't change the buffer, so
-  rule 16 needs edges to be added as soon as they cancel. Two busy voices in opposite phase, fed by
-  scanlines, take 1.8 s for ten minutes, and not 0.8 s. The other way is for `is_settled` to edit the
-  buffer, and then a caller that only reads one couldn't ask.
+- May a few programs that never ask whether the sound has settled be slower? I asked that they keep
+  their speed, and those that work by frames do. But `is_settled` can't change the buffer, so rule 16
+  needs the other calls to keep track. The other way is for `is_settled` to edit the buffer, and then
+  a caller that only reads one couldn't ask. For ten minutes of sound, these got slower:
+  - Two busy voices in opposite phase, fed by scanlines, take 1.8 s and not 0.8 s.
+  - Five million edges in random order, in one buffer, take 1.2 s and not 0.5 s.
+  - Reading or rendering one sample at a time takes about 0.35 s more, which is up to half as long
+    again.
 
 ## Rules that must always hold
 1. I hear no false tones, however high a note I play on the chip. At sample rates from 44.1 kHz up,

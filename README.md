@@ -213,8 +213,9 @@ most that one can cost is a look through the next 2,080 samples, which takes abo
 usually when edges have cancelled. The slowest case tried is two busy voices in opposite phase, asked
 after each of 80 million edges, where ten minutes of sound takes 6 s.
 
-Edges are added at once when they may have cancelled the sound, whether or not you ask. So voices that
-cancel exactly, and are fed in short stretches, take two or three times as long as ones that don't.
+The buffer keeps track for that whether or not you ask, and two uses take two or three times as long
+for it. One is voices that cancel exactly and are fed in short stretches, since their edges are added
+at once. The other is edges that are scattered over a long recording in no order.
 
 The table was timed on one core of a shared Xeon with AVX-512, which is about half as fast as that
 EPYC. A change of rates takes about 30 ns there, and a change of capacity about 5 ns for each sample
@@ -320,7 +321,8 @@ Where the proofs stop:
 - `Tone.of` gives the right pitch and fade. The voices can't clip, and a tune of fading notes comes
   to an end.
 - Work follows the edges and samples, ordinary sound takes the fast paths, and ten minutes of ringing
-  takes seconds.
+  takes seconds. So does ten minutes of asking `is_settled` after each edge, stretch and read.
+- A chip and its buffer that are put back together play the same samples again.
 - Real loads don't overflow. The tests go up to a million edges, and to a thousand of the largest in
   one direction. The panic for an overflow is tested from sums that start near the limit.
 
