@@ -211,7 +211,7 @@ capacity.
 You can ask `is_settled` after every edge, stretch or read. Most answers take a nanosecond or two. The
 most that one can cost is a look through the next 2,080 samples, which takes about 0.2 µs, and that's
 usually when edges have cancelled. The slowest case tried is two busy voices in opposite phase, asked
-after each of 80 million edges, where ten minutes of sound takes 6 s.
+after each of 80 million edges, where ten minutes of sound takes 6 to 13 s.
 
 The buffer keeps track for that whether or not you ask, and two uses take two or three times as long
 for it. One is voices that cancel exactly and are fed in short stretches, since their edges are added

@@ -1,14 +1,14 @@
-// Plays ten minutes of each kind of sound through a large buffer, and asks whether it has settled
-// after every edge, stretch and read. Each has to take only seconds, whether it's read as it's made
-// or all at the end.
+// Plays each kind of sound through a large buffer, and asks whether it has settled after every
+// edge, stretch and read. Each has to take only seconds, whether it's read as it's made or all at
+// the end. The gate doesn't optimize scripts, so this plays 30 seconds, unless it's given another
+// number. slow/ten_minutes_of_asking.sh plays ten minutes.
 
 import doorbell { Buffer, clock_rate }
 
 const line = 228
 const frame = 262 * line
-const frames = 36_000
 const capacity = 29_000_000
-const time_limit = 30s  // The slowest takes about 6 s.
+const time_limit = 30s  // The slowest takes 6 to 13 s, either way.
 
 type Sound =
   | note             // It keeps coming back to rest, between its edges.
@@ -80,10 +80,10 @@ fn Session.play_frame(edit self) {
   for _ in 0..frame / line { @play_line() }
 }
 
-fn is_quick(sound: Sound, is_read_at_end: Bool) -> Bool {
+fn is_quick(sound: Sound, seconds: Int, is_read_at_end: Bool) -> Bool {
   start = Clock.monotonic()
   var session = Session { sound, buffer: Buffer.new(clock_rate, 48_000, capacity) }
-  for _ in 0..frames {
+  for _ in 0..60 * seconds {
     session.play_frame()
     if not is_read_at_end { session.read() }
     if Clock.monotonic() - start > time_limit { break }
@@ -99,6 +99,8 @@ fn is_quick(sound: Sound, is_read_at_end: Bool) -> Bool {
 }
 
 fn main() -> u8 {
-  passed = [false, true].flat_map(at_end => Sound.all.map(sound => is_quick(sound, at_end)))
+  seconds = if Env.args() is [arg] { arg.to_int() else return 2 } else { 30 }
+  passed =
+    [false, true].flat_map(at_end => Sound.all.map(sound => is_quick(sound, seconds, at_end)))
   if passed.has(false) { 1 } else { 0 }
 }

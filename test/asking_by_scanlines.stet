@@ -4,7 +4,7 @@
 import doorbell { Buffer, clock_rate }
 
 const line = 228
-const time_limit = 10s  // This leaves room for a slow machine.
+const time_limit = 40s  // The gate doesn't optimize scripts, so each takes up to 10 s there.
 
 fn is_quick(asks_after_edges: Bool) -> Bool {
   start = Clock.monotonic()

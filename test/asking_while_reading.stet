@@ -4,7 +4,7 @@
 import doorbell { Buffer, Chip, Tone, clock_rate }
 
 const sample_rate = 48_000
-const time_limit = 5s  // This leaves room for a slow machine.
+const time_limit = 20s  // The gate doesn't optimize scripts, so the first takes a second there.
 
 // Nine minutes of a note, and two edges that cancel after a minute of silence.
 fn stops_after_the_note() -> Bool {
