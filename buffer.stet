@@ -11,7 +11,7 @@ import ./rises {
   step_settles, steps, steps_settle, steps_start_flat,
 }
 import ./running_sum { nearest }
-import ./timeline { Capacity, Rate, Timeline }
+import ./timeline { Capacity, Rate, Timeline, later_place, ready_in_order }
 import ./watch { Watch, edge_misses, everywhere }
 
 // The time was in the past, or more than `room` clocks away.
@@ -63,6 +63,8 @@ pub type Buffer {
   // No edge lies past the lead, so a capacity that has room for the lead holds all of the sound.
   claim @reach <= @timeline.ready_after(@lead) + taps
   claim every edge in @batch[..@batched] { edge.place() / phases <= @timeline.ready_after(@lead) }
+  // That implies this, but by a division that each proof would otherwise have to search for.
+  claim @reach <= @timeline.capacity + taps
   // No drift: what has been read and what's waiting always add up to exactly the edges' sum.
   claim @rises.height + @rises.total() + @batch[..@batched].sum(edge => edge.delta()) * unit
     == @level * unit
@@ -233,9 +235,18 @@ pub inline fn Buffer.add_edge(edit self, clocks: Int, delta: Delta) fails DoesNo
   claim never panics except [too_loud]
 
   place = @timeline.place(clocks) else fail DoesNotFit { clocks, room: @room() }
+
+  // The reach and the waiting edges stay within the lead, if this edge moves it on.
+  proof ready_in_order(@timeline, min(@lead, clocks), max(@lead, clocks))
   slot = @free_slot() catch _ {
     @rises.add(@batch, edit @reach, edit @far_moves)
     0
+  }
+
+  // Making room hasn't changed the sound.
+  prove every samples: Size {
+    @rises.height_after(samples) + steps(@batch[..slot], samples)
+      == (old self).height_after(samples)
   }
 
   @batch[slot] = Edge.new(place, delta)
@@ -249,7 +260,12 @@ pub inline fn Buffer.add_edge(edit self, clocks: Int, delta: Delta) fails DoesNo
     step_settles(place, delta, samples)
   }
 
-  prove @reach <= @rises.size()
+  // The waiting edges have gained this one's step.
+  prove every samples: Size {
+    steps(@batch[..@batched], samples)
+      == steps(@batch[..slot], samples) + step(place, delta, samples)
+  }
+
   proof edge_misses(@watch, @rises, @batch[..slot], old @level, Edge.new(place, delta))
   @watch.pass(place) catch _ {
     @batched = @watch.renew(@batch[..@batched], @level, edit @rises, edit @reach, edit @far_moves)
@@ -304,7 +320,6 @@ pub fn Buffer.read(edit self, edit out: [i16]) -> Size {
   }
 
   spec before = @rises
-  prove @reach <= @capacity() + taps
   come_near = if @far_moves > 0 {
     @rises.count_moves(horizon, min(horizon + count, @reach))
   } else {
@@ -316,6 +331,9 @@ pub fn Buffer.read(edit self, edit out: [i16]) -> Size {
   @far_moves -= come_near
   @watch = Watch.at_height(@rises.height)
   @timeline.drop(count)
+
+  // The lead has come as many samples nearer as the reach does.
+  proof later_place(@timeline, old @timeline, 0, count, @lead)
   @reach = max(@reach - count, 0)
 
   prove if (old self).is_settled_after(count) {

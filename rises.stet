@@ -150,6 +150,8 @@ inline fn start_of(edges: [Edge]) -> Size {
 pub simd fn Rises.count_moves(self, start: Size, end: Size) -> Size {
   proved require end <= @ring_size() <= 1 << 31
   claim result == @moves(start, end)
+  claim never panics
+  claim terminates
 
   // While the high words are all 0, the low ones stand in for them, so that they aren't touched.
   highs = if @wide_count == 0 { @lows[..] } else { @highs[..] }
@@ -196,6 +198,8 @@ pub simd fn Rises.add(edit self, edges: [Edge], edit reach: Size, edit far_moves
   claim @is_over_by(reach) and far_moves == @far_moves()
   claim reach == old reach or is_end_of_one(edges, reach)
   claim @has_gained(old self, edges)
+  claim never panics except [too_loud]
+  claim terminates
 
   var done: Size = 0, most = max(edges.size, 1)
   while done < edges.size {
@@ -579,7 +583,7 @@ spec fn Rises.is_empty(self) -> Bool {
 }
 
 // Whether this is what `before` becomes, once the edges are added.
-pub spec fn Rises.has_gained(self, before: Rises, edges: [Edge]) -> Bool {
+spec fn Rises.has_gained(self, before: Rises, edges: [Edge]) -> Bool {
   @lows.size == before.lows.size
     and @height == before.height
     and @total() == before.total() + edges.sum(edge => edge.delta()) * unit

@@ -214,6 +214,12 @@ pub proof fn place_is_in_sample(time: Timeline, clocks: Int, more_clocks: Int) {
   claim time.ready_after(clocks) <= time.ready_after(more_clocks)
 }
 
+// A later time has at least as many samples before it, and the buffer can hold them if it fits.
+pub proof fn ready_in_order(time: Timeline, clocks: Int, more_clocks: Int) {
+  require 0 <= clocks <= more_clocks <= time.room()
+  claim time.ready_after(clocks) <= time.ready_after(more_clocks) <= time.capacity
+}
+
 pub proof fn later_timelines_agree(one: Timeline, other: Timeline) {
   require one.has_settings_of(other), one.now == other.now
   claim one == other

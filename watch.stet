@@ -43,7 +43,16 @@ pub simd fn Watch.renew(
     and reach <= rises.size()
     and far_moves == rises.far_moves()
   claim result <= edges.size and @holds(rises, edges[..result], level)
-  claim rises.has_gained(old rises, edges[result..])
+
+  // The rises and the edges that are still waiting make the same sound as before.
+  claim rises.size() == (old rises).size() and rises.height == old rises.height
+  claim rises.total() + edges[..result].sum(edge => edge.delta()) * unit
+    == (old rises).total() + edges.sum(edge => edge.delta()) * unit
+  claim every samples: Size {
+    rises.height_after(samples) + steps(edges[..result], samples)
+      == (old rises).height_after(samples) + steps(edges, samples)
+  }
+
   claim rises.is_over_by(reach) and far_moves == rises.far_moves()
   claim reach == old reach or is_end_of_one(edges, reach)
   claim never panics except [too_loud]
@@ -76,6 +85,8 @@ pub simd fn Watch.renew(
 // Whether the watch is right about a sound, which is the rises and some waiting edges. If it is,
 // and any edge is waiting, the sound hasn't settled.
 pub spec fn Watch.holds(self, rises: Rises, edges: [Edge], level: Int) -> Bool {
+  opaque
+
   if self == everywhere { return edges.size == 0 or rises.height != level * unit }
   if self == nowhere { return rises.height % unit != 0 }
 
