@@ -66,6 +66,7 @@ pub fn choose_sample_rate(device_rate: Rate, queued: Queued, wanted: Capacity) -
   claim if queued >= wanted { result <= device_rate }
 
   shortfall = wanted - min(queued, 2 * wanted)
+  proof nudge_rounds_to_zero(device_rate, wanted, shortfall)
   min(device_rate + device_rate * shortfall / (200 * wanted), 1 << 32)
 }
 

@@ -43,10 +43,16 @@ pub inline fn at(phase: Phase) -> Response {
 
   front = first_halves[phase]
   back = first_halves[phases - phase]
+  proof halves_make_a_unit(phase)
   var response = [i16(0); taps]
   for tap in 0..half_taps { response[tap] = front[tap] }
   for tap in 0..half_taps { response[half_taps + tap] = back[half_taps - 1 - tap] }
   response
+}
+
+// This is checked for each phase of the table, which is much quicker outside the proof of `at`.
+proof fn halves_make_a_unit(phase: Phase) {
+  claim first_halves[phase].sum() + first_halves[phases - phase].sum() == unit
 }
 
 // How far a response climbs at one tap. It's flat before its first, and after its last.

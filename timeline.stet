@@ -55,10 +55,39 @@ proof fn is_exact(ticks: Int, clock_rate: Rate, fraction: u64, estimate: u64) {
   require estimate < ((1 << 64) - 1) / clock_rate / clock_rate * phases
   claim estimate == ticks * phases / clock_rate
 
-  prove ticks * phases < (estimate + 1) * clock_rate
-  prove ticks < ((1 << 64) - 1) / clock_rate / clock_rate * clock_rate
-  prove ticks * fraction * clock_rate < (ticks * phases + 1) * (1 << 64)
-  prove estimate * clock_rate <= ticks * phases
+  samples = ((1 << 64) - 1) / clock_rate / clock_rate
+  prove samples * clock_rate * clock_rate < 1 << 64 by {
+    mul_monotonic(samples * clock_rate, ((1 << 64) - 1) / clock_rate, clock_rate)
+  }
+
+  is_in_phase(ticks, clock_rate, fraction, estimate, samples)
+  division_is_unique(ticks * phases, clock_rate, estimate, ticks * phases - estimate * clock_rate)
+}
+
+// The same with no division, which is much quicker to prove.
+proof fn is_in_phase(ticks: Int, clock_rate: Int, fraction: Int, estimate: Int, samples: Int) {
+  require ticks >= 0, clock_rate >= 1
+  require phases * (1 << 64) < fraction * clock_rate <= phases * (1 << 64) + clock_rate
+  require estimate * (1 << 64) <= ticks * fraction < (estimate + 1) * (1 << 64)
+  require estimate < samples * phases, samples * clock_rate * clock_rate < 1 << 64
+  claim estimate * clock_rate <= ticks * phases < (estimate + 1) * clock_rate
+
+  // The fraction was rounded up, so the estimate isn't too small.
+  prove ticks * phases < (estimate + 1) * clock_rate by {
+    mul_monotonic(phases * (1 << 64), fraction * clock_rate, ticks)
+    mul_monotonic(ticks * fraction + 1, (estimate + 1) * (1 << 64), clock_rate)
+  }
+
+  // So there are too few ticks for the overshoot to reach the next phase.
+  prove ticks * clock_rate < 1 << 64 by {
+    mul_monotonic(estimate + 1, samples * phases, clock_rate)
+    mul_monotonic(ticks, samples * clock_rate, clock_rate)
+  }
+
+  prove estimate * clock_rate <= ticks * phases by {
+    mul_monotonic(estimate * (1 << 64), ticks * fraction, clock_rate)
+    mul_monotonic(fraction * clock_rate, phases * (1 << 64) + clock_rate, ticks)
+  }
 }
 
 pub fn Timeline.new(clock_rate: Rate, sample_rate: Rate, capacity: Capacity) -> Timeline {
@@ -205,6 +234,18 @@ pub proof fn later_place(later: Timeline, time: Timeline, clocks: Int, samples: 
   claim time.exact_place(clocks + more) == later.exact_place(more) + samples * phases
   claim time.ready_after(clocks + more) == later.ready_after(more) + samples
   claim later.ready_after(0) <= later.capacity
+
+  ticks = later.now + more * later.sample_rate
+  prove time.now + (clocks + more) * time.sample_rate == ticks + samples * time.clock_rate
+  adds_multiple(ticks, samples, time.clock_rate)
+  adds_multiple(ticks * phases, samples * phases, time.clock_rate)
+}
+
+proof fn adds_multiple(n: Int, count: Int, divisor: Int) {
+  require n >= 0, n + count * divisor >= 0, divisor >= 1
+  claim (n + count * divisor) / divisor == n / divisor + count
+
+  division_is_unique(n + count * divisor, divisor, n / divisor + count, n % divisor)
 }
 
 pub proof fn place_is_in_sample(time: Timeline, clocks: Int, more_clocks: Int) {
