@@ -1,6 +1,6 @@
 #!/bin/sh
-# Adds the package to a new program, and releases README.md's first example. It's `nice` because the
-# prover takes every core, and the scripts that run beside this one are timed.
+# Adds the package to a new program, and releases two of README.md's examples. It's `nice` because
+# the prover takes every core, and the scripts that run beside this one are timed.
 set -eu
 . test/user/program.sh
 
@@ -8,3 +8,10 @@ use_example 1
 nice stet add "$package" sound/doorbell
 nice stet release
 expect_output 'It rang for 310 blocks.'
+
+# A program may ask for proof that every loop ends, including the package's.
+use_example 5
+example=$(cat src/main.stet)
+printf 'must terminate\n%s\n' "$example" > src/main.stet
+nice stet release
+expect_output 'The level is 4095 again.'
