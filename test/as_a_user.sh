@@ -5,7 +5,11 @@ set -eu
 . test/user/program.sh
 
 use_example 1
-nice stet add "$package" sound/doorbell
+nice stet add "$package" sound/doorbell > "$scratch/log" 2>&1 || { cat "$scratch/log"; exit 1; }
+
+# Adding lists the panics and the endless loops that any program may meet, whatever it calls.
+grep -F '`sound/doorbell` has 1 call of `panic`.' "$scratch/log" || { cat "$scratch/log"; exit 1; }
+
 nice stet release
 expect_output 'It rang for 310 blocks.'
 
