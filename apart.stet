@@ -36,6 +36,12 @@ pub Apart<T> is Iterator {
   }
 }
 
+// Each item either starts a later pass or is further on in the same one, so these two make a loop's
+// `decreases`. That takes a `while`, since a `for` doesn't let it read the iterator.
+pub inline fn Apart.passes_left(self) -> Int { @stride - @first }
+
+pub inline fn Apart.left_in_pass(self) -> Int { @items.size - @at }
+
 pub spec fn Apart.remaining(self) -> [T] {
   pass(@items, @at, @stride) + passes(@items, @first + 1, @stride, @stride)
 }

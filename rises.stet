@@ -178,8 +178,9 @@ pub simd fn Rises.count_moves(self, start: Size, end: Size) -> Size {
   count
 }
 
+// It takes at least one pair, which shows that the loop above ends without the help of any claim.
 inline fn count_nonzero(lows: [i32], highs: [i32]) -> Size {
-  require highs.size == lows.size and lows.size <= 1 << 31
+  require highs.size == lows.size and 1 <= lows.size <= 1 << 31
   claim result == nonzero(lows, highs, lows.size)
 
   var count: u32 = 0
@@ -255,15 +256,16 @@ inline fn Rises.add_run(edit self, edges: [Edge]) {
     }
   }
 
-  order = Apart.new(edges)
+  var order = Apart.new(edges)
 
   // The edges add up to the same in any order.
   proof any_order(order.remaining(), edges, @head, @ring_size())
-  for edge in order {
+  while order.next() is some(edge) {
+    decreases (order.passes_left(), order.left_in_pass())
     invariant @has_shape_of(old self) and @height == old @height
-    invariant @has_room_for(_rest.remaining())
+    invariant @has_room_for(order.remaining())
     invariant every cell in 0..@lows.size {
-      @cell(cell) + in_cell(_rest.remaining(), @head, @ring_size(), cell)
+      @cell(cell) + in_cell(order.remaining(), @head, @ring_size(), cell)
         == (old self).cell(cell) + in_cell(edges, @head, @ring_size(), cell)
     }
 
@@ -285,12 +287,13 @@ inline fn add_wrapping(edit lows: [i32], head: Size, edges: [Edge], sign: i32) -
   }
 
   var large_lows = [i32(0); lanes]
-  order = Apart.new(edges)
-  for edge in order {
-    invariant all_fit(_rest.remaining(), ring_size) and all_small(_rest.remaining())
+  var order = Apart.new(edges)
+  while order.next() is some(edge) {
+    decreases (order.passes_left(), order.left_in_pass())
+    invariant all_fit(order.remaining(), ring_size) and all_small(order.remaining())
     invariant every cell in 0..lows.size {
       spec done =
-        in_cell(edges, head, ring_size, cell) - in_cell(_rest.remaining(), head, ring_size, cell)
+        in_cell(edges, head, ring_size, cell) - in_cell(order.remaining(), head, ring_size, cell)
       spec exact = old lows[cell] + signed(sign, done)
       lows[cell] == wrapped(exact)
         and (lows[cell] == exact or has_negative(large_lows) or sign == -1)
