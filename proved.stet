@@ -183,10 +183,8 @@ pub fn sample_rates_keep_time(start: Buffer, frames: [Frame]) -> ProofOnly<Bool>
     buffer.set_rates(clock_rate, frame.sample_rate)
     prove buffer.time().now == now by { quotient_bound(now * clock_rate, clock_rate, now) }
     buffer.advance(frame.clocks)
-    prove buffer.time().now == now + frame.clocks * frame.sample_rate
     count = buffer.read(edit out)
     prove buffer.time().now == now + frame.clocks * frame.sample_rate - count * clock_rate
-    prove ticks_in(frames[..at + 1]) == ticks_in(frames[..at]) + frame.clocks * frame.sample_rate
     spec total += count
   }
 

@@ -204,8 +204,11 @@ pub simd fn Rises.add(edit self, edges: [Edge], edit reach: Size, edit far_moves
 
   var done: Size = 0, most = max(edges.size, 1)
   while done < edges.size {
+    // The runs so far have been added.
     invariant done <= edges.size and most >= 1 and @has_gained(old self, edges[..done])
     invariant @is_over_by(reach) and far_moves == @far_moves()
+
+    // Only an edge moves the reach.
     invariant reach == old reach or is_end_of_one(edges, reach)
     decreases (edges.size - done, most)
 

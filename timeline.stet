@@ -56,11 +56,13 @@ proof fn is_exact(ticks: Int, clock_rate: Rate, fraction: u64, estimate: u64) {
   claim estimate == ticks * phases / clock_rate
 
   samples = ((1 << 64) - 1) / clock_rate / clock_rate
-  prove samples * clock_rate * clock_rate < 1 << 64 by {
-    mul_monotonic(samples * clock_rate, ((1 << 64) - 1) / clock_rate, clock_rate)
-  }
+
+  // Both of those divisions round down.
+  prove samples * clock_rate * clock_rate < 1 << 64
 
   is_in_phase(ticks, clock_rate, fraction, estimate, samples)
+
+  // What's left over is less than a phase.
   division_is_unique(ticks * phases, clock_rate, estimate, ticks * phases - estimate * clock_rate)
 }
 
@@ -74,18 +76,25 @@ proof fn is_in_phase(ticks: Int, clock_rate: Int, fraction: Int, estimate: Int, 
 
   // The fraction was rounded up, so the estimate isn't too small.
   prove ticks * phases < (estimate + 1) * clock_rate by {
-    mul_monotonic(phases * (1 << 64), fraction * clock_rate, ticks)
+    // The estimate dropped less than one.
     mul_monotonic(ticks * fraction + 1, (estimate + 1) * (1 << 64), clock_rate)
   }
 
-  // So there are too few ticks for the overshoot to reach the next phase.
+  // That limits the ticks.
   prove ticks * clock_rate < 1 << 64 by {
+    // They come to fewer than `samples` samples.
     mul_monotonic(estimate + 1, samples * phases, clock_rate)
+
+    // So their product with the rate is within that one's.
     mul_monotonic(ticks, samples * clock_rate, clock_rate)
   }
 
+  // So the overshoot can't reach the next phase.
   prove estimate * clock_rate <= ticks * phases by {
+    // The estimate was rounded down.
     mul_monotonic(estimate * (1 << 64), ticks * fraction, clock_rate)
+
+    // The fraction is at most one too large.
     mul_monotonic(fraction * clock_rate, phases * (1 << 64) + clock_rate, ticks)
   }
 }
@@ -237,7 +246,6 @@ pub proof fn later_place(later: Timeline, time: Timeline, clocks: Int, samples: 
 
   ticks = later.now + more * later.sample_rate
   prove time.now + (clocks + more) * time.sample_rate == ticks + samples * time.clock_rate
-  adds_multiple(ticks, samples, time.clock_rate)
   adds_multiple(ticks * phases, samples * phases, time.clock_rate)
 }
 
@@ -245,6 +253,7 @@ proof fn adds_multiple(n: Int, count: Int, divisor: Int) {
   require n >= 0, n + count * divisor >= 0, divisor >= 1
   claim (n + count * divisor) / divisor == n / divisor + count
 
+  // The remainder is the same.
   division_is_unique(n + count * divisor, divisor, n / divisor + count, n % divisor)
 }
 

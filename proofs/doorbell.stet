@@ -200,5 +200,6 @@ proof fn nudge_rounds_to_zero(rate: Int, wanted: Int, shortfall: Int) {
   claim if shortfall <= 0 { nudge == -(rate * -shortfall).floor_div(200 * wanted) }
   claim if shortfall == -wanted { nudge == -(rate / 200) }
 
+  // In the last case, `wanted` cancels.
   division_is_unique(rate * wanted, 200 * wanted, rate / 200, rate % 200 * wanted)
 }

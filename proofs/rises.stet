@@ -332,8 +332,10 @@ proof fn far_moves_change(
     }
   }
 
-  // Before the edges the sound is as it was, and after them it's only raised.
+  // Before the edges the sound is as it was.
   same_moves(after, before, horizon, first, 0, 0)
+
+  // After them it's only raised.
   same_moves(after, before, last, size, 0, edges.sum(edge => edge.delta()) * unit)
   moves_join(after, horizon, first, last)
   moves_join(after, horizon, last, size)
@@ -353,6 +355,8 @@ pub proof fn far_moves_follow(after: Rises, before: Rises, count: Int, reach: In
   claim after.far_moves() == before.far_moves() - before.moves(horizon, min(horizon + count, reach))
 
   same_moves(after, before, horizon, after.size(), count, 0)
+
+  // The two rings end at different samples, but nothing moves there.
   moves_end(before, reach, horizon + count, count + after.size())
 }
 
@@ -361,6 +365,7 @@ pub proof fn stays_still(rises: Rises, reach: Int) {
   claim (rises.far_moves() == 0 and rises.moves(0, min(reach, horizon)) == 0)
     == every samples: Size { rises.height_after(samples) == rises.height }
 
+  // The far moves all come before the reach.
   moves_end(rises, reach, horizon, rises.size())
   stillness(rises, 0, reach)
 }
