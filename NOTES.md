@@ -1,15 +1,5 @@
 # Notes
 
-## Open questions
-- May a few programs that never ask whether the sound has settled be slower? I asked that they keep
-  their speed, and those that work by frames do. But `is_settled` can't change the buffer, so rule 16
-  needs the other calls to keep track. The other way is for `is_settled` to edit the buffer, and then
-  a caller that only reads one couldn't ask. For ten minutes of sound, these got slower:
-  - Two busy voices in opposite phase, fed by scanlines, take 1.8 s and not 0.8 s.
-  - Five million edges in random order, in one buffer, take 1.2 s and not 0.5 s.
-  - Reading or rendering one sample at a time takes about 0.35 s more, which is up to half as long
-    again.
-
 ## Rules that must always hold
 1. I hear no false tones, however high a note I play on the chip. At sample rates from 44.1 kHz up,
    all of them together are at least 80 dB below a loud note up to 4 kHz, 75 dB below one up to
@@ -47,7 +37,7 @@
     change to another capacity allocates, and its work is at most in proportion to the two capacities.
 15. At a steady clock rate, a wave that stays within ±18,000 never clips.
 16. Asking whether the sound has settled after each edge, stretch or read still leaves ten minutes of
-    sound taking seconds.
+    sound taking seconds. Asking only reads the buffer.
 17. A doorbell rings for at least as long as all of its tune's waits, unless I ring it again.
 
 ## Other rules

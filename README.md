@@ -213,9 +213,12 @@ most that one can cost is a look through the next 2,080 samples, which takes abo
 usually when edges have cancelled. The slowest case tried is two busy voices in opposite phase, asked
 after each of 80 million edges, where ten minutes of sound takes 6 to 13 s.
 
-The buffer keeps track for that whether or not you ask, and two uses take two or three times as long
-for it. One is voices that cancel exactly and are fed in short stretches, since their edges are added
-at once. The other is edges that are scattered over a long recording in no order.
+Asking only reads the buffer, so the other calls keep track whether or not you ask. Three uses are
+slower for it. For ten minutes of sound:
+- Reading or rendering one sample at a time takes about 0.35 s more, which is up to half as long again.
+- Voices that cancel exactly and are fed in short stretches take two or three times as long, since
+  their edges are added at once. Two busy ones, fed by scanlines, take 1.8 s.
+- So do edges that are scattered over a long recording in no order. Five million take 1.2 s.
 
 The table was timed on one core of a shared Xeon with AVX-512, which is about half as fast as that
 EPYC. A change of rates takes about 30 ns there, and a change of capacity about 5 ns for each sample
