@@ -39,6 +39,8 @@
 16. Asking whether the sound has settled after each edge, stretch or read still leaves ten minutes of
     sound taking seconds. Asking only reads the buffer.
 17. A doorbell rings for at least as long as all of its tune's waits, unless I ring it again.
+18. A program that adds the package can be proved and released, whichever of its calls it uses, from
+    only what adding copies and with no proof remembered from an earlier run.
 
 ## Other rules
 - Rates go from 1 Hz to 2^32 Hz, and a buffer holds up to 2^30 samples. Those limits keep its

@@ -4,7 +4,8 @@ its high harmonics down into false tones. This package records only the moments 
 changes, adds a band-limited step to a difference buffer for each, and sums that buffer once. It
 comes with an invented doorbell chip, and its buffer works with any chip of your own.
 
-Add it to a program with `stet add PATH/TO/THIS/FOLDER sound/doorbell`. To hear it first:
+Add it to a program with `stet add PATH/TO/THIS/FOLDER sound/doorbell`. That checks its proofs, which
+takes about a minute. To hear it first:
 
     stet build demo/main.stet -o tmp/ring
     tmp/ring westminster bell.wav    # or ding_dong, or trill
@@ -328,6 +329,10 @@ Where the proofs stop:
 - A chip and its buffer that are put back together play the same samples again.
 - Real loads don't overflow. The tests go up to a million edges, and to a thousand of the largest in
   one direction. The panic for an overflow is tested from sums that start near the limit.
+- A new program can add the package, and be proved and released, with no proof remembered.
+  test/as_a_user.sh tries two of the examples above, one of them under `must terminate`.
+  slow/every_program.sh tries all five, a program that can make any call, and programs that make just
+  one or two.
 
 Tests also compare the buffer and the chip with separate plain versions, in case a claim says the
 wrong thing.

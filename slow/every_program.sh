@@ -1,6 +1,6 @@
 #!/bin/sh
 # Proves and releases programs that have added the package: README.md's examples, one that can make
-# any call, and one for each call alone. Run it from the project's top.
+# any call, and some that make only one or two. Run it from the project's top.
 #
 # A program proves the package's claims again, without its proofs/found/, and the search differs with
 # the calls that it makes. A proof that takes a long search may pass in one program and fail in the
