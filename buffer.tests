@@ -91,6 +91,70 @@ test "edges that cancel leave a buffer settled, whether or not one has left its 
   expect buffer.is_settled()
 }
 
+test "the smallest buffer takes edges in any order, and sounds them out a sample at a time" {
+  var buffer = small_buffer(capacity: 1), samples = List<i16>()
+  for (clocks, delta) in [(199, -500), (0, 1000), (50, 2000)] { buffer.add_edge(clocks, delta) }
+  expect buffer.advance(-1) fails DoesNotFit { clocks: -1, room: 199 }
+  expect "{DoesNotFit { clocks: -1, room: 199 }}"
+    == "the buffer has room for 0 to 199 clocks, and not for -1"
+
+  for count in 1..=32 {
+    buffer.advance(100)
+    samples.append(buffer.read_up_to(1))
+    expect buffer.is_settled() == (count == 32)
+  }
+
+  expect samples[15..17] == [1902, 3129] and samples[31..] == [2500]
+}
+
+test "a far edge can be cancelled in two parts after a change of capacity" {
+  var buffer = small_buffer(capacity: 5000)
+  buffer.add_edge(300_000, 700)
+  expect buffer.set_capacity(2999) fails CapacityTooSmall { needed: 3000 }
+  buffer.set_capacity(3000)
+  buffer.add_edge(300_000, -300)
+  expect not buffer.is_settled()
+  buffer.add_edge(300_000, -400)
+  expect buffer.is_settled()
+  expect buffer.set_rates(1_000_000, 20_000) fails EdgesAhead { clocks: 300_000 }
+}
+
+test "a far edge can be cancelled once reading has brought it near" {
+  var buffer = small_buffer(capacity: 5000)
+  buffer.add_edge(300_000, 700)
+  buffer.advance(200_000)
+  expect buffer.read_up_to(2000) == List.filled(2000, i16(0))
+  expect not buffer.is_settled()
+  buffer.add_edge(100_000, -700)
+  expect buffer.is_settled()
+}
+
+// Two opposite edges at now, halfway through a sample, with a change of rates between them.
+fn edges_around_a_change(clock_rate: Rate, sample_rate: Rate) -> Buffer {
+  var buffer = small_buffer()
+  buffer.advance(50)
+  buffer.add_edge(0, 1000)
+  buffer.set_rates(clock_rate, sample_rate)
+  buffer.add_edge(0, -1000)
+  buffer
+}
+
+test "edges at now cancel across a change of sample rate" {
+  var buffer = edges_around_a_change(1_000_000, 20_000)
+  expect buffer.is_settled()
+  expect buffer.play(40) == List.filled(40, i16(0))
+}
+
+test "edges at now don't cancel if a new clock rate rounds the time down between them" {
+  var buffer = edges_around_a_change(3, 1)
+  expect buffer.level == 0 and not buffer.is_settled()
+  buffer.advance(119)
+  samples = buffer.read_up_to(40)
+  expect samples.size == 40 and samples[15] == -132
+  expect samples.min() == -132 and samples.max() == 26
+  expect buffer.is_settled()
+}
+
 // Adding each edge at once would meet every claim. This wave starts from rest, and keeps coming
 // back to it. The second voice goes over the same samples, and may cancel the first.
 test "ordinary edges still wait in their batch" {

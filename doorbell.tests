@@ -90,6 +90,36 @@ test "each note is struck on time, and those with no wait make a chord" {
   expect samples[1000] == 2500 and samples[3999] == 500
 }
 
+test "a note that's struck over with no wait is never heard" {
+  unheard = Note { voice: 0, tone: Tone { half_period: 4068, volume: 4095 }, wait_ms: 0 }
+  tune = [
+    Note { voice: 0, tone: Tone { half_period: 2034, volume: 1000 }, wait_ms: 10 },
+    Note { voice: 0, tone: Tone { half_period: 2034, volume: 0 }, wait_ms: 0 },
+  ]
+
+  var bell = Doorbell.new(48_000), without = Doorbell.new(48_000), samples = List<i16>()
+  bell.ring([unheard] + tune)
+  without.ring(tune)
+  for count in 1..=510 {
+    samples.append(bell.samples(1))
+    expect bell.is_ringing() == (count < 510)
+  }
+
+  expect samples.max() == 1171 and samples.min() == -1173
+  expect samples == without.samples(510)
+}
+
+test "a copy of a doorbell goes on just as the original does" {
+  var bell = Doorbell.new(48_000)
+  bell.ring(Chime.ding_dong.notes())
+  for _ in 0..10 { _ = bell.samples(800) }
+  var saved = copy bell
+  for count in 1..=300 {
+    expect saved.samples(800) == bell.samples(800)
+    expect bell.is_ringing() == (count < 300) and saved.is_ringing() == (count < 300)
+  }
+}
+
 test "ringing again drops the rest of the tune, and leaves even the slowest fade ringing" {
   fading = Note {
     voice: 0,
