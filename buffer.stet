@@ -4,12 +4,10 @@
 // adds one scaled response to those rises, and reading sums them. It's all integer addition until a
 // sample leaves, so the order and grouping of the calls can't change the sound.
 
+import ./edge { Delta, Edge, step, step_settles, steps, steps_settle, steps_start_flat }
 import ./overflow { too_loud }
 import ./response { phases, taps, unit }
-import ./rises {
-  Delta, Edge, Rises, ends_at_total, far_moves_follow, horizon, max_batch, stays_still, step,
-  step_settles, steps, steps_settle, steps_start_flat,
-}
+import ./rises { Rises, ends_at_total, far_moves_follow, horizon, max_batch, stays_still }
 import ./running_sum { nearest }
 import ./timeline { Capacity, Rate, Timeline, later_place, ready_in_order }
 import ./watch { Watch, edge_misses, everywhere }

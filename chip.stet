@@ -6,8 +6,8 @@
 part proofs/chip
 
 import ./buffer { Buffer, DoesNotFit }
+import ./edge { Delta, step, steps_add }
 import ./overflow { too_loud }
-import ./rises { Delta, step, steps_add }
 import ./sound { follows, sound }
 import ./timeline { Timeline }
 

@@ -13,10 +13,10 @@ part proofs/doorbell
 import ./buffer
 import ./chimes
 import ./chip
+import ./edge
 import ./overflow { too_loud }
 import ./player { Player, counts_down, ends_on_any_player, length_of, runs_on, stays_silent }
 import ./response { taps }
-import ./rises
 import ./running_sum { nearest }
 import ./sound {
   followers_are_alike, follows, follows_anywhere, follows_on, past_is_fixed, silence,
@@ -29,7 +29,7 @@ pub type Damping = chip.Damping
 pub type HalfPeriod = chip.HalfPeriod
 
 pub type Buffer = buffer.Buffer
-pub type Delta = rises.Delta
+pub type Delta = edge.Delta
 pub type DoesNotFit = buffer.DoesNotFit
 pub type EdgesAhead = buffer.EdgesAhead
 pub type CapacityTooSmall = buffer.CapacityTooSmall

@@ -11,8 +11,8 @@ import ./doorbell {
   Doorbell, Note, comes_to_rest, later_sample, play_alike, plays_on, plays_through, stands_in,
   still_stops, stops_on_any_bell,
 }
+import ./edge { Delta }
 import ./response { taps }
-import ./rises { Delta }
 import ./sound { follows_on }
 import ./timeline { Capacity, Rate, later_timelines_agree, rounds_alike }
 

@@ -8,15 +8,15 @@ part proofs/rises
 
 import masks
 import ./apart { Apart }
+import ./edge {
+  Edge, are_over_by, in_rise, is_end_of_one, reach_of, start_of, steps, steps_climb, steps_settle,
+  steps_wait,
+}
 import ./overflow { too_loud }
-import ./response { Phase, phases, taps, unit }
+import ./response { phases, taps, unit }
 import ./row { Row, has_negative, lanes, wrapped, wrapping_adds, wraps_once }
 import ./running_sum { climb, climbs_by, nearest }
-import ./timeline { Capacity, Place }
-
-// How far the level jumps at an edge. The largest goes from one end of a sample's range to the
-// other.
-pub type Delta = Int where -65_535 <= it <= 65_535
+import ./timeline { Capacity }
 
 // The most edges that are added in one batch. It's enough for a busy frame, and stays in the cache.
 pub const max_batch = 2048
@@ -28,42 +28,9 @@ pub const horizon = 2048 + taps
 // Counting this many samples costs about as much as giving an edge a run of its own.
 const widest_gap = 256
 
-const place_bits = 44
-
-type EdgeBits = Int where (-65_535 << place_bits) <= it < (65_536 << place_bits)
-
-// An edge's delta and place share one word, so that recording it takes one store.
-pub type Edge { bits: EdgeBits }
-
-pub inline fn Edge.new(place: Place, delta: Delta) -> Edge {
-  claim result.place() == place and result.delta() == delta
-
-  Edge { bits: (delta << place_bits) + place }
-}
-
-pub inline fn Edge.place(self) -> Int { @bits & ((1 << place_bits) - 1) }
-
-pub inline fn Edge.delta(self) -> Delta { @bits >> place_bits }
-
-inline fn Edge.phase(self) -> Phase {
-  claim result == @place() % phases
-
-  @bits & (phases - 1)
-}
-
-// The edge's response, scaled by its delta.
-inline fn Edge.rises(self) -> [i32; taps] {
-  claim every tap in 0..taps { result[tap] == @slope(tap) }
-
-  slopes = response.at(@phase())
-  var rises = [i32(0); taps]
-  for tap in 0..taps { rises[tap] = i32(slopes[tap]) * i32(@delta()) }
-  rises
-}
-
-// Where the edge's response starts, in a ring whose oldest unread sample is at head.
-inline fn Edge.cell(self, head: Size, ring_size: Int) -> Int {
-  ahead = head + @place() / phases
+// Where an edge's response starts, in a ring whose oldest unread sample is at head.
+inline fn first_cell(edge: Edge, head: Size, ring_size: Int) -> Int {
+  ahead = head + edge.place() / phases
   if ahead < ring_size { ahead } else { ahead - ring_size }
 }
 
@@ -116,34 +83,6 @@ pub fn Rises.with_capacity(self, capacity: Capacity, reach: Size) -> Rises {
   }
 
   moved
-}
-
-// How many unread samples it takes to get past these edges. Those with no delta don't count.
-inline fn reach_of(edges: [Edge]) -> Size {
-  claim are_over_by(edges, result) and is_end_of_one(edges, result)
-
-  var farthest = -taps * phases
-  for edge in edges {
-    farthest = max(farthest, if edge.delta() == 0 { -taps * phases } else { edge.place() })
-  }
-
-  reach = farthest / phases + taps
-  prove every samples: Size {
-    samples < reach or steps(edges, samples) == edges.sum(edge => edge.delta()) * unit
-  } by {
-    if samples >= reach { steps_settle(edges, samples) }
-  }
-
-  reach
-}
-
-// The first unread sample that any of these edges falls in.
-inline fn start_of(edges: [Edge]) -> Size {
-  claim every edge in edges { result <= edge.place() / phases }
-
-  var earliest = 1 << place_bits
-  for edge in edges { earliest = min(earliest, edge.place()) }
-  earliest / phases
 }
 
 // How many of the rises to a range of unread samples aren't 0.
@@ -272,7 +211,7 @@ inline fn Rises.add_run(edit self, edges: [Edge]) {
         == (old self).cell(cell) + in_cell(edges, @head, @ring_size(), cell)
     }
 
-    @add_with_carries(edge.cell(@head, @ring_size()), edge.rises())
+    @add_with_carries(first_cell(edge, @head, @ring_size()), edge.rises())
   }
 }
 
@@ -302,7 +241,7 @@ inline fn add_wrapping(edit lows: [i32], head: Size, edges: [Edge], sign: i32) -
         and (lows[cell] == exact or has_negative(large_lows) or sign == -1)
     }
 
-    first = edge.cell(head, lows.size - taps)
+    first = first_cell(edge, head, lows.size - taps)
     add_response(edit lows[first..first + taps], edge, sign, edit large_lows)
   }
 
@@ -525,40 +464,6 @@ fn Rises.set_high(edit self, cell: Int, high: i32) {
 }
 
 // The rest is what the claims are stated in.
-
-// What the edge adds to a sample's rise, where the sample that it falls in is number 0.
-spec fn Edge.slope(self, tap: Int) -> Int {
-  opaque
-
-  claim result.abs() < 1 << 31
-  claim if not (0 <= tap < taps) { result == 0 }
-
-  response.slope(@phase(), tap) * @delta()
-}
-
-// What an edge of this size and place adds to the height, once some samples have been read.
-pub spec fn step(place: Int, delta: Int, samples: Int) -> Int {
-  opaque
-
-  delta * response.climbed(place.floor_mod(phases), samples - place.floor_div(phases))
-}
-
-// What some edges add to the height, once some samples have been read.
-pub spec fn steps(edges: [Edge], samples: Int) -> Int {
-  edges.sum(edge => step(edge.place(), edge.delta(), samples))
-}
-
-// Whether the edges' steps have all finished rising, once some samples have been read.
-spec fn are_over_by(edges: [Edge], first: Int) -> Bool {
-  every samples: Size {
-    samples < first or steps(edges, samples) == edges.sum(edge => edge.delta()) * unit
-  }
-}
-
-// Whether a reach goes no further than the response of one of the edges.
-pub spec fn is_end_of_one(edges: [Edge], reach: Int) -> Bool {
-  reach == 0 or any edge in edges { reach == edge.place() / phases + taps }
-}
 
 // What a cell holds, or 0 if there's no such cell.
 spec fn Rises.cell(self, cell: Int) -> Int {

@@ -37,13 +37,6 @@ test "a small edge carries out of a low word that's nearly full" {
   for cell, step in response.at(0) { expect rises.rise(cell) == start + Int(step) * delta }
 }
 
-test "an edge keeps the farthest place and the largest deltas" {
-  place = each(0, ((1 << 30) + 1) * phases - 1)
-  delta = each(-65_535, -1, 0, 65_535)
-  edge = Edge.new(place, delta)
-  expect edge.place() == place and edge.delta() == delta and edge.phase() == place % phases
-}
-
 test "wide rises in the overhang join wide ones at the start of the ring" {
   var rises = Rises.new(40)
   first = each(-2_000_000_000, 0, 2_000_000_000)

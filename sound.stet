@@ -4,8 +4,8 @@
 // depend on that either.
 
 import ./buffer { Buffer, ends_at_level }
+import ./edge { step, step_settles, steps_add }
 import ./response { taps, unit }
-import ./rises { step, step_settles, steps_add }
 import ./timeline { Timeline, later_place, later_timelines_agree, place_is_in_sample }
 
 // What the jumps add to the height once some samples have been read, if the first of them is now.

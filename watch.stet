@@ -4,13 +4,14 @@
 // hasn't, until an edge reaches that sample. And a sound that's between two levels can't settle at
 // all before more of it is read.
 
+import ./edge { Edge, is_end_of_one, place_limit, step_settles, steps }
 import ./overflow { too_loud }
 import ./response { phases, taps, unit }
-import ./rises { Edge, Rises, is_end_of_one, step_settles, steps }
+import ./rises { Rises }
 
 pub data Watch { start: Int, end: Int }
 
-pub const everywhere = Watch { start: 0, end: 1 << 44 }
+pub const everywhere = Watch { start: 0, end: place_limit }
 const nowhere = Watch { start: 0, end: 0 }
 
 // The watch for a sound that has just been read up to this height.

@@ -88,19 +88,14 @@ proof fn small_rise(edge: Edge, tap: Int, sign: Int) {
   claim response.slope(edge.phase(), tap) * (edge.delta() * sign) == signed(sign, edge.slope(tap))
 }
 
-spec fn Edge.in_cell(self, head: Int, ring_size: Int, cell: Int) -> Int {
-  spec ahead = head + @place() / phases
-  @slope(cell - if ahead < ring_size { ahead } else { ahead - ring_size })
+spec fn edge_in_cell(edge: Edge, head: Int, ring_size: Int, cell: Int) -> Int {
+  spec ahead = head + edge.place() / phases
+  edge.slope(cell - if ahead < ring_size { ahead } else { ahead - ring_size })
 }
 
 // What some edges add to a cell.
 spec fn in_cell(edges: [Edge], head: Int, ring_size: Int, cell: Int) -> Int {
-  edges.sum(edge => edge.in_cell(head, ring_size, cell))
-}
-
-// What some edges add to the rise to an unread sample.
-spec fn in_rise(edges: [Edge], sample: Int) -> Int {
-  edges.sum(edge => edge.slope(sample - edge.place() / phases))
+  edges.sum(edge => edge_in_cell(edge, head, ring_size, cell))
 }
 
 proof fn any_order(order: [Edge], edges: [Edge], head: Int, ring_size: Int) {
@@ -131,24 +126,6 @@ proof fn cells_make_rise(edges: [Edge], head: Int, ring_size: Int, sample: Int) 
   }
 }
 
-proof fn step_climbs(edge: Edge, samples: Int) {
-  claim step(edge.place(), edge.delta(), samples + 1)
-    == step(edge.place(), edge.delta(), samples) + edge.slope(samples - edge.place() / phases)
-  claim step(edge.place(), edge.delta(), 0) == 0
-}
-
-proof fn steps_climb(edges: [Edge], samples: Int) {
-  claim steps(edges, samples + 1) == steps(edges, samples) + in_rise(edges, samples)
-  claim steps(edges, 0) == 0
-
-  if edges.last() is some(last) {
-    steps_climb(edges[..edges.size - 1], samples)
-    step_climbs(last, samples)
-  }
-}
-
-pub proof fn steps_start_flat(edges: [Edge]) { claim steps(edges, 0) == 0 }
-
 proof fn heights_add(after: Rises, before: Rises, edges: [Edge], samples: Int) {
   require after.has_shape_of(before), after.height == before.height, samples >= 0
   require before.has_room_for(edges)
@@ -162,26 +139,6 @@ proof fn heights_add(after: Rises, before: Rises, edges: [Edge], samples: Int) {
   if samples > 0 {
     heights_add(after, before, edges, samples - 1)
     cells_make_rise(edges, before.head, before.ring_size(), samples - 1)
-  }
-}
-
-// An edge adds nothing before its own sample, and exactly its delta from 32 samples later on.
-pub proof fn step_settles(place: Int, delta: Int, samples: Int) {
-  claim if samples <= place.floor_div(phases) { step(place, delta, samples) == 0 }
-  claim if samples >= place.floor_div(phases) + taps { step(place, delta, samples) == delta * unit }
-
-  if samples >= place.floor_div(phases) + taps {
-    response.settles(place.floor_mod(phases), samples - place.floor_div(phases))
-  }
-}
-
-pub proof fn steps_settle(edges: [Edge], samples: Int) {
-  require every edge in edges { edge.delta() == 0 or edge.place() / phases + taps <= samples }
-  claim steps(edges, samples) == edges.sum(edge => edge.delta()) * unit
-
-  if edges.last() is some(last) {
-    steps_settle(edges[..edges.size - 1], samples)
-    step_settles(last.place(), last.delta(), samples)
   }
 }
 
@@ -229,12 +186,6 @@ spec fn Rises.is_folded(self, before: Rises) -> Bool {
         0
       }
   }
-}
-
-pub proof fn steps_add(place: Int, delta: Int, other_delta: Int, samples: Int) {
-  claim step(place, delta + other_delta, samples)
-    == step(place, delta, samples) + step(place, other_delta, samples)
-  claim step(place, 0, samples) == 0
 }
 
 // How many of the first few pairs of words aren't both 0.
@@ -293,13 +244,6 @@ pub proof fn moves_end(rises: Rises, reach: Int, start: Int, end: Int) {
   decreases end - start
 
   if end > max(start, reach) { moves_end(rises, reach, start, end - 1) }
-}
-
-proof fn steps_wait(edges: [Edge], samples: Int) {
-  require every edge in edges { samples <= edge.place() / phases }
-  claim steps(edges, samples) == 0
-
-  if edges.last() is some(last) { steps_wait(edges[..edges.size - 1], samples) }
 }
 
 // Edges only change the count between their start and their end.
