@@ -7,7 +7,7 @@
 import ./edge { Delta, Edge, step, step_settles, steps, steps_settle, steps_start_flat }
 import ./overflow { too_loud }
 import ./response { phases, taps, unit }
-import ./rises { Rises, ends_at_total, far_moves_follow, horizon, max_batch, stays_still }
+import ./ring { Ring, ends_at_total, far_moves_follow, horizon, max_batch, stays_still }
 import ./running_sum { nearest }
 import ./timeline { Capacity, Rate, Timeline, later_place, ready_in_order }
 import ./watch { Watch, edge_misses, everywhere }
@@ -44,7 +44,7 @@ CapacityTooSmall is Shown {
 // soon as they may have settled the sound, so that `is_settled` never has to sum them.
 pub type Buffer {
   timeline: Timeline,
-  rises: Rises,
+  rises: Ring,
   batch: List<Edge>,
   batched: Size,            // How many edges at the start of the batch are waiting.
   reach: Size,              // How many unread samples it takes to get past the edges in `rises`.
@@ -80,7 +80,7 @@ pub fn Buffer.new(clock_rate: Rate, sample_rate: Rate, capacity: Capacity) -> Bu
 
   Buffer {
     timeline: Timeline.new(clock_rate, sample_rate, capacity),
-    rises: Rises.new(capacity),
+    rises: Ring.new(capacity),
     batch: new_batch(capacity),
     batched: 0,
     reach: 0,

@@ -7,7 +7,7 @@
 import ./edge { Edge, is_end_of_one, place_limit, step_settles, steps }
 import ./overflow { too_loud }
 import ./response { phases, taps, unit }
-import ./rises { Rises }
+import ./ring { Ring }
 
 pub data Watch { start: Int, end: Int }
 
@@ -33,7 +33,7 @@ pub simd fn Watch.renew(
   edit self,
   edges: [Edge],
   level: Int,
-  edit rises: Rises,
+  edit rises: Ring,
   edit reach: Size,
   edit far_moves: Size,
 ) -> Size {
@@ -85,7 +85,7 @@ pub simd fn Watch.renew(
 
 // Whether the watch is right about a sound, which is the rises and some waiting edges. If it is,
 // and any edge is waiting, the sound hasn't settled.
-pub spec fn Watch.holds(self, rises: Rises, edges: [Edge], level: Int) -> Bool {
+pub spec fn Watch.holds(self, rises: Ring, edges: [Edge], level: Int) -> Bool {
   opaque
 
   if self == everywhere { return edges.size == 0 or rises.height != level * unit }
@@ -100,7 +100,7 @@ pub spec fn Watch.holds(self, rises: Rises, edges: [Edge], level: Int) -> Bool {
 }
 
 // An edge that isn't in a watched place leaves the watch right.
-pub proof fn edge_misses(watch: Watch, rises: Rises, edges: [Edge], level: Int, edge: Edge) {
+pub proof fn edge_misses(watch: Watch, rises: Ring, edges: [Edge], level: Int, edge: Edge) {
   require watch.holds(rises, edges, level)
   claim watch.start <= edge.place() < watch.end
     or watch.holds(rises, edges + [edge], level + edge.delta())

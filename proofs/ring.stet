@@ -1,13 +1,13 @@
 // Why the ring of two-word cells acts as one endless row of exact rises.
 
-part of rises
+part of ring
 
-spec fn Rises.has_shape_of(self, other: Rises) -> Bool {
+spec fn Ring.has_shape_of(self, other: Ring) -> Bool {
   @lows.size == other.lows.size and @head == other.head
 }
 
 // Whether some cells from the head on have been turned into samples and cleared.
-spec fn Rises.has_drained(self, before: Rises, out: [i16], count: Int) -> Bool {
+spec fn Ring.has_drained(self, before: Ring, out: [i16], count: Int) -> Bool {
   @has_shape_of(before)
     and 0 <= count <= out.size
     and @height == before.height_after(count)
@@ -18,31 +18,31 @@ spec fn Rises.has_drained(self, before: Rises, out: [i16], count: Int) -> Bool {
 }
 
 // With no high words, the low ones up to the ring's end are the rises.
-proof fn narrow_heights(rises: Rises, lows: [i32]) {
-  require rises.wide_count == 0, rises.head + lows.size <= rises.ring_size()
-  require lows == rises.lows[rises.head..rises.head + lows.size]
-  claim every high in rises.highs { high == 0 }
+proof fn narrow_heights(ring: Ring, lows: [i32]) {
+  require ring.wide_count == 0, ring.head + lows.size <= ring.ring_size()
+  require lows == ring.lows[ring.head..ring.head + lows.size]
+  claim every high in ring.highs { high == 0 }
   claim every count in 0..lows.size + 1 {
-    rises.height_after(count) == rises.height + climb(lows, count)
+    ring.height_after(count) == ring.height + climb(lows, count)
   }
 }
 
 // Whether this is what's left of `before` after reading some samples.
-spec fn Rises.follows(self, before: Rises, count: Int) -> Bool {
+spec fn Ring.follows(self, before: Ring, count: Int) -> Bool {
   @lows.size == before.lows.size
     and count >= 0
     and @height == before.height_after(count)
     and every sample in 0..@lows.size { @ahead(sample) == before.ahead(count + sample) }
 }
 
-proof fn height_follows(after: Rises, before: Rises, count: Int, samples: Int) {
+proof fn height_follows(after: Ring, before: Ring, count: Int, samples: Int) {
   require after.follows(before, count), samples >= 0
   claim after.height_after(samples) == before.height_after(count + samples)
 
   if samples > 0 { height_follows(after, before, count, samples - 1) }
 }
 
-proof fn heights_follow(after: Rises, before: Rises, count: Int) {
+proof fn heights_follow(after: Ring, before: Ring, count: Int) {
   require after.follows(before, count)
   claim every samples: Size {
     after.height_after(samples) == before.height_after(count + samples)
@@ -52,17 +52,17 @@ proof fn heights_follow(after: Rises, before: Rises, count: Int) {
 }
 
 // Whether the cells hold just the rises to the other's first few unread samples, from cell 0 on.
-spec fn Rises.starts_with(self, other: Rises, count: Int) -> Bool {
+spec fn Ring.starts_with(self, other: Ring, count: Int) -> Bool {
   @head == 0 and @height == other.height and every cell in 0..@lows.size {
     @cell(cell) == if cell < count { other.ahead(cell) } else { 0 }
   }
 }
 
-proof fn heights_move(moved: Rises, rises: Rises, reach: Int, samples: Int) {
-  require moved.starts_with(rises, reach), 0 <= reach <= moved.size(), samples >= 0
-  claim moved.height_after(samples) == rises.height_after(min(samples, reach))
+proof fn heights_move(moved: Ring, ring: Ring, reach: Int, samples: Int) {
+  require moved.starts_with(ring, reach), 0 <= reach <= moved.size(), samples >= 0
+  claim moved.height_after(samples) == ring.height_after(min(samples, reach))
 
-  if samples > 0 { heights_move(moved, rises, reach, samples - 1) }
+  if samples > 0 { heights_move(moved, ring, reach, samples - 1) }
 }
 
 spec fn is_small(edge: Edge) -> Bool { -32_768 <= edge.delta() <= 32_767 }
@@ -126,7 +126,7 @@ proof fn cells_make_rise(edges: [Edge], head: Int, ring_size: Int, sample: Int) 
   }
 }
 
-proof fn heights_add(after: Rises, before: Rises, edges: [Edge], samples: Int) {
+proof fn heights_add(after: Ring, before: Ring, edges: [Edge], samples: Int) {
   require after.has_shape_of(before), after.height == before.height, samples >= 0
   require before.has_room_for(edges)
   require every cell in 0..after.lows.size {
@@ -142,26 +142,26 @@ proof fn heights_add(after: Rises, before: Rises, edges: [Edge], samples: Int) {
   }
 }
 
-proof fn height_by_totals(rises: Rises, samples: Int) {
+proof fn height_by_totals(ring: Ring, samples: Int) {
   require samples >= 0
-  claim rises.height_after(samples)
-    == rises.height
-      + rises.total_before(min(rises.head + samples, rises.lows.size))
-      - rises.total_before(rises.head)
-      + rises.total_before(rises.head + min(samples - rises.ring_size(), 0))
+  claim ring.height_after(samples)
+    == ring.height
+      + ring.total_before(min(ring.head + samples, ring.lows.size))
+      - ring.total_before(ring.head)
+      + ring.total_before(ring.head + min(samples - ring.ring_size(), 0))
 
-  if samples > 0 { height_by_totals(rises, samples - 1) }
+  if samples > 0 { height_by_totals(ring, samples - 1) }
 }
 
 // Every cell is read once on the way round.
-pub proof fn ends_at_total(rises: Rises, samples: Int) {
-  require samples >= rises.size()
-  claim rises.height_after(samples) == rises.height + rises.total()
+pub proof fn ends_at_total(ring: Ring, samples: Int) {
+  require samples >= ring.size()
+  claim ring.height_after(samples) == ring.height + ring.total()
 
-  height_by_totals(rises, samples)
+  height_by_totals(ring, samples)
 }
 
-proof fn folding_keeps_total(after: Rises, before: Rises, cell: Int) {
+proof fn folding_keeps_total(after: Ring, before: Ring, cell: Int) {
   spec ring_size = before.ring_size()
 
   require after.is_folded(before), 0 <= cell <= after.lows.size
@@ -175,7 +175,7 @@ proof fn folding_keeps_total(after: Rises, before: Rises, cell: Int) {
 }
 
 // Whether the overhang has been added to the start of the ring, and cleared.
-spec fn Rises.is_folded(self, before: Rises) -> Bool {
+spec fn Ring.is_folded(self, before: Ring) -> Bool {
   @has_shape_of(before) and @height == before.height and every cell in 0..@lows.size {
     @cell(cell)
       == if cell < taps {
@@ -197,36 +197,36 @@ spec fn nonzero(lows: [i32], highs: [i32], count: Int) -> Int {
   nonzero(lows, highs, count - 1) + Int(lows[count - 1] != 0 or highs[count - 1] != 0)
 }
 
-proof fn words_move(rises: Rises, lows: [i32], highs: [i32], start: Int, count: Int) {
+proof fn words_move(ring: Ring, lows: [i32], highs: [i32], start: Int, count: Int) {
   require start >= 0, 0 <= count <= lows.size, count <= highs.size
   require every at in 0..count {
-    (rises.ahead(start + at) != 0) == (lows[at] != 0 or highs[at] != 0)
+    (ring.ahead(start + at) != 0) == (lows[at] != 0 or highs[at] != 0)
   }
 
-  claim rises.moves(start, start + count) == nonzero(lows, highs, count)
+  claim ring.moves(start, start + count) == nonzero(lows, highs, count)
 
-  if count > 0 { words_move(rises, lows, highs, start, count - 1) }
+  if count > 0 { words_move(ring, lows, highs, start, count - 1) }
 }
 
-proof fn moves_join(rises: Rises, start: Int, middle: Int, end: Int) {
+proof fn moves_join(ring: Ring, start: Int, middle: Int, end: Int) {
   require start <= middle <= end
-  claim rises.moves(start, end) == rises.moves(start, middle) + rises.moves(middle, end)
+  claim ring.moves(start, end) == ring.moves(start, middle) + ring.moves(middle, end)
   decreases end - middle
 
-  if middle < end { moves_join(rises, start, middle, end - 1) }
+  if middle < end { moves_join(ring, start, middle, end - 1) }
 }
 
 // The sound has no moves just where its height stays the same.
-pub proof fn stillness(rises: Rises, start: Int, end: Int) {
-  claim (rises.moves(start, end) == 0)
-    == every samples in start..end + 1 { rises.height_after(samples) == rises.height_after(start) }
+pub proof fn stillness(ring: Ring, start: Int, end: Int) {
+  claim (ring.moves(start, end) == 0)
+    == every samples in start..end + 1 { ring.height_after(samples) == ring.height_after(start) }
   decreases end - start
 
-  if start < end { stillness(rises, start, end - 1) }
+  if start < end { stillness(ring, start, end - 1) }
 }
 
 // A sound moves at as many samples if it's raised by some height, or some earlier samples are read.
-pub proof fn same_moves(after: Rises, before: Rises, start: Int, end: Int, count: Int, lift: Int) {
+pub proof fn same_moves(after: Ring, before: Ring, start: Int, end: Int, count: Int, lift: Int) {
   require start >= end or every samples in start..end + 1 {
     after.height_after(samples) == before.height_after(count + samples) + lift
   }
@@ -238,18 +238,18 @@ pub proof fn same_moves(after: Rises, before: Rises, start: Int, end: Int, count
 }
 
 // Counting can stop at the reach.
-pub proof fn moves_end(rises: Rises, reach: Int, start: Int, end: Int) {
-  require rises.is_over_by(reach), start >= 0, end <= 1 << 50
-  claim rises.moves(start, end) == rises.moves(start, min(end, reach))
+pub proof fn moves_end(ring: Ring, reach: Int, start: Int, end: Int) {
+  require ring.is_over_by(reach), start >= 0, end <= 1 << 50
+  claim ring.moves(start, end) == ring.moves(start, min(end, reach))
   decreases end - start
 
-  if end > max(start, reach) { moves_end(rises, reach, start, end - 1) }
+  if end > max(start, reach) { moves_end(ring, reach, start, end - 1) }
 }
 
 // Edges only change the count between their start and their end.
 proof fn far_moves_change(
-  after: Rises,
-  before: Rises,
+  after: Ring,
+  before: Ring,
   edges: [Edge],
   start: Int,
   end: Int,
@@ -289,7 +289,7 @@ proof fn far_moves_change(
 }
 
 // Reading brings some far samples near. With no samples read, this is about a change of capacity.
-pub proof fn far_moves_follow(after: Rises, before: Rises, count: Int, reach: Int) {
+pub proof fn far_moves_follow(after: Ring, before: Ring, count: Int, reach: Int) {
   require before.is_over_by(reach), 0 <= count <= before.size()
   require reach <= before.size(), reach <= count + after.size()
   require every samples: Size {
@@ -304,12 +304,12 @@ pub proof fn far_moves_follow(after: Rises, before: Rises, count: Int, reach: In
   moves_end(before, reach, horizon + count, count + after.size())
 }
 
-pub proof fn stays_still(rises: Rises, reach: Int) {
-  require rises.is_over_by(reach), 0 <= reach <= rises.size()
-  claim (rises.far_moves() == 0 and rises.moves(0, min(reach, horizon)) == 0)
-    == every samples: Size { rises.height_after(samples) == rises.height }
+pub proof fn stays_still(ring: Ring, reach: Int) {
+  require ring.is_over_by(reach), 0 <= reach <= ring.size()
+  claim (ring.far_moves() == 0 and ring.moves(0, min(reach, horizon)) == 0)
+    == every samples: Size { ring.height_after(samples) == ring.height }
 
   // The far moves all come before the reach.
-  moves_end(rises, reach, horizon, rises.size())
-  stillness(rises, 0, reach)
+  moves_end(ring, reach, horizon, ring.size())
+  stillness(ring, 0, reach)
 }

@@ -4,7 +4,7 @@
 // high word is 0 unless the sound leaps by more than its full range from one sample to the next.
 // The hot loops leave it out, and work on half as many bytes.
 
-part proofs/rises
+part proofs/ring
 
 import masks
 import ./apart { Apart }
@@ -37,7 +37,7 @@ inline fn first_cell(edge: Edge, head: Size, ring_size: Int) -> Int {
 // The cells are a ring of capacity + taps, so a read costs nothing for the samples that it leaves.
 // Past the ring's end is an overhang of taps more, which lets a response be added in one piece. The
 // overhang joins the start of the ring when reading comes round.
-pub type Rises {
+pub type Ring {
   lows: List<i32>,
   highs: List<i32>,
   wide_count: Int,  // How many of the high words aren't 0.
@@ -47,12 +47,12 @@ pub type Rises {
 } where highs.size == lows.size and lows.size > 2 * taps and head < lows.size - taps
   claim @wide_count == @highs.count(high => high != 0)
 
-pub fn Rises.new(capacity: Capacity) -> Rises {
+pub fn Ring.new(capacity: Capacity) -> Ring {
   claim result.size() == capacity + 2 * taps and result.height == 0
   claim result.total() == 0
   claim every samples: Size { result.height_after(samples) == 0 }
 
-  Rises {
+  Ring {
     lows: List.filled(capacity + 2 * taps, i32(0)),
     highs: List.filled(capacity + 2 * taps, i32(0)),
     wide_count: 0,
@@ -63,7 +63,7 @@ pub fn Rises.new(capacity: Capacity) -> Rises {
 
 // The same sound in a ring of another capacity, which starts at the oldest unread sample. Nothing
 // may rise past the reach, so the cells beyond it aren't touched in either ring.
-pub fn Rises.with_capacity(self, capacity: Capacity, reach: Size) -> Rises {
+pub fn Ring.with_capacity(self, capacity: Capacity, reach: Size) -> Ring {
   require reach <= capacity + taps
   proved require @is_over_by(reach)
   claim result.size() == capacity + 2 * taps and result.height == @height
@@ -73,7 +73,7 @@ pub fn Rises.with_capacity(self, capacity: Capacity, reach: Size) -> Rises {
 
   claim result.total() == @total() by { ends_at_total(result, result.size()) }
 
-  var moved = Rises.new(capacity)
+  var moved = Ring.new(capacity)
   moved.height = @height
   for sample in 0..reach {
     // The rises so far lie in order from cell 0, however the old ring had wrapped.
@@ -86,7 +86,7 @@ pub fn Rises.with_capacity(self, capacity: Capacity, reach: Size) -> Rises {
 }
 
 // How many of the rises to a range of unread samples aren't 0.
-pub simd fn Rises.count_moves(self, start: Size, end: Size) -> Size {
+pub simd fn Ring.count_moves(self, start: Size, end: Size) -> Size {
   proved require end <= @ring_size() <= 1 << 31
   claim result == @moves(start, end)
   claim never panics
@@ -132,7 +132,7 @@ inline fn count_nonzero(lows: [i32], highs: [i32]) -> Size {
 
 // Adds each edge's response, and keeps the reach and the count of far moves up to date. That takes
 // counting before and after, so far edges go in runs that lie close together.
-pub simd fn Rises.add(edit self, edges: [Edge], edit reach: Size, edit far_moves: Size) {
+pub simd fn Ring.add(edit self, edges: [Edge], edit reach: Size, edit far_moves: Size) {
   proved require @has_room_for(edges) and @ring_size() <= 1 << 31
   proved require @is_over_by(reach) and far_moves == @far_moves()
   claim @is_over_by(reach) and far_moves == @far_moves()
@@ -171,7 +171,7 @@ pub simd fn Rises.add(edit self, edges: [Edge], edit reach: Size, edit far_moves
   }
 }
 
-inline fn Rises.add_run(edit self, edges: [Edge]) {
+inline fn Ring.add_run(edit self, edges: [Edge]) {
   proved require @has_room_for(edges)
   claim every samples: Size {
     @height_after(samples) == (old self).height_after(samples) + steps(edges, samples)
@@ -296,7 +296,7 @@ inline fn are_small(edges: [Edge]) -> Bool {
 }
 
 // Adds to the cells from `first` on. A low word that wraps carries into its high word.
-inline fn Rises.add_with_carries(edit self, first: Int, rises: [i32; taps]) {
+inline fn Ring.add_with_carries(edit self, first: Int, rises: [i32; taps]) {
   require 0 <= first <= @ring_size()
   claim @has_shape_of(old self) and @height == old @height
   claim every cell in 0..@lows.size {
@@ -336,7 +336,7 @@ inline fn carry(sum: i32) -> Int {
 }
 
 // Fills out with the oldest samples, and leaves their cells empty for the next time round.
-pub fn Rises.read(edit self, edit out: [i16]) {
+pub fn Ring.read(edit self, edit out: [i16]) {
   claim every at in 0..out.size { out[at] == nearest((old self).height_after(at + 1)) }
   claim every samples: Size {
     @height_after(samples) == (old self).height_after(out.size + samples)
@@ -369,10 +369,10 @@ pub fn Rises.read(edit self, edit out: [i16]) {
   }
 }
 
-fn Rises.ring_size(self) -> Int { @lows.size - taps }
+fn Ring.ring_size(self) -> Int { @lows.size - taps }
 
 // The running sum, from the head to no further than the ring's end. It doesn't move the head.
-fn Rises.drain(edit self, edit out: [i16]) {
+fn Ring.drain(edit self, edit out: [i16]) {
   require @head + out.size <= @ring_size()
   claim @has_drained(old self, out, out.size)
 
@@ -391,7 +391,7 @@ fn Rises.drain(edit self, edit out: [i16]) {
   }
 }
 
-simd fn Rises.fold_overhang(edit self) {
+simd fn Ring.fold_overhang(edit self) {
   claim @is_folded(old self)
   claim @total() == (old self).total() by { folding_keeps_total(self, old self, @lows.size) }
   claim if (old self).is_empty() { @is_empty() }
@@ -425,14 +425,14 @@ simd fn Rises.fold_overhang(edit self) {
   }
 }
 
-fn Rises.rise(self, cell: Int) -> i128 {
+fn Ring.rise(self, cell: Int) -> i128 {
   require 0 <= cell < @lows.size
   claim result == @cell(cell) and -(1 << 64) < result < 1 << 64
 
   i128(@highs[cell]) * (1 << 32) + i128(@lows[cell])
 }
 
-pub fn Rises.rise_to(self, sample: Size) -> i128 {
+pub fn Ring.rise_to(self, sample: Size) -> i128 {
   claim result == @ahead(sample) and -(1 << 65) < result < 1 << 65
 
   cell = @head + sample
@@ -440,7 +440,7 @@ pub fn Rises.rise_to(self, sample: Size) -> i128 {
   if sample < @ring_size() <= cell { straight + @rise(cell - @ring_size()) } else { straight }
 }
 
-fn Rises.set_rise(edit self, cell: Int, rise: i128) {
+fn Ring.set_rise(edit self, cell: Int, rise: i128) {
   require 0 <= cell < @lows.size and -(1 << 65) < rise < 1 << 65
   claim @has_shape_of(old self) and @height == old @height
   claim every other in 0..@lows.size {
@@ -454,7 +454,7 @@ fn Rises.set_rise(edit self, cell: Int, rise: i128) {
 
 // A word that's already right isn't written, so that the high words take no memory until they're
 // used.
-fn Rises.set_high(edit self, cell: Int, high: i32) {
+fn Ring.set_high(edit self, cell: Int, high: i32) {
   require 0 <= cell < @highs.size
   claim @highs == (old @highs).with_item_at(cell, high)
 
@@ -466,35 +466,35 @@ fn Rises.set_high(edit self, cell: Int, high: i32) {
 // The rest is what the claims are stated in.
 
 // What a cell holds, or 0 if there's no such cell.
-spec fn Rises.cell(self, cell: Int) -> Int {
+spec fn Ring.cell(self, cell: Int) -> Int {
   if 0 <= cell < @lows.size { @highs[cell] * (1 << 32) + @lows[cell] } else { 0 }
 }
 
 // The rise to an unread sample, where the oldest is number 0. Past the end of the ring, part of it
 // is in the overhang and part at the ring's start.
-spec fn Rises.ahead(self, sample: Int) -> Int {
+spec fn Ring.ahead(self, sample: Int) -> Int {
   @cell(@head + sample)
     + if sample < @ring_size() { @cell(@head + sample - @ring_size()) } else { 0 }
 }
 
 // The height once some more samples have been read, if no edge is added first.
-pub spec fn Rises.height_after(self, samples: Int) -> Int {
+pub spec fn Ring.height_after(self, samples: Int) -> Int {
   if samples <= 0 { @height } else { @height_after(samples - 1) + @ahead(samples - 1) }
 }
 
 // The sum of all the cells.
-pub spec fn Rises.total(self) -> Int { @total_before(@lows.size) }
+pub spec fn Ring.total(self) -> Int { @total_before(@lows.size) }
 
-spec fn Rises.total_before(self, cell: Int) -> Int {
+spec fn Ring.total_before(self, cell: Int) -> Int {
   if cell <= 0 { 0 } else { @total_before(cell - 1) + @cell(cell - 1) }
 }
 
-spec fn Rises.is_empty(self) -> Bool {
+spec fn Ring.is_empty(self) -> Bool {
   every cell in 0..@lows.size { @cell(cell) == 0 }
 }
 
 // Whether this is what `before` becomes, once the edges are added.
-spec fn Rises.has_gained(self, before: Rises, edges: [Edge]) -> Bool {
+spec fn Ring.has_gained(self, before: Ring, edges: [Edge]) -> Bool {
   @lows.size == before.lows.size
     and @height == before.height
     and @total() == before.total() + edges.sum(edge => edge.delta()) * unit
@@ -504,7 +504,7 @@ spec fn Rises.has_gained(self, before: Rises, edges: [Edge]) -> Bool {
 }
 
 // At how many of a range of unread samples the height changes.
-pub spec fn Rises.moves(self, start: Int, end: Int) -> Int {
+pub spec fn Ring.moves(self, start: Int, end: Int) -> Int {
   claim 0 <= result <= max(end - start, 0)
   decreases end - start
 
@@ -512,17 +512,17 @@ pub spec fn Rises.moves(self, start: Int, end: Int) -> Int {
   @moves(start, end - 1) + Int(@height_after(end) != @height_after(end - 1))
 }
 
-pub spec fn Rises.far_moves(self) -> Int { @moves(horizon, @lows.size) }
+pub spec fn Ring.far_moves(self) -> Int { @moves(horizon, @lows.size) }
 
 // Whether the height has reached its last value, once some samples have been read.
-pub spec fn Rises.is_over_by(self, reach: Int) -> Bool {
+pub spec fn Ring.is_over_by(self, reach: Int) -> Bool {
   every samples: Size {
     samples < reach or @height_after(samples) == @height + @total()
   }
 }
 
 // How many cells there are.
-pub spec fn Rises.size(self) -> Int { @lows.size }
+pub spec fn Ring.size(self) -> Int { @lows.size }
 
 // Whether each edge's response ends before the ring comes back round to its head.
-pub spec fn Rises.has_room_for(self, edges: [Edge]) -> Bool { all_fit(edges, @ring_size()) }
+pub spec fn Ring.has_room_for(self, edges: [Edge]) -> Bool { all_fit(edges, @ring_size()) }
