@@ -7,7 +7,8 @@
 import ./edge { Delta, Edge, step, step_settles, steps, steps_settle, steps_start_flat }
 import ./overflow { too_loud }
 import ./response { phases, taps, unit }
-import ./ring { Ring, ends_at_total, far_moves_follow, horizon, max_batch, stays_still }
+import ./ring { ends_at_total, max_batch }
+import ./rises { Rises }
 import ./running_sum { nearest }
 import ./timeline { Capacity, Rate, Timeline, later_place, ready_in_order }
 import ./watch { Watch, edge_misses, everywhere }
@@ -44,33 +45,28 @@ CapacityTooSmall is Shown {
 // soon as they may have settled the sound, so that `is_settled` never has to sum them.
 pub type Buffer {
   timeline: Timeline,
-  rises: Ring,
+  rises: Rises,
   batch: List<Edge>,
   batched: Size,            // How many edges at the start of the batch are waiting.
-  reach: Size,              // How many unread samples it takes to get past the edges in `rises`.
-  far_moves: Size,          // At how many of the far samples the sound in `rises` moves.
   watch: Watch,             // Where an edge could settle the sound.
   lead: Int,                // The clocks until the last edge of any size, or 0 if it isn't ahead.
   pub readonly level: Int,  // The sum of every edge, which is where the sound will settle.
 } where batched <= batch.size and 1 <= batch.size <= max_batch
-  claim @rises.size() == @timeline.capacity + 2 * taps
-  claim @rises.has_room_for(@batch[..@batched])
+  claim @rises.ring.size() == @timeline.capacity + 2 * taps
+  claim @rises.ring.has_room_for(@batch[..@batched])
   claim 0 <= @lead <= @timeline.room()
   // With the size of `rises`, this says that the capacity alone decides the sizes of the lists.
   claim @batch.size == min(2 * @timeline.capacity, max_batch)
   // No edge lies past the lead, so a capacity that has room for the lead holds all of the sound.
-  claim @reach <= @timeline.ready_after(@lead) + taps
+  claim @rises.reach <= @timeline.ready_after(@lead) + taps
   claim every edge in @batch[..@batched] { edge.place() / phases <= @timeline.ready_after(@lead) }
-  // That implies this, but by a division that each proof would otherwise have to search for.
-  claim @reach <= @timeline.capacity + taps
   // No drift: what has been read and what's waiting always add up to exactly the edges' sum.
-  claim @rises.height + @rises.total() + @batch[..@batched].sum(edge => edge.delta()) * unit
+  claim @rises.ring.height
+      + @rises.ring.total()
+      + @batch[..@batched].sum(edge => edge.delta()) * unit
     == @level * unit
-  // With these two, `is_settled` only has to look at the near samples, up to the reach.
-  claim @rises.is_over_by(@reach)
-  claim @far_moves == @rises.far_moves()
   // Edges only wait while something shows that the sound hasn't settled.
-  claim @watch.holds(@rises, @batch[..@batched], @level)
+  claim @watch.holds(@rises.ring, @batch[..@batched], @level)
 
 // Makes a silent buffer that holds up to `capacity` unread samples. The rates are in hertz.
 pub fn Buffer.new(clock_rate: Rate, sample_rate: Rate, capacity: Capacity) -> Buffer {
@@ -80,11 +76,9 @@ pub fn Buffer.new(clock_rate: Rate, sample_rate: Rate, capacity: Capacity) -> Bu
 
   Buffer {
     timeline: Timeline.new(clock_rate, sample_rate, capacity),
-    rises: Ring.new(capacity),
+    rises: Rises.new(capacity),
     batch: new_batch(capacity),
     batched: 0,
-    reach: 0,
-    far_moves: 0,
     watch: everywhere,
     lead: 0,
     level: 0,
@@ -147,16 +141,12 @@ pub fn Buffer.set_capacity(edit self, capacity: Capacity) fails CapacityTooSmall
   if capacity < needed { fail CapacityTooSmall { needed } }
 
   // The waiting edges are added first, since the new batch may be too short for them.
-  @rises.add(@batch[..@batched], edit @reach, edit @far_moves)
-  rises = @rises.with_capacity(capacity, @reach)
-  proof far_moves_follow(rises, @rises, 0, @reach)
+  @rises.add(@batch[..@batched])
   self = Buffer {
     timeline: @timeline.with_capacity(capacity),
-    rises,
+    rises: @rises.with_capacity(capacity),
     batch: new_batch(capacity),
     batched: 0,
-    reach: @reach,
-    far_moves: @far_moves,
     watch: everywhere,
     lead: @lead,
     level: @level,
@@ -199,10 +189,8 @@ pub fn Buffer.is_settled(self) -> Bool {
   claim never panics
   claim terminates
 
-  prove @height_after(0) == @rises.height by { steps_start_flat(@waiting()) }
-  proof stays_still(@rises, @reach)
-  if @batched > 0 or @watch != everywhere or @far_moves > 0 { return false }
-  @rises.count_moves(0, min(@reach, horizon)) == 0
+  prove @height_after(0) == @rises.ring.height by { steps_start_flat(@waiting()) }
+  @batched == 0 and @watch == everywhere and @rises.is_flat()
 }
 
 // Records that the level jumps by delta, some clocks from now. Edges can be added in any order.
@@ -237,13 +225,13 @@ pub inline fn Buffer.add_edge(edit self, clocks: Int, delta: Delta) fails DoesNo
   // The reach and the waiting edges stay within the lead, if this edge moves it on.
   proof ready_in_order(@timeline, min(@lead, clocks), max(@lead, clocks))
   slot = @free_slot() catch _ {
-    @rises.add(@batch, edit @reach, edit @far_moves)
+    @rises.add(@batch)
     0
   }
 
   // Making room hasn't changed the sound.
   prove every samples: Size {
-    @rises.height_after(samples) + steps(@batch[..slot], samples)
+    @rises.ring.height_after(samples) + steps(@batch[..slot], samples)
       == (old self).height_after(samples)
   }
 
@@ -264,9 +252,9 @@ pub inline fn Buffer.add_edge(edit self, clocks: Int, delta: Delta) fails DoesNo
       == steps(@batch[..slot], samples) + step(place, delta, samples)
   }
 
-  proof edge_misses(@watch, @rises, @batch[..slot], old @level, Edge.new(place, delta))
+  proof edge_misses(@watch, @rises.ring, @batch[..slot], old @level, Edge.new(place, delta))
   @watch.pass(place) catch _ {
-    @batched = @watch.renew(@batch[..@batched], @level, edit @rises, edit @reach, edit @far_moves)
+    @batched = @watch.renew(@batch[..@batched], @level, edit @rises)
   }
 }
 
@@ -313,32 +301,22 @@ pub fn Buffer.read(edit self, edit out: [i16]) -> Size {
 
   // An edge's place is counted from the oldest unread sample, which is about to change.
   if @batched > 0 {
-    @rises.add(@batch[..@batched], edit @reach, edit @far_moves)
+    @rises.add(@batch[..@batched])
     @batched = 0
   }
 
-  spec before = @rises
-  come_near = if @far_moves > 0 {
-    @rises.count_moves(horizon, min(horizon + count, @reach))
-  } else {
-    0
-  }
-
   @rises.read(edit out[..count])
-  proof far_moves_follow(@rises, before, count, @reach)
-  @far_moves -= come_near
-  @watch = Watch.at_height(@rises.height)
+  @watch = Watch.at_height(@rises.ring.height)
   @timeline.drop(count)
 
-  // The lead has come as many samples nearer as the reach does.
+  // The lead has come as many samples nearer as the reach has.
   proof later_place(@timeline, old @timeline, 0, count, @lead)
-  @reach = max(@reach - count, 0)
 
   prove if (old self).is_settled_after(count) {
     every samples: Size { @height_after(samples) == @level * unit }
   } by {
     prove every samples: Size { (old self).height_after(count + samples) == @level * unit } by {
-      if count + samples >= @rises.size() { ends_at_level(old self, count + samples) }
+      if count + samples >= @rises.ring.size() { ends_at_level(old self, count + samples) }
     }
   }
 
@@ -367,7 +345,7 @@ internal spec fn Buffer.clocks_to_last_edge(self) -> Int { @lead }
 // The exact height of the sound, in units, once some more samples have been read. With the time,
 // the level and the lead, that's all that decides what a buffer does.
 internal spec fn Buffer.height_after(self, samples: Int) -> Int {
-  @rises.height_after(samples) + steps(@batch[..@batched], samples)
+  @rises.ring.height_after(samples) + steps(@batch[..@batched], samples)
 }
 
 // Whether the sound is exactly the level, from some samples ahead on.
@@ -396,7 +374,7 @@ pub proof fn ends_at_level(buffer: Buffer, samples: Int) {
   require samples >= buffer.time().capacity + 2 * taps
   claim buffer.height_after(samples) == buffer.level * unit
 
-  ends_at_total(buffer.rises, samples)
+  ends_at_total(buffer.rises.ring, samples)
   steps_settle(buffer.waiting(), samples)
 }
 

@@ -8,10 +8,7 @@ part proofs/ring
 
 import masks
 import ./apart { Apart }
-import ./edge {
-  Edge, are_over_by, in_rise, is_end_of_one, reach_of, start_of, steps, steps_climb, steps_settle,
-  steps_wait,
-}
+import ./edge { Edge, in_rise, steps, steps_climb, steps_settle }
 import ./overflow { too_loud }
 import ./response { phases, taps, unit }
 import ./row { Row, has_negative, lanes, wrapped, wrapping_adds, wraps_once }
@@ -20,13 +17,6 @@ import ./timeline { Capacity }
 
 // The most edges that are added in one batch. It's enough for a busy frame, and stays in the cache.
 pub const max_batch = 2048
-
-// The unread samples from this one on are far. A count is kept of those at which the sound moves,
-// so that nothing has to look through them. A frame's samples are near, and aren't counted.
-pub const horizon = 2048 + taps
-
-// Counting this many samples costs about as much as giving an edge a run of its own.
-const widest_gap = 256
 
 // Where an edge's response starts, in a ring whose oldest unread sample is at head.
 inline fn first_cell(edge: Edge, head: Size, ring_size: Int) -> Int {
@@ -130,48 +120,8 @@ inline fn count_nonzero(lows: [i32], highs: [i32]) -> Size {
   Int(count)
 }
 
-// Adds each edge's response, and keeps the reach and the count of far moves up to date. That takes
-// counting before and after, so far edges go in runs that lie close together.
-pub simd fn Ring.add(edit self, edges: [Edge], edit reach: Size, edit far_moves: Size) {
-  proved require @has_room_for(edges) and @ring_size() <= 1 << 31
-  proved require @is_over_by(reach) and far_moves == @far_moves()
-  claim @is_over_by(reach) and far_moves == @far_moves()
-  claim reach == old reach or is_end_of_one(edges, reach)
-  claim @has_gained(old self, edges)
-  claim never panics except [too_loud]
-  claim terminates
-
-  var done: Size = 0, most = max(edges.size, 1)
-  while done < edges.size {
-    // The runs so far have been added.
-    invariant done <= edges.size and most >= 1 and @has_gained(old self, edges[..done])
-    invariant @is_over_by(reach) and far_moves == @far_moves()
-
-    // Only an edge moves the reach.
-    invariant reach == old reach or is_end_of_one(edges, reach)
-    decreases (edges.size - done, most)
-
-    run = edges[done..min(done + most, edges.size)]
-    end = reach_of(run)
-    is_far = end > horizon
-    start = if is_far { max(start_of(run), horizon) } else { horizon }
-    if run.size > 1 and end - start > widest_gap * run.size {
-      most = run.size / 2
-      continue
-    }
-
-    spec before = self
-    lost = if is_far { @count_moves(start, min(end, reach)) } else { 0 }
-    @add_run(run)
-    proof far_moves_change(self, before, run, start, end, reach)
-    if is_far { far_moves = far_moves - lost + @count_moves(start, end) }
-    reach = max(reach, end)
-    done += run.size
-    most = 2 * run.size
-  }
-}
-
-inline fn Ring.add_run(edit self, edges: [Edge]) {
+// Adds each edge's response.
+pub inline fn Ring.add(edit self, edges: [Edge]) {
   proved require @has_room_for(edges)
   claim every samples: Size {
     @height_after(samples) == (old self).height_after(samples) + steps(edges, samples)
@@ -369,7 +319,7 @@ pub fn Ring.read(edit self, edit out: [i16]) {
   }
 }
 
-fn Ring.ring_size(self) -> Int { @lows.size - taps }
+pub fn Ring.ring_size(self) -> Int { @lows.size - taps }
 
 // The running sum, from the head to no further than the ring's end. It doesn't move the head.
 fn Ring.drain(edit self, edit out: [i16]) {
@@ -493,16 +443,6 @@ spec fn Ring.is_empty(self) -> Bool {
   every cell in 0..@lows.size { @cell(cell) == 0 }
 }
 
-// Whether this is what `before` becomes, once the edges are added.
-spec fn Ring.has_gained(self, before: Ring, edges: [Edge]) -> Bool {
-  @lows.size == before.lows.size
-    and @height == before.height
-    and @total() == before.total() + edges.sum(edge => edge.delta()) * unit
-    and every samples: Size {
-      @height_after(samples) == before.height_after(samples) + steps(edges, samples)
-    }
-}
-
 // At how many of a range of unread samples the height changes.
 pub spec fn Ring.moves(self, start: Int, end: Int) -> Int {
   claim 0 <= result <= max(end - start, 0)
@@ -511,8 +451,6 @@ pub spec fn Ring.moves(self, start: Int, end: Int) -> Int {
   if end <= start { return 0 }
   @moves(start, end - 1) + Int(@height_after(end) != @height_after(end - 1))
 }
-
-pub spec fn Ring.far_moves(self) -> Int { @moves(horizon, @lows.size) }
 
 // Whether the height has reached its last value, once some samples have been read.
 pub spec fn Ring.is_over_by(self, reach: Int) -> Bool {

@@ -22,9 +22,9 @@ test "rises that need both words cancel exactly, wherever the ring has got to" {
   delta = each(32_767, -65_535)
   ups = List.filled(100, Edge.new(5 * phases + 77, delta))
   downs = List.filled(100, Edge.new(5 * phases + 77, -delta))
-  ring.add_run(ups)
+  ring.add(ups)
   expect ring.wide_count > 0 and not ring.is_flat()
-  ring.add_run(downs)
+  ring.add(downs)
   expect ring.is_flat()
 }
 
@@ -33,7 +33,7 @@ test "a small edge carries out of a low word that's nearly full" {
   start = each(-1, 1) * each((1 << 30) - 1, 1 << 30, 3 << 29, (1 << 31) - 1, 1 << 31, 1 << 32)
   delta = each(-32_769, -32_768, -1, 1, 32_767, 32_768, 65_535)
   for part in 0..4 { ring.add_to_first_cells(i32((start + part).floor_div(4))) }
-  ring.add_run([Edge.new(0, delta)])
+  ring.add([Edge.new(0, delta)])
   for cell, step in response.at(0) { expect ring.rise(cell) == start + Int(step) * delta }
 }
 

@@ -8,6 +8,7 @@ import ./edge { Edge, is_end_of_one, place_limit, step_settles, steps }
 import ./overflow { too_loud }
 import ./response { phases, taps, unit }
 import ./ring { Ring }
+import ./rises { Rises }
 
 pub data Watch { start: Int, end: Int }
 
@@ -29,33 +30,22 @@ pub inline fn Watch.pass(self, place: Int) fails Watched {
 // Deals with the waiting edges, when the last of them is in a watched place. Returns how many are
 // still waiting. The rest have been added to the rises, or make no sound. It's `simd` only so
 // that it isn't inlined into a caller's loop.
-pub simd fn Watch.renew(
-  edit self,
-  edges: [Edge],
-  level: Int,
-  edit rises: Ring,
-  edit reach: Size,
-  edit far_moves: Size,
-) -> Size {
+pub simd fn Watch.renew(edit self, edges: [Edge], level: Int, edit rises: Rises) -> Size {
   spec earlier = edges[..max(edges.size - 1, 0)]
-  proved require edges.last() is some(last) and @holds(rises, earlier, level - last.delta())
-  proved require rises.has_room_for(edges) and rises.size() <= 1 << 31
-  proved require rises.is_over_by(reach)
-    and reach <= rises.size()
-    and far_moves == rises.far_moves()
-  claim result <= edges.size and @holds(rises, edges[..result], level)
+  proved require edges.last() is some(last) and @holds(rises.ring, earlier, level - last.delta())
+  proved require rises.ring.has_room_for(edges)
+  claim result <= edges.size and @holds(rises.ring, edges[..result], level)
 
   // The rises and the edges that are still waiting make the same sound as before.
-  claim rises.size() == (old rises).size() and rises.height == old rises.height
-  claim rises.total() + edges[..result].sum(edge => edge.delta()) * unit
-    == (old rises).total() + edges.sum(edge => edge.delta()) * unit
+  claim rises.ring.size() == (old rises).ring.size() and rises.ring.height == old rises.ring.height
+  claim rises.ring.total() + edges[..result].sum(edge => edge.delta()) * unit
+    == (old rises).ring.total() + edges.sum(edge => edge.delta()) * unit
   claim every samples: Size {
-    rises.height_after(samples) + steps(edges[..result], samples)
-      == (old rises).height_after(samples) + steps(edges, samples)
+    rises.ring.height_after(samples) + steps(edges[..result], samples)
+      == (old rises).ring.height_after(samples) + steps(edges, samples)
   }
 
-  claim rises.is_over_by(reach) and far_moves == rises.far_moves()
-  claim reach == old reach or is_end_of_one(edges, reach)
+  claim rises.reach == old rises.reach or is_end_of_one(edges, rises.reach)
   claim never panics except [too_loud]
 
   last = edges[edges.size - 1]
@@ -63,18 +53,18 @@ pub simd fn Watch.renew(
 
   // An edge waits for a second one if it can, since two that cancel needn't be added at all.
   self = everywhere
-  if edges.size == 1 and rises.height != i128(level) * unit { return 1 }
+  if edges.size == 1 and rises.ring.height != i128(level) * unit { return 1 }
   if edges.size == 2 and edges[0].place() == last.place() and edges[0].delta() == -last.delta() {
     return 0
   }
 
-  rises.add(edges, edit reach, edit far_moves)
+  rises.add(edges)
 
   // The next edges will probably come a little later, so the best sample is behind this one. If it
   // cancelled the sound there, the middle of the farthest edge is next best.
   here = last.place() / phases
-  for sample in [here - 1, reach - taps / 2, here + taps / 2] {
-    if sample >= 0 and rises.rise_to(sample) != 0 {
+  for sample in [here - 1, rises.reach - taps / 2, here + taps / 2] {
+    if sample >= 0 and rises.ring.rise_to(sample) != 0 {
       self = Watch { start: (sample + 1 - taps) * phases, end: (sample + 1) * phases }
       break
     }
@@ -85,25 +75,25 @@ pub simd fn Watch.renew(
 
 // Whether the watch is right about a sound, which is the rises and some waiting edges. If it is,
 // and any edge is waiting, the sound hasn't settled.
-pub spec fn Watch.holds(self, rises: Ring, edges: [Edge], level: Int) -> Bool {
+pub spec fn Watch.holds(self, ring: Ring, edges: [Edge], level: Int) -> Bool {
   opaque
 
-  if self == everywhere { return edges.size == 0 or rises.height != level * unit }
-  if self == nowhere { return rises.height % unit != 0 }
+  if self == everywhere { return edges.size == 0 or ring.height != level * unit }
+  if self == nowhere { return ring.height % unit != 0 }
 
   sample = @end / phases - 1
   0 <= sample < 1 << 32
     and @start == (sample + 1 - taps) * phases
     and @end == (sample + 1) * phases
-    and rises.height_after(sample + 1) + steps(edges, sample + 1)
-      != rises.height_after(sample) + steps(edges, sample)
+    and ring.height_after(sample + 1) + steps(edges, sample + 1)
+      != ring.height_after(sample) + steps(edges, sample)
 }
 
 // An edge that isn't in a watched place leaves the watch right.
-pub proof fn edge_misses(watch: Watch, rises: Ring, edges: [Edge], level: Int, edge: Edge) {
-  require watch.holds(rises, edges, level)
+pub proof fn edge_misses(watch: Watch, ring: Ring, edges: [Edge], level: Int, edge: Edge) {
+  require watch.holds(ring, edges, level)
   claim watch.start <= edge.place() < watch.end
-    or watch.holds(rises, edges + [edge], level + edge.delta())
+    or watch.holds(ring, edges + [edge], level + edge.delta())
 
   // Its step is over before the watched sample, or starts after it.
   step_settles(edge.place(), edge.delta(), watch.end / phases - 1)

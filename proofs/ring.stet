@@ -208,7 +208,7 @@ proof fn words_move(ring: Ring, lows: [i32], highs: [i32], start: Int, count: In
   if count > 0 { words_move(ring, lows, highs, start, count - 1) }
 }
 
-proof fn moves_join(ring: Ring, start: Int, middle: Int, end: Int) {
+pub proof fn moves_join(ring: Ring, start: Int, middle: Int, end: Int) {
   require start <= middle <= end
   claim ring.moves(start, end) == ring.moves(start, middle) + ring.moves(middle, end)
   decreases end - middle
@@ -244,72 +244,4 @@ pub proof fn moves_end(ring: Ring, reach: Int, start: Int, end: Int) {
   decreases end - start
 
   if end > max(start, reach) { moves_end(ring, reach, start, end - 1) }
-}
-
-// Edges only change the count between their start and their end.
-proof fn far_moves_change(
-  after: Ring,
-  before: Ring,
-  edges: [Edge],
-  start: Int,
-  end: Int,
-  reach: Int,
-) {
-  require after.size() == before.size(), 0 <= end <= before.size(), before.is_over_by(reach)
-  require start >= horizon,
-    start == horizon or every edge in edges { start <= edge.place() / phases }
-  require are_over_by(edges, end)
-  require every samples: Size {
-    after.height_after(samples) == before.height_after(samples) + steps(edges, samples)
-  }
-
-  claim after.far_moves() - after.moves(start, end)
-    == before.far_moves() - before.moves(start, min(end, reach))
-  claim before.moves(start, min(end, reach)) <= before.far_moves()
-
-  last = max(end, horizon)
-  first = min(start, last)
-  size = max(before.size(), horizon)
-  if first > horizon {
-    prove every samples in horizon..first + 1 { steps(edges, samples) == 0 } by {
-      steps_wait(edges, samples)
-    }
-  }
-
-  // Before the edges the sound is as it was.
-  same_moves(after, before, horizon, first, 0, 0)
-
-  // After them it's only raised.
-  same_moves(after, before, last, size, 0, edges.sum(edge => edge.delta()) * unit)
-  moves_join(after, horizon, first, last)
-  moves_join(after, horizon, last, size)
-  moves_join(before, horizon, first, last)
-  moves_join(before, horizon, last, size)
-  moves_end(before, reach, start, end)
-}
-
-// Reading brings some far samples near. With no samples read, this is about a change of capacity.
-pub proof fn far_moves_follow(after: Ring, before: Ring, count: Int, reach: Int) {
-  require before.is_over_by(reach), 0 <= count <= before.size()
-  require reach <= before.size(), reach <= count + after.size()
-  require every samples: Size {
-    after.height_after(samples) == before.height_after(count + samples)
-  }
-
-  claim after.far_moves() == before.far_moves() - before.moves(horizon, min(horizon + count, reach))
-
-  same_moves(after, before, horizon, after.size(), count, 0)
-
-  // The two rings end at different samples, but nothing moves there.
-  moves_end(before, reach, horizon + count, count + after.size())
-}
-
-pub proof fn stays_still(ring: Ring, reach: Int) {
-  require ring.is_over_by(reach), 0 <= reach <= ring.size()
-  claim (ring.far_moves() == 0 and ring.moves(0, min(reach, horizon)) == 0)
-    == every samples: Size { ring.height_after(samples) == ring.height }
-
-  // The far moves all come before the reach.
-  moves_end(ring, reach, horizon, ring.size())
-  stillness(ring, 0, reach)
 }
