@@ -4,10 +4,11 @@
 // adds one scaled response to those rises, and reading sums them. It's all integer addition until a
 // sample leaves, so the order and grouping of the calls can't change the sound.
 
+import ./batch { Batch, max_batch }
 import ./edge { Delta, Edge, step, step_settles, steps, steps_settle, steps_start_flat }
 import ./overflow { too_loud }
 import ./response { phases, taps, unit }
-import ./ring { ends_at_total, max_batch }
+import ./ring { ends_at_total }
 import ./rises { Rises }
 import ./running_sum { nearest }
 import ./timeline { Capacity, Rate, Timeline, later_place, ready_in_order }
@@ -40,33 +41,29 @@ CapacityTooSmall is Shown {
   }
 }
 
-// Edges are collected, and added together when the batch is full or samples are read. That keeps a
-// caller's loop short, and lets the responses be added in the fastest order. They're also added as
+// Edges wait in a batch until it's full or samples are read. They're also added to the rises as
 // soon as they may have settled the sound, so that `is_settled` never has to sum them.
 pub type Buffer {
   timeline: Timeline,
   rises: Rises,
-  batch: List<Edge>,
-  batched: Size,            // How many edges at the start of the batch are waiting.
+  batch: Batch,
   watch: Watch,             // Where an edge could settle the sound.
   lead: Int,                // The clocks until the last edge of any size, or 0 if it isn't ahead.
   pub readonly level: Int,  // The sum of every edge, which is where the sound will settle.
-} where batched <= batch.size and 1 <= batch.size <= max_batch
+}
   claim @rises.ring.size() == @timeline.capacity + 2 * taps
-  claim @rises.ring.has_room_for(@batch[..@batched])
+  claim @rises.ring.has_room_for(@batch.edges())
   claim 0 <= @lead <= @timeline.room()
   // With the size of `rises`, this says that the capacity alone decides the sizes of the lists.
-  claim @batch.size == min(2 * @timeline.capacity, max_batch)
+  claim @batch.slot_count() == min(2 * @timeline.capacity, max_batch)
   // No edge lies past the lead, so a capacity that has room for the lead holds all of the sound.
   claim @rises.reach <= @timeline.ready_after(@lead) + taps
-  claim every edge in @batch[..@batched] { edge.place() / phases <= @timeline.ready_after(@lead) }
+  claim every edge in @batch.edges() { edge.place() / phases <= @timeline.ready_after(@lead) }
   // No drift: what has been read and what's waiting always add up to exactly the edges' sum.
-  claim @rises.ring.height
-      + @rises.ring.total()
-      + @batch[..@batched].sum(edge => edge.delta()) * unit
+  claim @rises.ring.height + @rises.ring.total() + @batch.edges().sum(edge => edge.delta()) * unit
     == @level * unit
   // Edges only wait while something shows that the sound hasn't settled.
-  claim @watch.holds(@rises.ring, @batch[..@batched], @level)
+  claim @watch.holds(@rises.ring, @batch.edges(), @level)
 
 // Makes a silent buffer that holds up to `capacity` unread samples. The rates are in hertz.
 pub fn Buffer.new(clock_rate: Rate, sample_rate: Rate, capacity: Capacity) -> Buffer {
@@ -77,8 +74,7 @@ pub fn Buffer.new(clock_rate: Rate, sample_rate: Rate, capacity: Capacity) -> Bu
   Buffer {
     timeline: Timeline.new(clock_rate, sample_rate, capacity),
     rises: Rises.new(capacity),
-    batch: new_batch(capacity),
-    batched: 0,
+    batch: Batch.new(capacity),
     watch: everywhere,
     lead: 0,
     level: 0,
@@ -141,12 +137,11 @@ pub fn Buffer.set_capacity(edit self, capacity: Capacity) fails CapacityTooSmall
   if capacity < needed { fail CapacityTooSmall { needed } }
 
   // The waiting edges are added first, since the new batch may be too short for them.
-  @rises.add(@batch[..@batched])
+  @batch.empty_into(edit @rises)
   self = Buffer {
     timeline: @timeline.with_capacity(capacity),
     rises: @rises.with_capacity(capacity),
-    batch: new_batch(capacity),
-    batched: 0,
+    batch: Batch.new(capacity),
     watch: everywhere,
     lead: @lead,
     level: @level,
@@ -189,8 +184,8 @@ pub fn Buffer.is_settled(self) -> Bool {
   claim never panics
   claim terminates
 
-  prove @height_after(0) == @rises.ring.height by { steps_start_flat(@waiting()) }
-  @batched == 0 and @watch == everywhere and @rises.is_flat()
+  prove @height_after(0) == @rises.ring.height by { steps_start_flat(@batch.edges()) }
+  @batch.size == 0 and @watch == everywhere and @rises.is_flat()
 }
 
 // Records that the level jumps by delta, some clocks from now. Edges can be added in any order.
@@ -224,22 +219,17 @@ pub inline fn Buffer.add_edge(edit self, clocks: Int, delta: Delta) fails DoesNo
 
   // The reach and the waiting edges stay within the lead, if this edge moves it on.
   proof ready_in_order(@timeline, min(@lead, clocks), max(@lead, clocks))
-  slot = @free_slot() catch _ {
-    @rises.add(@batch)
-    0
-  }
+  @batch.check_room() catch _ { @batch.empty_into(edit @rises) }
 
   // Making room hasn't changed the sound.
+  spec earlier = @batch.edges()
   prove every samples: Size {
-    @rises.ring.height_after(samples) + steps(@batch[..slot], samples)
-      == (old self).height_after(samples)
+    @rises.ring.height_after(samples) + steps(earlier, samples) == (old self).height_after(samples)
   }
 
-  @batch[slot] = Edge.new(place, delta)
-  @batched = slot + 1
+  @batch.push(Edge.new(place, delta))
   @lead = max(@lead, clocks)
   @level = @level.checked_add(delta) else too_loud()
-  prove identical(@batch[..@batched], @batch[..slot] + [Edge.new(place, delta)])
   prove every samples: Size {
     samples < place / phases + taps or step(place, delta, samples) == delta * unit
   } by {
@@ -248,14 +238,11 @@ pub inline fn Buffer.add_edge(edit self, clocks: Int, delta: Delta) fails DoesNo
 
   // The waiting edges have gained this one's step.
   prove every samples: Size {
-    steps(@batch[..@batched], samples)
-      == steps(@batch[..slot], samples) + step(place, delta, samples)
+    steps(@batch.edges(), samples) == steps(earlier, samples) + step(place, delta, samples)
   }
 
-  proof edge_misses(@watch, @rises.ring, @batch[..slot], old @level, Edge.new(place, delta))
-  @watch.pass(place) catch _ {
-    @batched = @watch.renew(@batch[..@batched], @level, edit @rises)
-  }
+  proof edge_misses(@watch, @rises.ring, earlier, old @level, Edge.new(place, delta))
+  @watch.pass(place) catch _ { @watch.renew(edit @batch, @level, edit @rises) }
 }
 
 // Moves "now" on by some clocks, which makes the samples before it ready.
@@ -300,11 +287,7 @@ pub fn Buffer.read(edit self, edit out: [i16]) -> Size {
   if count == 0 { return 0 }
 
   // An edge's place is counted from the oldest unread sample, which is about to change.
-  if @batched > 0 {
-    @rises.add(@batch[..@batched])
-    @batched = 0
-  }
-
+  @batch.empty_into(edit @rises)
   @rises.read(edit out[..count])
   @watch = Watch.at_height(@rises.ring.height)
   @timeline.drop(count)
@@ -323,21 +306,6 @@ pub fn Buffer.read(edit self, edit out: [i16]) -> Size {
   count
 }
 
-fn new_batch(capacity: Capacity) -> List<Edge> {
-  List.filled(min(2 * capacity, max_batch), Edge.new(0, 0))
-}
-
-data BatchIsFull {}
-
-// This fails, and doesn't return none, because the compiler takes a failure to be rare. It then
-// keeps the buffer's fields in registers in a loop that adds edges.
-inline fn Buffer.free_slot(self) -> Size fails BatchIsFull {
-  if @batched >= @batch.size { fail BatchIsFull {} }
-  @batched
-}
-
-fn Buffer.waiting(self) -> [Edge] { @batch[..@batched] }
-
 internal spec fn Buffer.time(self) -> Timeline { @timeline }
 
 internal spec fn Buffer.clocks_to_last_edge(self) -> Int { @lead }
@@ -345,7 +313,7 @@ internal spec fn Buffer.clocks_to_last_edge(self) -> Int { @lead }
 // The exact height of the sound, in units, once some more samples have been read. With the time,
 // the level and the lead, that's all that decides what a buffer does.
 internal spec fn Buffer.height_after(self, samples: Int) -> Int {
-  @rises.ring.height_after(samples) + steps(@batch[..@batched], samples)
+  @rises.ring.height_after(samples) + steps(@batch.edges(), samples)
 }
 
 // Whether the sound is exactly the level, from some samples ahead on.
@@ -375,7 +343,7 @@ pub proof fn ends_at_level(buffer: Buffer, samples: Int) {
   claim buffer.height_after(samples) == buffer.level * unit
 
   ends_at_total(buffer.rises.ring, samples)
-  steps_settle(buffer.waiting(), samples)
+  steps_settle(buffer.batch.edges(), samples)
 }
 
 // Buffers only have to be compared as far as they hold sound.

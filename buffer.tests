@@ -165,7 +165,7 @@ test "ordinary edges still wait in their batch" {
     for clocks in 0..200_000 by half_period {
       buffer.add_edge(clocks, if count % 2 == 0 { level } else { -level })
       count += 1
-      batches += Int(buffer.batched == 0)
+      batches += Int(buffer.batch.size == 0)
     }
 
     expect batches <= 4 + 2 * taps * 100 / half_period

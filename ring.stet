@@ -15,9 +15,6 @@ import ./row { Row, has_negative, lanes, wrapped, wrapping_adds, wraps_once }
 import ./running_sum { climb, climbs_by, nearest }
 import ./timeline { Capacity }
 
-// The most edges that are added in one batch. It's enough for a busy frame, and stays in the cache.
-pub const max_batch = 2048
-
 // Where an edge's response starts, in a ring whose oldest unread sample is at head.
 inline fn first_cell(edge: Edge, head: Size, ring_size: Int) -> Int {
   ahead = head + edge.place() / phases

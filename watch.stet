@@ -4,6 +4,7 @@
 // hasn't, until an edge reaches that sample. And a sound that's between two levels can't settle at
 // all before more of it is read.
 
+import ./batch { Batch }
 import ./edge { Edge, is_end_of_one, place_limit, step_settles, steps }
 import ./overflow { too_loud }
 import ./response { phases, taps, unit }
@@ -22,43 +23,46 @@ pub fn Watch.at_height(height: Int) -> Watch {
 
 data Watched {}
 
-// This fails, as `Buffer.free_slot` does, to keep the rare case out of a caller's loop.
+// This fails, as `Batch.check_room` does, to keep the rare case out of a caller's loop.
 pub inline fn Watch.pass(self, place: Int) fails Watched {
   if place < @end and place >= @start { fail Watched {} }
 }
 
-// Deals with the waiting edges, when the last of them is in a watched place. Returns how many are
-// still waiting. The rest have been added to the rises, or make no sound. It's `simd` only so
+// Deals with the waiting edges, when the last of them is in a watched place. It's `simd` only so
 // that it isn't inlined into a caller's loop.
-pub simd fn Watch.renew(edit self, edges: [Edge], level: Int, edit rises: Rises) -> Size {
+pub simd fn Watch.renew(edit self, edit batch: Batch, level: Int, edit rises: Rises) {
+  spec edges = (old batch).edges()
   spec earlier = edges[..max(edges.size - 1, 0)]
   proved require edges.last() is some(last) and @holds(rises.ring, earlier, level - last.delta())
   proved require rises.ring.has_room_for(edges)
-  claim result <= edges.size and @holds(rises.ring, edges[..result], level)
+  claim batch.slot_count() == (old batch).slot_count()
+  claim batch.size <= edges.size and identical(batch.edges(), edges[..batch.size])
+  claim @holds(rises.ring, batch.edges(), level)
 
   // The rises and the edges that are still waiting make the same sound as before.
   claim rises.ring.size() == (old rises).ring.size() and rises.ring.height == old rises.ring.height
-  claim rises.ring.total() + edges[..result].sum(edge => edge.delta()) * unit
+  claim rises.ring.total() + batch.edges().sum(edge => edge.delta()) * unit
     == (old rises).ring.total() + edges.sum(edge => edge.delta()) * unit
   claim every samples: Size {
-    rises.ring.height_after(samples) + steps(edges[..result], samples)
+    rises.ring.height_after(samples) + steps(batch.edges(), samples)
       == (old rises).ring.height_after(samples) + steps(edges, samples)
   }
 
   claim rises.reach == old rises.reach or is_end_of_one(edges, rises.reach)
   claim never panics except [too_loud]
 
-  last = edges[edges.size - 1]
-  if last.delta() == 0 { return edges.size - 1 }
+  last = batch.edges()[batch.size - 1]
+  if last.delta() == 0 { return batch.drop_last(1) }
 
   // An edge waits for a second one if it can, since two that cancel needn't be added at all.
   self = everywhere
-  if edges.size == 1 and rises.ring.height != i128(level) * unit { return 1 }
-  if edges.size == 2 and edges[0].place() == last.place() and edges[0].delta() == -last.delta() {
-    return 0
+  if batch.size == 1 and rises.ring.height != i128(level) * unit { return }
+  first = batch.edges()[0]
+  if batch.size == 2 and first.place() == last.place() and first.delta() == -last.delta() {
+    return batch.drop_last(2)
   }
 
-  rises.add(edges)
+  batch.empty_into(edit rises)
 
   // The next edges will probably come a little later, so the best sample is behind this one. If it
   // cancelled the sound there, the middle of the farthest edge is next best.
@@ -69,8 +73,6 @@ pub simd fn Watch.renew(edit self, edges: [Edge], level: Int, edit rises: Rises)
       break
     }
   }
-
-  0
 }
 
 // Whether the watch is right about a sound, which is the rises and some waiting edges. If it is,
