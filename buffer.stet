@@ -5,7 +5,9 @@
 // sample leaves, so the order and grouping of the calls can't change the sound.
 
 import ./batch { Batch, max_batch }
-import ./edge { Delta, Edge, step, step_settles, steps, steps_settle, steps_start_flat }
+import ./edge {
+  Delta, Edge, is_end_of_one, step, step_settles, steps, steps_settle, steps_start_flat,
+}
 import ./overflow { too_loud }
 import ./response { phases, taps, unit }
 import ./ring { ends_at_total }
@@ -242,7 +244,47 @@ pub inline fn Buffer.add_edge(edit self, clocks: Int, delta: Delta) fails DoesNo
   }
 
   proof edge_misses(@watch, @rises.ring, earlier, old @level, Edge.new(place, delta))
-  @watch.pass(place) catch _ { @watch.renew(edit @batch, @level, edit @rises) }
+  @watch.check_unwatched(place) catch _ {
+    drop_keep_or_add(edit @batch, edit @rises, edit @watch, @level)
+  }
+}
+
+// Deals with the batch when its newest edge is in a watched place, and so may have settled the
+// sound. That edge is dropped if it makes no sound, and kept if the sound plainly goes on.
+// Otherwise the whole batch is added. This is `simd` only so that it isn't inlined into a caller's
+// loop.
+simd fn drop_keep_or_add(edit batch: Batch, edit rises: Rises, edit watch: Watch, level: Int) {
+  spec edges = (old batch).edges()
+  spec earlier = edges[..max(edges.size - 1, 0)]
+  proved require edges.last() is some(last)
+    and watch.holds(rises.ring, earlier, level - last.delta())
+  proved require rises.ring.has_room_for(edges)
+  claim batch.slot_count() == (old batch).slot_count()
+  claim batch.size <= edges.size and identical(batch.edges(), edges[..batch.size])
+  claim watch.holds(rises.ring, batch.edges(), level)
+
+  // The rises and the edges that are still waiting make the same sound as before.
+  claim rises.ring.size() == (old rises).ring.size() and rises.ring.height == old rises.ring.height
+  claim rises.ring.total() + batch.edges().sum(edge => edge.delta()) * unit
+    == (old rises).ring.total() + edges.sum(edge => edge.delta()) * unit
+  claim every samples: Size {
+    rises.ring.height_after(samples) + steps(batch.edges(), samples)
+      == (old rises).ring.height_after(samples) + steps(edges, samples)
+  }
+
+  claim rises.reach == old rises.reach or is_end_of_one(edges, rises.reach)
+  claim never panics except [too_loud]
+
+  last = batch.edges()[batch.size - 1]
+  if last.delta() == 0 { return batch.drop_last(1) }
+
+  // An edge waits for a second one if it can, since two that cancel needn't be added at all.
+  watch = everywhere
+  if batch.size == 1 and rises.ring.height != i128(level) * unit { return }
+  if batch.size == 2 and last.cancels(batch.edges()[0]) { return batch.drop_last(2) }
+
+  batch.empty_into(edit rises)
+  watch = Watch.after_adding(rises, last)
 }
 
 // Moves "now" on by some clocks, which makes the samples before it ready.
@@ -289,7 +331,7 @@ pub fn Buffer.read(edit self, edit out: [i16]) -> Size {
   // An edge's place is counted from the oldest unread sample, which is about to change.
   @batch.empty_into(edit @rises)
   @rises.read(edit out[..count])
-  @watch = Watch.at_height(@rises.ring.height)
+  @watch = Watch.after_reading(@rises.ring.height)
   @timeline.drop(count)
 
   // The lead has come as many samples nearer as the reach has.

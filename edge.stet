@@ -35,6 +35,10 @@ pub inline fn Edge.phase(self) -> Phase {
   @bits & (phases - 1)
 }
 
+pub inline fn Edge.cancels(self, other: Edge) -> Bool {
+  @place() == other.place() and @delta() == -other.delta()
+}
+
 // The edge's response, scaled by its delta.
 pub inline fn Edge.rises(self) -> [i32; taps] {
   claim every tap in 0..taps { result[tap] == @slope(tap) }
