@@ -60,7 +60,6 @@ pub inline fn Batch.empty_into(edit self, edit rises: Rises) {
   claim rises.reach == old rises.reach or is_end_of_one(edges, rises.reach)
   claim never panics except [too_loud]
 
-  if @size == 0 { return }
   rises.add(@edges())
   @size = 0
 }

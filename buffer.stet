@@ -329,7 +329,7 @@ pub fn Buffer.read(edit self, edit out: [i16]) -> Size {
   if count == 0 { return 0 }
 
   // An edge's place is counted from the oldest unread sample, which is about to change.
-  @batch.empty_into(edit @rises)
+  if @batch.size > 0 { @batch.empty_into(edit @rises) }
   @rises.read(edit out[..count])
   @watch = Watch.after_reading(@rises.ring.height)
   @timeline.drop(count)
