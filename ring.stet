@@ -3,10 +3,13 @@
 // A rise is a 64-bit number that's stored as two words, in separate lists. Both are signed, so the
 // high word is 0 unless the sound leaps by more than its full range from one sample to the next.
 // The hot loops leave it out, and work on half as many bytes.
+//
+// This file has the cells themselves. Those in ring/ add edges, read samples and count moves.
 
 part proofs/ring
 part ring/adding, proofs/ring_adding
 part ring/reading, proofs/ring_reading
+part ring/moves, proofs/ring_moves
 
 import masks
 import ./apart { Apart }
@@ -68,49 +71,45 @@ pub fn Ring.with_capacity(self, capacity: Capacity, reach: Size) -> Ring {
   moved
 }
 
-// How many of the rises to a range of unread samples aren't 0.
-pub simd fn Ring.count_moves(self, start: Size, end: Size) -> Size {
-  proved require end <= @ring_size() <= 1 << 31
-  claim result == @moves(start, end)
-  claim never panics
-  claim terminates
+// How many cells there are, without the overhang.
+pub fn Ring.ring_size(self) -> Int { @lows.size - taps }
 
-  // While the high words are all 0, the low ones stand in for them, so that they aren't touched.
-  highs = if @wide_count == 0 { @lows[..] } else { @highs[..] }
-  var count: Size = 0, at = start
-  while at < end {
-    invariant start <= at <= max(start, end) and count == @moves(start, at)
-    decreases end - at
+fn Ring.rise(self, cell: Int) -> i128 {
+  require 0 <= cell < @lows.size
+  claim result == @cell(cell) and -(1 << 64) < result < 1 << 64
 
-    cell = @head + at
-    if @ring_size() <= cell < @lows.size {
-      // This rise is split between the overhang and the start of the ring.
-      count += Int(@rise_to(at) != 0)
-      at += 1
-    } else {
-      first = if cell < @ring_size() { cell } else { cell - @ring_size() }
-      size = min(end - at, @ring_size() - first)
-      proof words_move(self, @lows[first..first + size], highs[first..first + size], at, size)
-      proof moves_join(self, start, at, at + size)
-      count += count_nonzero(@lows[first..first + size], highs[first..first + size])
-      at += size
-    }
-  }
-
-  count
+  i128(@highs[cell]) * (1 << 32) + i128(@lows[cell])
 }
 
-// It takes at least one pair, which shows that the loop above ends without the help of any claim.
-inline fn count_nonzero(lows: [i32], highs: [i32]) -> Size {
-  require highs.size == lows.size and 1 <= lows.size <= 1 << 31
-  claim result == nonzero(lows, highs, lows.size)
+pub fn Ring.rise_to(self, sample: Size) -> i128 {
+  claim result == @ahead(sample) and -(1 << 65) < result < 1 << 65
 
-  var count: u32 = 0
-  for at in 0..lows.size {
-    count += if (lows[at] | highs[at]) != 0 { 1 } else { 0 }
+  cell = @head + sample
+  straight = if cell < @lows.size { @rise(cell) } else { 0 }
+  if sample < @ring_size() <= cell { straight + @rise(cell - @ring_size()) } else { straight }
+}
+
+fn Ring.set_rise(edit self, cell: Int, rise: i128) {
+  require 0 <= cell < @lows.size and -(1 << 65) < rise < 1 << 65
+  claim @has_shape_of(old self) and @height == old @height
+  claim every other in 0..@lows.size {
+    @cell(other) == if other == cell { rise } else { (old self).cell(other) }
   }
 
-  Int(count)
+  low = i32.wrap(rise)
+  @lows[cell] = low
+  @set_high(cell, i32.of((rise - low) >> 32) else too_loud())
+}
+
+// A word that's already right isn't written, so that the high words take no memory until they're
+// used.
+fn Ring.set_high(edit self, cell: Int, high: i32) {
+  require 0 <= cell < @highs.size
+  claim @highs == (old @highs).with_item_at(cell, high)
+
+  if high == @highs[cell] { return }
+  @wide_count += Int(high != 0) - Int(@highs[cell] != 0)
+  @highs[cell] = high
 }
 
 // Adds to the cells from `first` on. A low word that wraps carries into its high word.
@@ -153,46 +152,6 @@ inline fn carry(sum: i32) -> Int {
   if sum < 0 { 1 } else { -1 }
 }
 
-pub fn Ring.ring_size(self) -> Int { @lows.size - taps }
-
-fn Ring.rise(self, cell: Int) -> i128 {
-  require 0 <= cell < @lows.size
-  claim result == @cell(cell) and -(1 << 64) < result < 1 << 64
-
-  i128(@highs[cell]) * (1 << 32) + i128(@lows[cell])
-}
-
-pub fn Ring.rise_to(self, sample: Size) -> i128 {
-  claim result == @ahead(sample) and -(1 << 65) < result < 1 << 65
-
-  cell = @head + sample
-  straight = if cell < @lows.size { @rise(cell) } else { 0 }
-  if sample < @ring_size() <= cell { straight + @rise(cell - @ring_size()) } else { straight }
-}
-
-fn Ring.set_rise(edit self, cell: Int, rise: i128) {
-  require 0 <= cell < @lows.size and -(1 << 65) < rise < 1 << 65
-  claim @has_shape_of(old self) and @height == old @height
-  claim every other in 0..@lows.size {
-    @cell(other) == if other == cell { rise } else { (old self).cell(other) }
-  }
-
-  low = i32.wrap(rise)
-  @lows[cell] = low
-  @set_high(cell, i32.of((rise - low) >> 32) else too_loud())
-}
-
-// A word that's already right isn't written, so that the high words take no memory until they're
-// used.
-fn Ring.set_high(edit self, cell: Int, high: i32) {
-  require 0 <= cell < @highs.size
-  claim @highs == (old @highs).with_item_at(cell, high)
-
-  if high == @highs[cell] { return }
-  @wide_count += Int(high != 0) - Int(@highs[cell] != 0)
-  @highs[cell] = high
-}
-
 // The rest is what the claims are stated in.
 
 // What a cell holds, or 0 if there's no such cell.
@@ -219,15 +178,6 @@ spec fn Ring.total_before(self, cell: Int) -> Int {
   if cell <= 0 { 0 } else { @total_before(cell - 1) + @cell(cell - 1) }
 }
 
-// At how many of a range of unread samples the height changes.
-pub spec fn Ring.moves(self, start: Int, end: Int) -> Int {
-  claim 0 <= result <= max(end - start, 0)
-  decreases end - start
-
-  if end <= start { return 0 }
-  @moves(start, end - 1) + Int(@height_after(end) != @height_after(end - 1))
-}
-
 // Whether the height has reached its last value, once some samples have been read.
 pub spec fn Ring.is_over_by(self, reach: Int) -> Bool {
   every samples: Size {
@@ -235,5 +185,5 @@ pub spec fn Ring.is_over_by(self, reach: Int) -> Bool {
   }
 }
 
-// How many cells there are.
+// How many cells there are, with the overhang.
 pub spec fn Ring.size(self) -> Int { @lows.size }
