@@ -49,15 +49,16 @@ pub type Buffer {
   timeline: Timeline,
   rises: Rises,
   batch: Batch,
-  watch: Watch,             // Where an edge could settle the sound.
-  lead: Int,                // The clocks until the last edge of any size, or 0 if it isn't ahead.
-  pub readonly level: Int,  // The sum of every edge, which is where the sound will settle.
+  watch: Watch,
+  internal readonly lead: Int,  // The clocks until the last edge of any size, or 0 if it's past.
+  pub readonly level: Int,      // The sum of every edge, which is where the sound will settle.
 }
+  // The capacity alone decides how much memory the ring and the batch take.
   claim @rises.ring.size() == @timeline.capacity + 2 * taps
+  claim @batch.slot_count() == min(2 * @timeline.capacity, max_batch)
+  // Every edge fits.
   claim @rises.ring.has_room_for(@batch.edges())
   claim 0 <= @lead <= @timeline.room()
-  // With the size of `rises`, this says that the capacity alone decides the sizes of the lists.
-  claim @batch.slot_count() == min(2 * @timeline.capacity, max_batch)
   // No edge lies past the lead, so a capacity that has room for the lead holds all of the sound.
   claim @rises.reach <= @timeline.ready_after(@lead) + taps
   claim every edge in @batch.edges() { edge.place() / phases <= @timeline.ready_after(@lead) }
@@ -187,6 +188,8 @@ pub fn Buffer.is_settled(self) -> Bool {
   claim terminates
 
   prove @height_after(0) == @rises.ring.height by { steps_start_flat(@batch.edges()) }
+
+  // A waiting edge, or any other state of the watch, shows that the sound goes on.
   @batch.size == 0 and @watch == everywhere and @rises.is_flat()
 }
 
@@ -350,8 +353,6 @@ pub fn Buffer.read(edit self, edit out: [i16]) -> Size {
 
 internal spec fn Buffer.time(self) -> Timeline { @timeline }
 
-internal spec fn Buffer.clocks_to_last_edge(self) -> Int { @lead }
-
 // The exact height of the sound, in units, once some more samples have been read. With the time,
 // the level and the lead, that's all that decides what a buffer does.
 internal spec fn Buffer.height_after(self, samples: Int) -> Int {
@@ -363,20 +364,18 @@ internal spec fn Buffer.is_settled_after(self, first: Int) -> Bool {
   every samples: Size { samples < first or @height_after(samples) == @level * unit }
 }
 
-// Whether two buffers have the same time, level, lead and sound to come, however they store them.
-internal spec fn Buffer.sounds_like(self, other: Buffer) -> Bool {
-  @timeline == other.timeline
+// Whether two buffers have the same rates, time, level, lead and sound to come, however they
+// store them.
+internal spec fn Buffer.sounds_like_except_capacity(self, other: Buffer) -> Bool {
+  @timeline.is_moment_of(other.timeline)
     and @level == other.level
     and @lead == other.lead
     and every samples: Size { @height_after(samples) == other.height_after(samples) }
 }
 
-// The same, except that their capacities may differ.
-internal spec fn Buffer.has_sound_of(self, other: Buffer) -> Bool {
-  @timeline.is_moment_of(other.timeline)
-    and @level == other.level
-    and @lead == other.lead
-    and every samples: Size { @height_after(samples) == other.height_after(samples) }
+// Whether their capacities are the same too, so that no call can tell them apart.
+internal spec fn Buffer.sounds_like(self, other: Buffer) -> Bool {
+  @timeline == other.timeline and @sounds_like_except_capacity(other)
 }
 
 // Whatever has been done to a buffer, its sound ends on exactly the sum of its edges.
@@ -388,29 +387,15 @@ pub proof fn ends_at_level(buffer: Buffer, samples: Int) {
   steps_settle(buffer.batch.edges(), samples)
 }
 
-// Buffers only have to be compared as far as they hold sound.
-pub proof fn alike_throughout(one: Buffer, other: Buffer) {
-  spec size = one.time().capacity + 2 * taps
-
-  require one.time() == other.time(), one.level == other.level, one.lead == other.lead
-  require every samples in 0..size { one.height_after(samples) == other.height_after(samples) }
-
-  claim one.sounds_like(other)
-
-  prove every samples: Size { one.height_after(samples) == other.height_after(samples) } by {
-    if samples >= size { ends_at_level(one, samples) }
-  }
-}
-
-// If their capacities differ, that's as far as the larger one does.
-pub proof fn same_sound_throughout(small: Buffer, large: Buffer) {
+// Two buffers only have to be compared as far as the larger one holds sound.
+pub proof fn alike_throughout(small: Buffer, large: Buffer) {
   spec size = large.capacity() + 2 * taps
 
   require small.time().is_moment_of(large.time()), small.capacity() <= large.capacity()
   require small.level == large.level, small.lead == large.lead
   require every samples in 0..size { small.height_after(samples) == large.height_after(samples) }
 
-  claim small.has_sound_of(large)
+  claim small.sounds_like_except_capacity(large)
 
   prove every samples: Size { small.height_after(samples) == large.height_after(samples) } by {
     if samples >= size { ends_at_level(small, samples) }

@@ -78,7 +78,7 @@ pub type Doorbell { player: Player, buffer: Buffer }
   // The sound settles on exactly what the voices put out.
   claim @buffer.level == @player.level()
   // The chip adds no edge ahead of time, so a change of rate is never refused.
-  claim @buffer.clocks_to_last_edge() == 0
+  claim @buffer.lead == 0
 
 pub fn Doorbell.new(sample_rate: Rate) -> Doorbell {
   claim result.is_at_rest() and result.buffer.time().sample_rate == sample_rate

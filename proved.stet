@@ -4,7 +4,7 @@
 // law whose name ends in `join` does the same for its kind of call. Those that only leave two
 // values sounding alike rely on a law that says they then stay alike.
 
-import ./buffer { Buffer, alike_throughout, same_sound_throughout }
+import ./buffer { Buffer, alike_throughout }
 import ./chip { Chip, chip_runs_on, longest_fade }
 import ./player { length_of }
 import ./doorbell {
@@ -13,8 +13,8 @@ import ./doorbell {
 }
 import ./edge { Delta }
 import ./response { taps }
-import ./sound { follows_on }
-import ./timeline { Capacity, Rate, later_timelines_agree, rounds_alike }
+import ./sound { followers_are_alike, follows_on }
+import ./timeline { Capacity, Rate, equal_at_same_time, rounds_alike }
 
 // Two short stretches leave the buffer exactly as one long one does.
 pub fn stretches_join(start: Buffer, first: Int, second: Int) -> ProofOnly<Bool> {
@@ -42,7 +42,12 @@ pub fn edge_crosses_stretch(
   before.add_edge(stretch + clocks, delta)
   before.advance(stretch)
   after.advance(stretch)
+
+  // The edge falls in the same place either way.
+  prove after.time().place(clocks) == start.time().place(stretch + clocks)
   after.add_edge(clocks, delta)
+  proof equal_at_same_time(before.time(), after.time())
+  prove before.level == after.level and before.lead == after.lead
   proof_only(identical(before, after))
 }
 
@@ -56,6 +61,12 @@ pub fn reads_join(start: Buffer, first: Size, second: Size) -> ProofOnly<Bool> {
   front_count = apart.read(edit front)
   back_count = apart.read(edit back)
   count = together.read(edit whole)
+
+  // Both have read as many samples, so they've come to the same time.
+  prove count == front_count + back_count
+  proof equal_at_same_time(apart.time(), together.time())
+
+  // Only the sound that they hold is left to compare.
   proof alike_throughout(apart, together)
 
   proof_only(
@@ -91,7 +102,7 @@ pub fn alike_stay_alike(
 }
 
 // Tries a change of rates, and returns the clocks to advance first if it's refused.
-fn refusal(edit buffer: Buffer, clock_rate: Rate, sample_rate: Rate) -> Int? {
+fn rates_refusal(edit buffer: Buffer, clock_rate: Rate, sample_rate: Rate) -> Int? {
   buffer.set_rates(clock_rate, sample_rate) catch ahead { return ahead.clocks }
   none
 }
@@ -107,8 +118,8 @@ pub fn alike_change_alike(
   claim result
 
   var a = copy one, b = copy other
-  from_a = refusal(edit a, clock_rate, sample_rate)
-  from_b = refusal(edit b, clock_rate, sample_rate)
+  from_a = rates_refusal(edit a, clock_rate, sample_rate)
+  from_b = rates_refusal(edit b, clock_rate, sample_rate)
   proof_only(from_a == from_b and a.sounds_like(b))
 }
 
@@ -125,8 +136,8 @@ pub fn read_crosses_change(
   var early = List.filled(count, i16(0)), late = List.filled(count, i16(0))
   early_count = before.read(edit early)
   proof rounds_alike(before.time(), start.time(), early_count, clock_rate, sample_rate)
-  from_before = refusal(edit before, clock_rate, sample_rate)
-  from_after = refusal(edit after, clock_rate, sample_rate)
+  from_before = rates_refusal(edit before, clock_rate, sample_rate)
+  from_after = rates_refusal(edit after, clock_rate, sample_rate)
   spec changed = after.time()
   late_count = after.read(edit late)
 
@@ -135,7 +146,7 @@ pub fn read_crosses_change(
   prove before.time().now == changed.now - early_count * changed.clock_rate
 
   // So both have come to the same time.
-  proof later_timelines_agree(before.time(), after.time())
+  proof equal_at_same_time(before.time(), after.time())
 
   // Only the sound that they hold is left to compare.
   proof alike_throughout(before, after)
@@ -149,7 +160,7 @@ pub fn read_crosses_change(
 }
 
 // There's always room for the clocks that a refusal names. They're enough, and no fewer are.
-pub fn refusal_names_fewest(
+pub fn rates_refusal_names_fewest(
   start: Buffer,
   clock_rate: Rate,
   sample_rate: Rate,
@@ -159,9 +170,9 @@ pub fn refusal_names_fewest(
   claim succeeds and result
 
   var buffer = copy start
-  wait = refusal(edit buffer, clock_rate, sample_rate) else return proof_only(true)
+  wait = rates_refusal(edit buffer, clock_rate, sample_rate) else return proof_only(true)
   buffer.advance(min(clocks, wait))
-  again = refusal(edit buffer, clock_rate, sample_rate)
+  again = rates_refusal(edit buffer, clock_rate, sample_rate)
   proof_only((again is none) == (clocks >= wait))
 }
 
@@ -207,7 +218,7 @@ pub fn alike_resize_alike(one: Buffer, other: Buffer, capacity: Capacity) -> Pro
   var a = copy one, b = copy other
   from_a = capacity_refusal(edit a, capacity)
   from_b = capacity_refusal(edit b, capacity)
-  proof later_timelines_agree(a.time(), b.time())
+  proof equal_at_same_time(a.time(), b.time())
   proof_only(from_a == from_b and a.sounds_like(b))
 }
 
@@ -235,21 +246,21 @@ pub fn grown_sounds_as_large(
   var large = Buffer.new(clock_rate, sample_rate, largest)
   for call in calls {
     // The two only ever differ in their capacity.
-    invariant grown.has_sound_of(large) and grown.capacity() <= largest
+    invariant grown.sounds_like_except_capacity(large) and grown.capacity() <= largest
 
     if not answer_alike(edit grown, edit large, call) { return proof_only(false) }
   }
 
-  proof_only(grown.has_sound_of(large))
+  proof_only(grown.sounds_like_except_capacity(large))
 }
 
 // Makes a call of `grown`, and of `large` too unless it's refused or is a change of capacity.
 // Returns whether they gave the same samples.
 fn answer_alike(edit grown: Buffer, edit large: Buffer, call: Call) -> Bool {
-  proved require grown.has_sound_of(large) and grown.capacity() <= large.capacity()
+  proved require grown.sounds_like_except_capacity(large) and grown.capacity() <= large.capacity()
   proved require if call is :set_capacity(capacity) { capacity <= large.capacity() }
   claim succeeds and result
-  claim grown.has_sound_of(large) and grown.capacity() <= large.capacity()
+  claim grown.sounds_like_except_capacity(large) and grown.capacity() <= large.capacity()
   claim large.capacity() == (old large).capacity()
 
   match call {
@@ -265,7 +276,7 @@ fn answer_alike(edit grown: Buffer, edit large: Buffer, call: Call) -> Bool {
       var from_grown = List.filled(most, i16(0)), from_large = List.filled(most, i16(0))
       grown_count = grown.read(edit from_grown)
       large_count = large.read(edit from_large)
-      proof same_sound_throughout(grown, large)
+      proof alike_throughout(grown, large)
       return grown_count == large_count and from_grown == from_large
     }
     :set_rates(clock_rate, sample_rate) => {
@@ -325,6 +336,9 @@ pub fn runs_join(chip: Chip, buffer: Buffer, first: Int, second: Int) -> ProofOn
   proof {
     chip_runs_on(chip, first, second)
     follows_on(apart, between, buffer, chip.jumps(first), 0, chip.after(first).jumps(second), 0)
+
+    // Both buffers have had the same jumps.
+    followers_are_alike(apart, together, buffer, chip.jumps(first + second), 0)
   }
 
   proof_only(chip_apart == chip_together and apart.sounds_like(together))

@@ -6,7 +6,7 @@
 import ./buffer { Buffer, ends_at_level }
 import ./edge { step, step_settles, steps_add }
 import ./response { taps, unit }
-import ./timeline { Timeline, later_place, later_timelines_agree, place_is_in_sample }
+import ./timeline { Timeline, equal_at_same_time, later_place, place_is_in_sample, ready_in_order }
 
 // What the jumps add to the height once some samples have been read, if the first of them is now.
 pub spec fn sound(jumps: [Int], time: Timeline, samples: Int) -> Int {
@@ -20,7 +20,7 @@ pub spec fn follows(after: Buffer, before: Buffer, jumps: [Int], count: Int) -> 
   count >= 0
     and after.time().is_later(before.time(), jumps.size, count)
     and after.level == before.level + jumps.sum()
-    and after.clocks_to_last_edge() == max(before.clocks_to_last_edge() - jumps.size, 0)
+    and after.lead == max(before.lead - jumps.size, 0)
     and every samples: Size {
       after.height_after(samples)
         == before.height_after(count + samples) + sound(jumps, before.time(), count + samples)
@@ -60,7 +60,7 @@ pub proof fn followers_are_alike(
   claim one.sounds_like(other)
 
   // The rest of a timeline follows from its settings and its time.
-  later_timelines_agree(one.time(), other.time())
+  equal_at_same_time(one.time(), other.time())
 }
 
 // An `every` only reaches as far as a Size does, but the sound has settled long before that.
@@ -106,7 +106,8 @@ pub proof fn sound_settles(jumps: [Int], time: Timeline, samples: Int) {
 
   if jumps.last() is some(last) {
     clock = jumps.size - 1
-    place_is_in_sample(time, clock, jumps.size)
+    place_is_in_sample(time, clock)
+    ready_in_order(time, clock, jumps.size)
     sound_settles(jumps[..clock], time, samples)
     step_settles(time.exact_place(clock), last, samples)
   }
@@ -120,7 +121,8 @@ pub proof fn past_is_fixed(jumps: [Int], more: [Int], time: Timeline, samples: I
   if more.last() is some(last) {
     clock = jumps.size + more.size - 1
     past_is_fixed(jumps, more[..more.size - 1], time, samples)
-    place_is_in_sample(time, jumps.size, clock)
+    place_is_in_sample(time, clock)
+    ready_in_order(time, jumps.size, clock)
     step_settles(time.exact_place(clock), last, samples)
   }
 }

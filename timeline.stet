@@ -257,20 +257,21 @@ proof fn adds_multiple(n: Int, count: Int, divisor: Int) {
   division_is_unique(n + count * divisor, divisor, n / divisor + count, n % divisor)
 }
 
-pub proof fn place_is_in_sample(time: Timeline, clocks: Int, more_clocks: Int) {
-  require 0 <= clocks <= more_clocks
+// A time's place is in the first sample that isn't ready by then.
+pub proof fn place_is_in_sample(time: Timeline, clocks: Int) {
+  require clocks >= 0
   claim time.exact_place(clocks).floor_div(phases) == time.ready_after(clocks)
-  claim time.exact_place(more_clocks).floor_div(phases) == time.ready_after(more_clocks)
-  claim time.ready_after(clocks) <= time.ready_after(more_clocks)
 }
 
 // A later time has at least as many samples before it, and the buffer can hold them if it fits.
 pub proof fn ready_in_order(time: Timeline, clocks: Int, more_clocks: Int) {
-  require 0 <= clocks <= more_clocks <= time.room()
-  claim time.ready_after(clocks) <= time.ready_after(more_clocks) <= time.capacity
+  require 0 <= clocks <= more_clocks
+  claim time.ready_after(clocks) <= time.ready_after(more_clocks)
+  claim if more_clocks <= time.room() { time.ready_after(more_clocks) <= time.capacity }
 }
 
-pub proof fn later_timelines_agree(one: Timeline, other: Timeline) {
+// The rest of a timeline follows from its settings and its time.
+pub proof fn equal_at_same_time(one: Timeline, other: Timeline) {
   require one.has_settings_of(other), one.now == other.now
   claim one == other
 }

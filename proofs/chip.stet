@@ -19,7 +19,7 @@ spec fn mix(chip: Chip, count: Int, clocks: Int, time: Timeline, samples: Int) -
 
 // Whether a buffer's last edge will be where it would have been, once some clocks have passed.
 spec fn has_no_new_edge_past(buffer: Buffer, before: Buffer, clocks: Int) -> Bool {
-  max(buffer.clocks_to_last_edge(), clocks) == max(before.clocks_to_last_edge(), clocks)
+  max(buffer.lead, clocks) == max(before.lead, clocks)
 }
 
 // Until its next flip, a voice only counts down.
