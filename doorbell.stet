@@ -8,7 +8,7 @@ pub module
 must only panic explicitly
 must terminate
 
-part proofs/doorbell
+part device_queue, proofs/doorbell
 
 import ./buffer
 import ./chimes
@@ -45,30 +45,6 @@ pub const max_volume = chip.max_volume
 
 pub type Chime = chimes.Chime
 pub type Note = chimes.Note
-
-pub type Queued = Int where it >= 0
-
-// The sample rate for the next frame, which steers a device's queue toward the number of samples
-// that's wanted there.
-pub fn choose_sample_rate(device_rate: Rate, queued: Queued, wanted: Capacity) -> Rate {
-  claim result
-    == if queued <= wanted {
-      min(device_rate + (device_rate * (wanted - queued)).floor_div(200 * wanted), 1 << 32)
-    } else if queued <= 2 * wanted {
-      device_rate - (device_rate * (queued - wanted)).floor_div(200 * wanted)
-    } else {
-      device_rate - device_rate / 200
-    }
-
-  // The pitch never moves by more than half a percent, or the way that makes the queue worse.
-  claim 200 * (result - device_rate).abs() <= device_rate
-  claim if queued <= wanted { result >= device_rate }
-  claim if queued >= wanted { result <= device_rate }
-
-  shortfall = wanted - min(queued, 2 * wanted)
-  proof nudge_rounds_to_zero(device_rate, wanted, shortfall)
-  min(device_rate + device_rate * shortfall / (200 * wanted), 1 << 32)
-}
 
 // It stays in the processor's cache, and still holds the samples of one clock at the highest Rate.
 const buffer_capacity = 2048

@@ -189,17 +189,3 @@ internal proof fn plays_through(bell: Doorbell, notes: [Note], clocks: Int) {
 
   counts_down(bell.rung(notes).player, clocks)
 }
-
-// One division that rounds toward zero gives each of the three cases of `choose_sample_rate`.
-proof fn nudge_rounds_to_zero(rate: Int, wanted: Int, shortfall: Int) {
-  spec nudge = rate * shortfall / (200 * wanted)
-
-  require rate >= 0, wanted >= 1
-
-  claim if shortfall >= 0 { nudge == (rate * shortfall).floor_div(200 * wanted) }
-  claim if shortfall <= 0 { nudge == -(rate * -shortfall).floor_div(200 * wanted) }
-  claim if shortfall == -wanted { nudge == -(rate / 200) }
-
-  // In the last case, `wanted` cancels.
-  division_is_unique(rate * wanted, 200 * wanted, rate / 200, rate % 200 * wanted)
-}
