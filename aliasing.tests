@@ -6,6 +6,7 @@ import random
 import ./buffer { Buffer }
 import ./chip { max_volume }
 import ./doorbell { Doorbell, Note, Tone }
+import ./helpers { play }
 import ./response { phases }
 
 data Wave {
@@ -32,10 +33,7 @@ fn Wave.played(self, edit buffer: Buffer, skipped: Size) -> List<F64> {
     buffer.add_edge(edge * @half_period, target - buffer.level)
   }
 
-  var samples = List.filled(skipped + @length, i16(0))
-  buffer.advance(clocks)
-  _ = buffer.read(edit samples)
-  samples[skipped..].map(sample => F64(sample))
+  play(edit buffer, skipped + @length)[skipped..].map(sample => F64(sample))
 }
 
 // The wave as a doorbell plays it, on as many voices at full volume as its amplitude takes.
@@ -196,15 +194,13 @@ test "at an unlucky rate, a megahertz wave leaves more than at the usual ones" {
 test "a 12.4 kHz note with a duty of a quarter, at the safe level, is about 78 dB down" {
   wave = Wave { half_period: 72, sample_rate: 48_000, clock_rate: 1_789_773, amplitude: 18_000 }
   var buffer = Buffer.new(wave.clock_rate, wave.sample_rate, 2 * wave.length)
-  var samples = List.filled(settling + wave.length, i16(0))
-  clocks = buffer.clocks_until(samples.size)
-  for clock in 0..clocks by 144 {
+  count = settling + wave.length
+  for clock in 0..buffer.clocks_until(count) by 144 {
     buffer.add_edge(clock, wave.amplitude - buffer.level)
     buffer.add_edge(clock + 36, -2 * wave.amplitude)
   }
 
-  buffer.advance(clocks)
-  _ = buffer.read(edit samples)
+  samples = play(edit buffer, count)
   centered = samples[settling..].map(sample => F64(sample) + F64(wave.amplitude) / 2.0)
   expect (wave.false_tones(centered) + 78.0).abs() < 1.0
 }

@@ -1,25 +1,15 @@
 import random
 import sim
+import ./helpers { play, read_up_to }
 import ./response { taps }
 
 // A buffer in which a sample lasts 100 clocks.
 fn small_buffer(capacity: Capacity = 100) -> Buffer { Buffer.new(1_000_000, 10_000, capacity) }
 
-fn Buffer.read_up_to(edit self, count: Size) -> List<i16> {
-  var samples = List.filled(count, i16(0))
-  samples.truncate(@read(edit samples))
-  samples
-}
-
-fn Buffer.play(edit self, count: Size) -> List<i16> {
-  @advance(@clocks_until(count))
-  @read_up_to(count)
-}
-
 test "an edge rises smoothly, is halfway up 14.5 samples later, and settles on its level" {
   var buffer = small_buffer()
   buffer.add_edge(1050, 10_000)
-  samples = buffer.play(100)
+  samples = play(edit buffer, 100)
   expect samples[..10].all(sample => sample == 0)
   expect samples[24] < 2000 and samples[25] == 5000 and samples[26] > 8000
   expect samples[10 + taps - 1..].all(sample => sample == 10_000)
@@ -51,17 +41,17 @@ test "a refusal says how much room there was" {
 
 test "an edge on the last clock that fits is kept whole, wherever the ring has got to" {
   var buffer = small_buffer(capacity: 40)
-  for _ in 0..each(0..80) { _ = buffer.play(1) }
+  for _ in 0..each(0..80) { _ = play(edit buffer, 1) }
   buffer.add_edge(buffer.room(), -321)
-  expect buffer.play(40).all(sample => sample == 0)
-  expect buffer.play(40)[taps - 1..].all(sample => sample == -321)
+  expect play(edit buffer, 40).all(sample => sample == 0)
+  expect play(edit buffer, 40)[taps - 1..].all(sample => sample == -321)
 }
 
 test "a sound that's too loud is clipped, and the level comes back exactly" {
   var buffer = small_buffer()
   for (delta, settled) in [(65_535, 32_767), (-65_535, 0), (-65_535, -32_768), (65_535, 0)] {
     for clocks in 0..1000 { buffer.add_edge(clocks, delta) }
-    expect buffer.play(50).last() == i16(settled)
+    expect play(edit buffer, 50).last() == i16(settled)
   }
 }
 
@@ -69,9 +59,9 @@ test "a buffer is settled once the tail of its last edge has been read" {
   var buffer = small_buffer()
   expect buffer.is_settled()
   buffer.add_edge(0, 1000)
-  _ = buffer.play(20)
+  _ = play(edit buffer, 20)
   expect not buffer.is_settled()
-  _ = buffer.play(taps - 20)
+  _ = play(edit buffer, taps - 20)
   expect buffer.is_settled()
 }
 
@@ -100,7 +90,7 @@ test "the smallest buffer takes edges in any order, and sounds them out a sample
 
   for count in 1..=32 {
     buffer.advance(100)
-    samples.append(buffer.read_up_to(1))
+    samples.append(read_up_to(edit buffer, 1))
     expect buffer.is_settled() == (count == 32)
   }
 
@@ -123,7 +113,7 @@ test "a far edge can be cancelled once reading has brought it near" {
   var buffer = small_buffer(capacity: 5000)
   buffer.add_edge(300_000, 700)
   buffer.advance(200_000)
-  expect buffer.read_up_to(2000) == List.filled(2000, i16(0))
+  expect read_up_to(edit buffer, 2000) == List.filled(2000, i16(0))
   expect not buffer.is_settled()
   buffer.add_edge(100_000, -700)
   expect buffer.is_settled()
@@ -142,14 +132,14 @@ fn edges_around_a_change(clock_rate: Rate, sample_rate: Rate) -> Buffer {
 test "edges at now cancel across a change of sample rate" {
   var buffer = edges_around_a_change(1_000_000, 20_000)
   expect buffer.is_settled()
-  expect buffer.play(40) == List.filled(40, i16(0))
+  expect play(edit buffer, 40) == List.filled(40, i16(0))
 }
 
 test "edges at now don't cancel if a new clock rate rounds the time down between them" {
   var buffer = edges_around_a_change(3, 1)
   expect buffer.level == 0 and not buffer.is_settled()
   buffer.advance(119)
-  samples = buffer.read_up_to(40)
+  samples = read_up_to(edit buffer, 40)
   expect samples.size == 40 and samples[15] == -132
   expect samples.min() == -132 and samples.max() == 26
   expect buffer.is_settled()
@@ -194,7 +184,7 @@ fn Buffer.fill(edit self, filling: Filling) {
 test "no call's work follows the capacity, wherever the sound is" (seed: u32) {
   var rng = random.new(seed), buffer = small_buffer(capacity: 1 << 22)
   buffer.advance(buffer.clocks_until(rng.below(1 << 22) >> rng.below(22)))
-  _ = buffer.read_up_to(buffer.ready())
+  _ = read_up_to(edit buffer, buffer.ready())
   buffer.fill(each(Filling.all))
   for _ in 0..5000 {
     _ = buffer.is_settled()
@@ -204,7 +194,7 @@ test "no call's work follows the capacity, wherever the sound is" (seed: u32) {
 
     expect buffer.add_edge(buffer.room() + 1, 1) fails DoesNotFit { .. }
     count = rng.below(4)
-    expect buffer.play(count).size == count
+    expect play(edit buffer, count).size == count
   }
 }
 
@@ -212,7 +202,7 @@ test "no call's work follows the capacity, wherever the sound is" (seed: u32) {
 test "with a slow clock, filling a buffer can take more clocks than fit" {
   var buffer = Buffer.new(8000, 22_050, capacity: 10)
   expect buffer.advance(buffer.clocks_until(10)) fails DoesNotFit { clocks: 4, room: 3 }
-  expect buffer.play(8).size == 8
+  expect play(edit buffer, 8).size == 8
 }
 
 test "a new sample rate keeps the waiting sound, and counts for later clocks" {
@@ -226,7 +216,7 @@ test "a new sample rate keeps the waiting sound, and counts for later clocks" {
 
   buffer.add_edge(0, -400)
   buffer.advance(2000)
-  samples = buffer.read_up_to(100)
+  samples = read_up_to(edit buffer, 100)
   expect samples.size == 50
   expect samples[14..16] == [134, 865] and samples[24..27] == [1026, 799, 575]
   expect samples[41..].all(sample => sample == 600)
@@ -286,7 +276,7 @@ test "at twice the clock rate, twice the clocks give the same samples" {
   kept.add_edge(300, -3000)
   kept.advance(10_000)
   expect doubled.ready() == 125
-  expect doubled.read_up_to(1024) == kept.read_up_to(1024)
+  expect read_up_to(edit doubled, 1024) == read_up_to(edit kept, 1024)
 }
 
 test "rates that leave no room for a clock can be changed back" {
@@ -331,7 +321,7 @@ test "growing in the middle of a frame keeps the waiting sound, and makes room f
 
   buffer.add_edge(20_000, -400)
   buffer.advance(29_049)
-  samples = buffer.read_up_to(300)
+  samples = read_up_to(edit buffer, 300)
   expect samples.size == 300
   expect samples[14..16] == [134, 866] and samples[31..210].all(sample => sample == 1000)
   expect samples[224..227] == [1026, 800, 574] and samples[241..].all(sample => sample == 600)
@@ -350,18 +340,18 @@ test "a buffer that has shrunk keeps its level, and has less room" {
   var buffer = small_buffer(capacity: 1000)
   buffer.add_edge(0, 500)
   buffer.advance(10_050)
-  expect buffer.read_up_to(1000).size == 100
+  expect read_up_to(edit buffer, 1000).size == 100
   buffer.set_capacity(10)
   expect buffer.room() == 1049
   expect buffer.add_edge(1050, 1) fails DoesNotFit { .. }
   buffer.advance(1049)
-  expect buffer.ready() == 10 and buffer.read_up_to(1000) == List.filled(10, i16(500))
+  expect buffer.ready() == 10 and read_up_to(edit buffer, 1000) == List.filled(10, i16(500))
 }
 
 test "a change of capacity keeps the part of a sample that has passed" {
   var buffer = Buffer.new(7, 1, capacity: 4)
   buffer.advance(12)
-  expect buffer.read_up_to(4).size == 1
+  expect read_up_to(edit buffer, 4).size == 1
   buffer.set_capacity(1)
   expect buffer.clocks_until(1) == 2 and buffer.room() == 8
   buffer.set_capacity(1_000_000)
@@ -384,7 +374,7 @@ test "a capacity that's too small for the ready samples is refused until they're
   before = copy buffer
   expect buffer.set_capacity(each(1, 59)) fails CapacityTooSmall { needed: 60 }
   expect buffer == before
-  _ = buffer.read_up_to(1)
+  _ = read_up_to(edit buffer, 1)
   buffer.set_capacity(59)
   expect buffer.ready() == 59 and buffer.room() == 0
 }
@@ -412,15 +402,15 @@ test "a refused capacity says what's needed" {
 // The first 80 edges leave their batch, and the rest are too many for the smallest buffer's.
 test "the tails of edges outlast a change of capacity, wherever the ring has got to" {
   var kept = small_buffer(capacity: 40)
-  for _ in 0..each(0..80) { _ = kept.play(1) }
+  for _ in 0..each(0..80) { _ = play(edit kept, 1) }
   for clocks in 100..200 { kept.add_edge(clocks, 300) }
   var changed = copy kept
   changed.set_capacity(each(1, 39, 41, 2000))
   for _ in 0..40 {
-    expect changed.is_settled() == kept.is_settled() and changed.play(1) == kept.play(1)
+    expect changed.is_settled() == kept.is_settled() and play(edit changed, 1) == play(edit kept, 1)
   }
 
-  expect changed.is_settled() and changed.play(1) == [30_000]
+  expect changed.is_settled() and play(edit changed, 1) == [30_000]
 }
 
 test "asking for the same capacity changes nothing, and allocates nothing" {

@@ -1,17 +1,12 @@
 import random
-import ./response { phases, taps, unit }
+import ./helpers { read_up_to, tabulated_step }
+import ./response { unit }
 
 fn new_buffer(capacity: Int = 48_000) -> Buffer { Buffer.new(clock_rate, 48_000, capacity) }
 
-fn all_samples(edit buffer: Buffer) -> List<i16> {
-  var samples = List.filled(buffer.ready(), i16(0))
-  _ = buffer.read(edit samples)
-  samples
-}
-
 fn Chip.play(edit self, edit buffer: Buffer, samples: Size) -> List<i16> {
   @run(buffer.clocks_until(samples), edit buffer)
-  all_samples(edit buffer)
+  read_up_to(edit buffer, buffer.ready())
 }
 
 test "a pitch becomes the nearest half period" {
@@ -111,15 +106,7 @@ test "a chip and its buffer that are put back together play the same again, and 
 // The loudest sample comes when every voice is high wherever the step climbs, and low wherever it
 // falls, so its size is the distance that the step travels.
 test "the voices can't clip, however they're played" {
-  var heights = List.filled(taps * phases + 1, 0)
-  for phase in 0..phases {
-    var height = 0
-    for tap, rise in response.at(phase) {
-      height += rise
-      heights[(tap + 1) * phases - phase] = height
-    }
-  }
-
+  heights = tabulated_step()
   var travel = 0
   for at in 1..heights.size { travel += (heights[at] - heights[at - 1]).abs() }
   expect voice_count * max_volume * travel < 32_767 * unit
@@ -169,7 +156,8 @@ test "jumping between flips sounds the same as simulating every clock" (seed: u3
       plain_buffer.advance(1)
     }
 
-    expect all_samples(edit buffer) == all_samples(edit plain_buffer)
+    expect read_up_to(edit buffer, buffer.ready())
+      == read_up_to(edit plain_buffer, plain_buffer.ready())
     expect buffer.level == plain_buffer.level
   }
 }

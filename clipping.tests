@@ -2,18 +2,12 @@
 
 import random
 import ./buffer { Buffer }
+import ./helpers { play }
 import ./response { phases, taps }
 
 const safe_level = 18_000
 
 fn is_clipped(sample: i16) -> Bool { sample == i16.min_value() or sample == i16.max_value() }
-
-fn play(edit buffer: Buffer, count: Size) -> List<i16> {
-  var samples = List.filled(count, i16(0))
-  buffer.advance(buffer.clocks_until(count))
-  _ = buffer.read(edit samples)
-  samples
-}
 
 // A note of 12.4 kHz with a duty of a quarter, which ends by staying low.
 fn pulses(level: Int) -> List<i16> {

@@ -3,6 +3,7 @@
 
 import random
 import ./buffer { Buffer, CapacityTooSmall, EdgesAhead }
+import ./helpers { read_up_to }
 import ./response { phases, taps, unit }
 
 data Edge { clock: Int, delta: Int }
@@ -77,12 +78,6 @@ fn Model.read(edit self, most: Int) -> List<i16> {
   count = min(most, @unread_at(@clock))
   samples = List.filled_by(count, at => @sample(@samples_read + at))
   @samples_read += count
-  samples
-}
-
-fn read_up_to(edit buffer: Buffer, most: Size) -> List<i16> {
-  var samples = List.filled(most, i16(0))
-  samples.truncate(buffer.read(edit samples))
   samples
 }
 

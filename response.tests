@@ -1,4 +1,5 @@
 import math { tau }
+import ./helpers { tabulated_step }
 
 test "every response adds up to exactly one unit" {
   for phase in 0..phases { expect at(phase).sum(tap => Int(tap)) == unit }
@@ -19,20 +20,6 @@ fn plain_response(heights: [Int], phase: Phase) -> Response {
 test "every response that's put together from two halves equals the plain one" {
   heights = step_heights()
   for phase in 0..phases { expect at(phase) == plain_response(heights, phase) }
-}
-
-// The table, read as one curve: the step's height at each phase of each sample, in order of time.
-fn tabulated_step() -> List<Int> {
-  var heights = List.filled(taps * phases + 1, 0)
-  for phase in 0..phases {
-    var height = 0
-    for tap, rise in at(phase) {
-      height += rise
-      heights[(tap + 1) * phases - phase] = height
-    }
-  }
-
-  heights
 }
 
 const slices_per_sample = 32
