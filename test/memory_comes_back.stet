@@ -4,6 +4,7 @@
 import doorbell { Buffer, clock_rate }
 import runtime
 import tasks
+import ./support/long_note { add_long_note }
 
 const sample_rate = 48_000
 const seconds = 600
@@ -15,21 +16,14 @@ fn resident_bytes() -> Int {
   runtime.read(:resident) else panic("a native build knows its resident memory")
 }
 
-fn record(edit buffer: Buffer) {
-  for clock in 0..seconds * clock_rate by 4068 {
-    buffer.add_edge(clock, if buffer.level == 0 { 9000 } else { -9000 })
-  }
-
-  buffer.advance(seconds * clock_rate)
-}
-
 fn main() -> u8 {
   start = Clock.monotonic()
   var buffer = Buffer.new(clock_rate, sample_rate, capacity: 1024), block = [i16(0); 800]
   at_first = resident_bytes()
   for _ in 0..3 {
     buffer.set_capacity(recorded)
-    record(edit buffer)
+    add_long_note(edit buffer, seconds)
+    buffer.advance(seconds * clock_rate)
 
     // Moving the recording mustn't write the new room, or the half that's only for leaps.
     buffer.set_capacity(2 * recorded)
