@@ -186,7 +186,8 @@ test "a note above 200 kHz is silent, even at a rate that would make it whistle"
   expect bell.samples(5000).all(sample => sample == 0)
 }
 
-// The checksum is from before the chip muted any note.
+// A half period of 9 is the shortest that the chip plays, so muting mustn't touch it. The checksum
+// is a hash of the samples, and only a deliberate change to the sound may change it.
 test "a chord of the highest note that isn't muted keeps its samples" {
   tone = Tone { half_period: 9, volume: max_volume }
   var bell = Doorbell.new(44_327), checksum: u64 = 0

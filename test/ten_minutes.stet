@@ -6,8 +6,9 @@ import doorbell { Chime, Doorbell }
 const sample_rate = 48_000
 const ring_every = 5 * sample_rate
 
-// This came from the package as it was before it was tuned.
-const plain_checksum: u64 = 4_979_580_299_081_491_200
+// A hash of all ten minutes of samples. A change that's only meant to tidy the code or speed it up
+// has to keep it. After a deliberate change to the sound, take the new one from what this prints.
+const expected_checksum: u64 = 4_979_580_299_081_491_200
 
 data Summary { checksum: u64, loud_samples: Int, ends_silent: Bool }
 
@@ -37,5 +38,5 @@ fn main() -> u8 {
   short = ring_for_ten_minutes(block_size: 37)
   Console.print("{long} in {took}, and in short blocks {short}")
   is_right = long == short and long.ends_silent and long.loud_samples > 60 * sample_rate
-  if is_right and long.checksum == plain_checksum and took < 20s { 0 } else { 1 }
+  if is_right and long.checksum == expected_checksum and took < 20s { 0 } else { 1 }
 }
