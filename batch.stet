@@ -34,7 +34,7 @@ pub inline fn Batch.check_room(self) fails BatchIsFull {
 }
 
 pub inline fn Batch.push(edit self, edge: Edge) {
-  proved require @size < @slot_count()
+  require @size < @slots.size
   claim identical(@edges(), (old self).edges() + [edge])
   claim @slot_count() == (old self).slot_count()
 

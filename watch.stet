@@ -20,9 +20,8 @@ pub type Watch { start: Int, end: Int }
 pub const everywhere = Watch { start: 0, end: place_limit }
 const nowhere = Watch { start: 0, end: 0 }
 
-fn around(sample: Size) -> Watch {
-  require sample < 1 << 32
-
+// The places of the edges whose responses cover a sample.
+inline fn around(sample: Size) -> Watch {
   Watch { start: (sample + 1 - taps) * phases, end: (sample + 1) * phases }
 }
 
@@ -60,9 +59,11 @@ pub spec fn Watch.holds(self, ring: Ring, edges: [Edge], level: Int) -> Bool {
   if self == everywhere { return edges.size == 0 or ring.height != level * unit }
   if self == nowhere { return ring.height % unit != 0 }
 
+  // Otherwise it's around this sample.
   sample = @end / phases - 1
   0 <= sample < 1 << 32
-    and self == around(sample)
+    and @start == (sample + 1 - taps) * phases
+    and @end == (sample + 1) * phases
     and ring.height_after(sample + 1) + steps(edges, sample + 1)
       != ring.height_after(sample) + steps(edges, sample)
 }
