@@ -137,6 +137,7 @@ pub fn Chip.run(edit self, clocks: Int, edit buffer: Buffer) fails DoesNotFit {
 
   spec time = buffer.time()
   for number in 0..voice_count {
+    // The voices so far have run, and the rest are untouched.
     invariant every k in 0..voice_count {
       @voices[k] == if k < number { old @voices[k].after(clocks) } else { old @voices[k] }
     }

@@ -46,6 +46,8 @@ pub fn edge_crosses_stretch(
   // The edge falls in the same place either way.
   prove after.time().place(clocks) == start.time().place(stretch + clocks)
   after.add_edge(clocks, delta)
+
+  // Both end at the same time, so only what they store is left to compare.
   proof equal_at_same_time(before.time(), after.time())
   prove before.level == after.level and before.lead == after.lead
   proof_only(identical(before, after))

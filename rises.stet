@@ -46,6 +46,8 @@ pub fn Rises.with_capacity(self, capacity: Capacity) -> Rises {
   }
 
   moved = @ring.with_capacity(capacity, @reach)
+
+  // The same samples are far in either ring.
   proof far_moves_follow(moved, @ring, 0, @reach)
   Rises { ring: moved, reach: @reach, far_moves: @far_moves }
 }

@@ -107,6 +107,8 @@ pub proof fn sound_settles(jumps: [Int], time: Timeline, samples: Int) {
   if jumps.last() is some(last) {
     clock = jumps.size - 1
     place_is_in_sample(time, clock)
+
+    // The last jump is no later than the end, so its step is over in time.
     ready_in_order(time, clock, jumps.size)
     sound_settles(jumps[..clock], time, samples)
     step_settles(time.exact_place(clock), last, samples)
@@ -122,7 +124,11 @@ pub proof fn past_is_fixed(jumps: [Int], more: [Int], time: Timeline, samples: I
     clock = jumps.size + more.size - 1
     past_is_fixed(jumps, more[..more.size - 1], time, samples)
     place_is_in_sample(time, clock)
+
+    // The last jump comes after the ready samples.
     ready_in_order(time, jumps.size, clock)
+
+    // So its step hasn't begun.
     step_settles(time.exact_place(clock), last, samples)
   }
 }
