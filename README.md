@@ -1,43 +1,21 @@
 # doorbell
-Renders a sound chip's megahertz square waves as clean audio. Sampling such a chip directly folds
-its high harmonics down into false tones. This package records only the moments when the output
-changes, adds a band-limited step to a difference buffer for each, and sums that buffer once. It
-comes with an invented doorbell chip, and its buffer works with any chip of your own.
+This package turns the output of an emulated sound chip into clean audio. Such a chip runs at
+megahertz rates, and if you simply sample it, its high harmonics fold down into false tones. With
+this package, you record only its edges, which are the moments when its output jumps. Each edge adds
+a smoothed step to a buffer, and you read 16-bit samples from that at any sample rate.
 
-Add it to a program with `stet add PATH/TO/THIS/FOLDER sound/doorbell`. That checks its proofs, which
-takes about a minute. To hear it first:
+The buffer works with any chip of your own. The package also has an invented doorbell chip, with
+three chimes.
 
-    stet build demo/main.stet -o tmp/ring
-    tmp/ring westminster bell.wav    # or ding_dong, or trill
+## Turn your chip's edges into samples
+Make a program, and add the package to it. Stet checks it as it's added, which takes up to a minute.
 
-## Ring the doorbell
-```stet
-import sound/doorbell { Chime, Doorbell }
+    stet new player tool empty
+    cd player
+    stet add PATH/TO/THIS/FOLDER sound/doorbell
 
-fn main() {
-  var bell = Doorbell.new(48_000), block = [i16(0); 800], blocks = 0
-  bell.ring(Chime.ding_dong.notes())
-  while bell.is_ringing() {
-    bell.render(edit block)  // Send these mono samples to your audio device.
-    blocks += 1
-  }
-
-  Console.print("It rang for {blocks} blocks.")
-}
-```
-For a tune of your own, pass `ring` a list of `Note { voice, tone, wait_ms }`, where a tone comes
-from `Tone.of(hertz, volume, half_life)`. A tone with no half-life holds until its voice is struck
-again, so end it with a note of volume 0. The doorbell rings until the last note's wait has been
-played too, so a tune that you repeat can end with a rest.
-
-Ringing again drops what's left of the last tune, including that wait. Voices that fade go on, however
-slowly they fade, and those that hold are hushed on the next clock, as the new tune begins. So
-`ring([])` stops a held tone. To hold one under several tunes, drive the chip yourself.
-
-`set_sample_rate(rate)` changes the sample rate from the next clock, and `sample_rate()` reads it
-back. It's never refused, and the tune goes on with every note and flip on the same clock.
-
-## Use the buffer in your emulator
+Put this in src/main.stet, and run it with `stet run`. It plays a second of a square wave. For each
+frame, it adds that frame's edges, advances to the frame's end, and reads the samples that are ready.
 ```stet
 import sound/doorbell { Buffer }
 
@@ -55,12 +33,18 @@ fn main() {
 
     buffer.advance(frame)
     next_flip -= frame
-    total += buffer.read(edit samples)
+    total += buffer.read(edit samples)  // Send that many samples to your audio device.
   }
 
   Console.print("{total} samples")
 }
 ```
+It prints this:
+```text
+48000 samples
+```
+The other examples on this page run in the same way. `stet run` doesn't optimize, so use `stet build`
+when speed matters. These are a buffer's calls.
 
 | Call | What it does |
 |-|-|
@@ -119,6 +103,10 @@ fn main() {
   Console.print("{queued} samples are queued after a minute.")
 }
 ```
+It prints this:
+```text
+1377 samples are queued after a minute.
+```
 `choose_sample_rate` adds rate × (wanted − queued) / (200 × wanted) to the device's rate, with that
 nudge rounded toward zero. A queue of more than twice what you want counts as twice, so the pitch
 never moves by more than half a percent, and a larger mismatch can't be made up. The answer is at most
@@ -157,6 +145,10 @@ fn main() {
   buffer.set_capacity(1024)  // They've been read, so it can shrink.
 }
 ```
+It prints this:
+```text
+1597 samples, from a buffer of 2048
+```
 A change takes effect now, and `room()`, what fits and the limit on `clocks_until` all follow it. The
 rates, the part of a sample that has passed, the level and all the sound that you've added stay.
 
@@ -165,20 +157,61 @@ an edge that you've added wouldn't fit in it, even one of size 0 or one that ano
 changes nothing, and `CapacityTooSmall.needed` is the least capacity that would do. To go below that,
 advance to your last edge and read first. You needn't wait for the sound to settle.
 
-A change allocates what a new buffer of that capacity would, and then frees all that the buffer had.
-Stet's allocator may keep some of that for reuse, and not return it to the system at once. So it's
-best not to make one in an audio callback. Asking for the capacity that the buffer already has changes
-nothing, and allocates nothing.
+A change allocates what a new buffer of that capacity would, and only then frees all that the buffer
+had, so it's best not to make one in an audio callback. Stet's allocator may keep some of that memory
+for reuse, and not return it to the system at once. Asking for the capacity that the buffer already
+has changes nothing, and allocates nothing.
+
+## Ring the doorbell
+A `Doorbell` plays tunes on the package's own chip, and has a buffer inside it.
+```stet
+import sound/doorbell { Chime, Doorbell }
+
+fn main() {
+  var bell = Doorbell.new(48_000), block = [i16(0); 800], blocks = 0
+  bell.ring(Chime.ding_dong.notes())
+  while bell.is_ringing() {
+    bell.render(edit block)  // Send these mono samples to your audio device.
+    blocks += 1
+  }
+
+  Console.print("It rang for {blocks} blocks.")
+}
+```
+It prints this:
+```text
+It rang for 310 blocks.
+```
+For a tune of your own, pass `ring` a list of `Note { voice, tone, wait_ms }`, where a tone comes
+from `Tone.of(hertz, volume, half_life)`. A tone with no half-life holds until its voice is struck
+again, so end it with a note of volume 0. The doorbell rings until the last note's wait has been
+played too, so a tune that you repeat can end with a rest. Each wait is rounded down to a whole clock.
+
+Ringing again drops what's left of the last tune, including that wait. Voices that fade go on, however
+slowly they fade, and those that hold are hushed on the next clock, as the new tune begins. So
+`ring([])` stops a held tone. To hold one under several tunes, drive the chip yourself.
+
+`set_sample_rate(rate)` changes the sample rate from the next clock, and `sample_rate()` reads it
+back. It's never refused, and the tune goes on with every note and flip on the same clock.
+
+To hear the chimes, run these in the package's folder. You can also ask for `ding_dong` or `trill`.
+
+    stet build demo/main.stet -o tmp/ring
+    tmp/ring westminster tmp/bell.wav
+
+The second writes a WAV file, and prints `Saved 9.0 seconds of westminster.`
 
 ## Drive the chip yourself
 A `Chip` has four voices, and counts at `clock_rate`, which is 3,579,545 Hz. Make its buffer with
 that rate. `strike(voice, tone)` starts a voice, `hush(voice)` stops it, and
 `run(clocks, edit buffer)` adds the edges and advances the buffer. A `Tone` holds a voice's three
-registers: its half period in clocks, its volume up to 4095, and how much it fades at each flip.
+registers: its half period in clocks, its volume up to 4095, and how much it fades at each flip. A
+voice stops once its volume has faded below 1.
 
-The chip can't swing faster than 200 kHz. Striking a voice with a half period of 8 clocks or fewer is
-the same as hushing it, on the chip or in a tune, at every sample rate. You can still make such a
-tone, so a sweep upward goes silent there and doesn't fail.
+No tone plays above 200 kHz. Striking a voice with a half period of 8 clocks or fewer is the same as
+hushing it, on the chip or in a tune, at every sample rate. You can still make such a tone, so a
+sweep upward goes silent there and doesn't fail. Fast-forwarding, or striking and hushing a voice
+every few clocks, can still make a faster wave.
 
 ## Save a state, and go back to it
 **Save a chip and its buffer together, and put both back together.** That goes for a chip of your own
@@ -198,144 +231,96 @@ fn main() {
   Console.print("The level is {buffer.level} again.")
 }
 ```
+It prints this:
+```text
+The level is 4095 again.
+```
 A `Doorbell` holds both, so one copy of it is enough.
 
 ## Speed
-An edge takes about 4 ns and a sample 0.1 ns, if you add a frame's edges and then read its samples.
-Reading after every edge takes about 20 ns for the pair, and samples that clip take about 1 ns each.
-These times are at 48 kHz, on one core of an EPYC with AVX-512. With only AVX2, the session as a whole
-takes about a tenth longer.
+Work follows the edges and the samples. Once a buffer is made, no call's work follows its capacity,
+except that of a change to another capacity.
 
-Once a buffer is made, no call's work follows its capacity, except that of a change to another
-capacity.
-
-You can ask `is_settled` after every edge, stretch or read. Most answers take a nanosecond or two. The
-most that one can cost is a look through the next 2,080 samples, which takes about 0.2 µs, and that's
-usually when edges have cancelled. The slowest case tried is two busy voices in opposite phase, asked
-after each of 80 million edges, where ten minutes of sound takes 6 to 13 s.
-
-Asking only reads the buffer, so the other calls keep track whether or not you ask. Three uses are
-slower for it. For ten minutes of sound:
-- Reading or rendering one sample at a time takes about 0.35 s more, which is up to half as long again.
-- Voices that cancel exactly and are fed in short stretches take two or three times as long, since
-  their edges are added at once. Two busy ones, fed by scanlines, take 1.8 s.
-- So do edges that are scattered over a long recording in no order. Five million take 1.2 s.
-
-The table was timed on one core of a shared Xeon with AVX-512, which is about half as fast as that
-EPYC. A change of rates takes about 30 ns there, and a change of capacity about 5 ns for each sample
-up to the last edge.
+These times are for optimized builds at 48 kHz, on one core of a shared Xeon with AVX-512. They vary
+by a fifth or more from run to run. The programs in bench/ measure them.
 
 | Sound | Time |
 |-|-:|
-| An hour of a five-channel chip, with 240 million edges. Over half of this is the chip's own loop | 4.0 s |
-| Five hours of the three chimes, rung every five seconds | 0.7 s |
-| Ten minutes of ding-dong, rung every two seconds | 0.04 s |
-| Ten minutes of four voices at 20 kHz | 0.9 s |
-| Ten minutes of four voices at 199 kHz, the highest note, which is the worst case | 17 s |
+| An hour of a five-channel chip, with 240 million edges, including the chip's own work | 4 s |
+| Five hours of the three chimes, rung every five seconds | 1 s |
+| Ten minutes of ding-dong, rung every two seconds | 0.05 s |
+| The same, rendered one sample at a time | 1.3 s |
+| Ten minutes of four voices at 20 kHz | 0.8 s |
+| Ten minutes of four voices at 199 kHz, which is the chip's worst case | 17 s |
+| Ten minutes of two busy voices that cancel exactly, fed by scanlines | 2.7 s |
+| Five million edges, scattered over ten minutes of one buffer in no order | 1.4 s |
 
-The first two are the session in bench/session.stet, whose whole process peaks at 330 KB. The table of
-responses is 128 KB of that. The rest are from bench/main.stet.
+The buffer is fastest when you add a frame's edges and then read its samples together. The program
+that plays the first two rows peaks at half a megabyte. A change of rates takes about 13 ns, and a
+change of capacity takes about 9 ns for each sample up to the last edge.
+
+You can ask `is_settled` after every edge, stretch or read, since it never looks through more than
+the next 2,080 samples. With that much asking, ten minutes of a busy voice takes under a second. The
+slowest case in slow/ten_minutes_of_asking.sh is two busy voices that cancel, which takes 5 to 10 s.
 
 ## What's proved
-These are proved of the code that you call, for every rate, size and order of calls.
+These hold for the code that you call, at every rate and size, and for any order of calls.
 
-The buffer:
-- **The level can't drift.** A buffer settles within 32 samples of its last edge. From then until the
-  next edge, every sample is exactly the sum of all the edges, clipped to 16 bits. `is_settled` is
-  true exactly when the sound is at that sum and will stay there.
-- **Every sample follows from the edges, settled or not.** An edge adds one smoothed step from a
-  table, scaled by its delta, and changes no other sound. The step starts at the edge's time, rounded
-  down to 1/4096 of a sample. `read` gives the sum of the steps, rounded and clipped, and leaves the
-  rest of the sound and of `out` alone.
-- **The sizes of calls make no difference.** Two short stretches, reads, runs of the chip or renders
-  give the same samples as one long one, and leave the same sound to come, even if you then add edges,
-  ring again or change the rates. It makes no difference whether an edge is added before a stretch
-  ends or after, or whether samples are read before a change of rates or after.
-- An edge or a stretch is refused exactly when it's in the past or would overfill the buffer, and a
-  refusal changes nothing, in the buffer or the chip. Once you've read all that's ready, there's room
-  to advance, unless one clock makes more samples than the capacity.
-- A buffer's time is exact. Neither advancing nor reading gains or loses any part of a sample.
-  However often the sample rate changes, the samples made are the sum of clocks × sample rate / clock
-  rate, rounded down once. A new clock rate C rounds the time down to a multiple of 1/C of a sample.
+1. **The level can't drift.** A buffer settles within 32 samples of its last edge. From then until the
+   next edge, every sample is exactly the sum of all the edges, clipped to 16 bits. `is_settled` is
+   true exactly when the sound is at that sum and will stay there.
+2. **Every sample follows from the edges.** An edge adds one step from a table, scaled by its delta,
+   and changes no other sound. The step starts at the edge's time, rounded down to 1/4096 of a
+   sample. `read` gives the sum of the steps, rounded and clipped.
+3. **The sizes of calls make no difference.** Two short stretches, reads, runs of the chip or renders
+   give the same samples as one long one, and leave the same sound to come.
+4. **A refusal does no harm.** An edge, a stretch or a change of rates or capacity is refused exactly
+   when this page says so, and nothing changes. A refused change names the fewest clocks to advance
+   first, or the least capacity that would do.
+5. **The time is exact.** No part of a sample is ever gained or lost, except that a new clock rate C
+   rounds the time down to a multiple of 1/C of a sample.
+6. **A change of rates or capacity leaves the sound that you've added as it is.** A buffer that has
+   grown or shrunk gives the same samples as one that always had its largest capacity, given the same
+   reads and the same accepted edges, stretches and changes of rates.
 
-Changes of rates and capacity:
-- **A change of rates leaves the sound that you've added as it is,** and the level, the ready samples
-  and the capacity too. A settled buffer stays settled. A doorbell never refuses a change, keeps its
-  place in its tune, and stays at rest if it was.
-- A buffer refuses new rates exactly when an edge lies later than now. The refusal changes nothing,
-  and names the fewest clocks to advance first, for which there's always room. Asking for the same
-  rates always succeeds, and changes nothing.
-- **A change of capacity leaves the sound that you've added as it is,** and the level, the rates and
-  the time too. A buffer that has grown or shrunk gives the same samples as one that always had its
-  largest capacity, given the same reads and the same accepted edges, stretches and changes of rates.
-- A capacity is refused exactly when the ready samples or an edge wouldn't fit, so growing never is.
-  A refusal names the least that would do. It changes nothing, and nor does asking for the same
-  capacity.
+These are proved too:
+- The chip and the doorbell sound exactly as they would if they were run one clock at a time, with
+  each note struck on its clock. A tone above 200 kHz hushes its voice.
+- Unless it's rung again, a doorbell rings until all of its tune's waits have been played. Once it has
+  stopped, every sample is 0. A tune that ends on a new doorbell also ends when it's rung in the
+  middle of any other, but how soon is only tested.
 - `choose_sample_rate` follows its formula, stays within half a percent of the device's rate, and
   never nudges the wrong way.
-
-The chip and the doorbell:
-- They sound exactly as they would if they were run one clock at a time, with each note struck on its
-  clock. Left alone, a voice stops only once its volume has faded below 1. `hush` stops that voice
-  alone, on the next clock.
-- At the chip's own clock rate, no voice plays a tone above 200 kHz. Striking one with a half period
-  of 8 clocks or fewer is the same as hushing it. Fast-forwarding, or striking a voice every few
-  clocks, can still make a faster wave.
-- A doorbell is ringing exactly while it has a note to strike, a wait to finish, a voice that hasn't
-  stopped or sound that hasn't settled. After that, every sample is 0 until it's rung.
-- Unless it's rung again, it rings until its chip has played all of the tune's waits, each rounded
-  down to a whole clock, even if the sample rate changes on the way.
-- Ringing hushes each voice that has no fade, on the next clock, and leaves the others as they were.
-- **A tune that ends on a new doorbell also ends when it's rung in the middle of any other,** even if
-  the sample rate changes on the way. How soon is only tested: it ends once the earlier notes have
-  faded too. The proof allows it over ten thousand years, to cover the slowest fade.
-
-All calls:
 - Every call ends, and nothing panics except as the last section says. `add_edge`, `advance`, `read`,
   `run`, `render` and changes of rates never allocate.
 
-Where the proofs stop:
-- They don't say that the sound is free of false tones. Of the table, they only know that each step
-  takes 32 samples and rises by the same total, so they'd hold for a bad filter too.
-- They say nothing of a call that runs out of memory, or panics because a sum has overflowed. That
-  real loads don't overflow is only tested.
-- They start from a `Tone`'s registers, and not from its pitch and half-life.
-- They say nothing about speed.
+**The proofs don't say that the sound is free of false tones.** Of the table, they only know that each
+step takes 32 samples and rises by the same total, so they'd hold for a bad filter too. They start
+from a `Tone`'s registers, and not from its pitch and half-life. They say nothing about speed, or
+about a call that runs out of memory or panics because a sum has overflowed.
 
 ## What's only tested
-- False tones. At sample rates from 44.1 kHz up, with clocks from 1 to 8 MHz, all of them together
-  measure at least 80 dB below a loud note up to 4 kHz, and 75 dB below one up to 20 kHz. Simply
-  sampling a 1 kHz note leaves them only 17 dB down. A voice at full volume just meets those
-  limits over a few seconds, though at rare rates a tenth of a second can measure 1.3 dB worse. A
-  quieter one may not meet them, because of the rounding to 16 bits.
-- Those limits are for sound that doesn't clip. At ±25,000, a 12.4 kHz note with a duty of a quarter
-  clips, and leaves false tones only 34 dB down.
-- No wave within ±18,000 clips at a steady clock rate. A test works out the worst one from the table,
-  and its loudest sample is 31,588.
-- Above 20 kHz, the limit rises by 6 dB an octave, to 55 dB down at 200 kHz, where the doorbell's
-  chip stops. It goes on rising for faster waves that your own chip puts in a buffer, so it's best to
-  mute those too. One of 1.79 MHz leaves something at least 55 dB down at 44.1, 48 and 96 kHz, but
-  only 40 dB down at an unlucky rate. Fast-forwarding can take the doorbell's chip past 200 kHz too.
-- Once a change of rates is 32 samples past, the limits on false tones are those of the new rates.
-- The work of a change of rates doesn't grow with the capacity.
-- A change of capacity allocates just what a new buffer does, and shrinking gives the memory back.
-  Asking for the same capacity allocates nothing.
-- Choosing the sample rate in each frame keeps a device's queue filled for an hour.
-- The filter's shape, and that an edge is halfway up after 14.5 samples.
-- `Tone.of` gives the right pitch and fade. The voices can't clip, and a tune of fading notes comes
-  to an end.
-- Work follows the edges and samples, ordinary sound takes the fast paths, and ten minutes of ringing
-  takes seconds. So does ten minutes of asking `is_settled` after each edge, stretch and read.
-- A chip and its buffer that are put back together play the same samples again.
-- Real loads don't overflow. The tests go up to a million edges, and to a thousand of the largest in
-  one direction. The panic for an overflow is tested from sums that start near the limit.
-- A new program can add the package, and be proved and released, with no proof remembered.
-  test/as_a_user.sh tries two of the examples above, one of them under `must terminate`.
-  slow/every_program.sh tries all five, a program that can make any call, and programs that make just
-  one or two.
+1. **False tones are too quiet to notice.** At sample rates from 44.1 kHz up, with clocks from 1 to
+   8 MHz, all of them together measure at least 80 dB below a loud note up to 4 kHz, 75 dB below one
+   up to 20 kHz, and 55 dB below one up to 200 kHz. Simply sampling a 1 kHz note leaves them only
+   17 dB down. The limits hold again 32 samples after a change of rates, but they have gaps:
+   - They're for a note that's held for some seconds and doesn't clip. One voice at full volume only
+     just meets them, and at rare rates a tenth of a second can measure 1.3 dB worse. A quieter voice
+     may not meet them, because of the rounding to 16 bits.
+   - Above 20 kHz, false tones rise by 6 dB an octave, so it's best to mute your own chip above
+     200 kHz too. At an unlucky rate, a wave of 1.79 MHz leaves them only 40 dB down.
+2. **No wave within ±18,000 clips** at a steady clock rate. A test works out the worst one from the
+   table, and its loudest sample is 31,588. The doorbell's four voices stay within that level.
+3. **Ten minutes of sound takes seconds,** even if you ask `is_settled` after every edge, stretch and
+   read. A change of capacity allocates just what a new buffer does, and shrinking gives memory back.
+4. **A program that adds the package can be proved and released.** slow/every_program.sh tries each
+   example on this page, a program that can make any call, and programs that make just one or two.
 
-Tests also compare the buffer and the chip with separate plain versions, in case a claim says the
-wrong thing.
+The tests also cover the filter's shape, the pitch and fade from `Tone.of`, keeping a device's queue
+filled for an hour, going back to a saved state, and that a million edges don't overflow. They compare
+the buffer and the chip with separate plain versions too, in case a claim says the wrong thing.
+
+To check the package yourself, run `stet prove` and then `stet test --scripts` in its folder.
 
 ## What's checked at run time
 A number outside its type's range panics, as does asking `clocks_until` for more than the capacity.

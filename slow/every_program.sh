@@ -21,13 +21,6 @@ prove_and_release() {
   run release --fresh
 }
 
-example() {
-  echo "example $1"
-  use_example "$1"
-  prove_and_release
-  expect_output "$2"
-}
-
 echo "the package"
 use_example 1
 run add "$package" sound/doorbell
@@ -37,15 +30,12 @@ run prove deps --fresh
 cp -r deps/sound.doorbell "$scratch/copy"
 (cd "$scratch/copy" && run prove --fresh)
 
-example 1 'It rang for 310 blocks.'
-example 2 '48000 samples'
-example 3 '1377 samples are queued after a minute.'
-example 4 '1597 samples, from a buffer of 2048'
-example 5 'The level is 4095 again.'
-if grep -c '^```stet$' "$package/README.md" | grep -qvx 5; then
-  echo "README.md has an example that isn't tried here"
-  exit 1
-fi
+for number in $(seq "$(grep -c '^```stet$' "$package/README.md")"); do
+  echo "example $number"
+  use_example "$number"
+  prove_and_release
+  expect_output "$shown"
+done
 
 echo "any call"
 sed 's|^import doorbell|import sound/doorbell|' "$package/slow/any_call.stet" > src/main.stet

@@ -10,12 +10,19 @@ stet new "$scratch/program" tool > /dev/null
 cd "$scratch/program"
 rm -r src/* test
 
-# Makes one of README.md's examples the main file. The first is number 1.
-use_example() {
-  awk -v wanted="$1" '
-    /^```/ { is_wanted = $0 == "```stet" && ++count == wanted; next }
+# Prints one of README.md's blocks in a language. The first is number 1.
+readme_block() {
+  awk -v fence="\`\`\`$1" -v wanted="$2" '
+    /^```/ { is_wanted = $0 == fence && ++count == wanted; next }
     is_wanted
-  ' "$package/README.md" > src/main.stet
+  ' "$package/README.md"
+}
+
+# Makes one of README.md's examples the main file, and sets `shown` to what README.md says it prints.
+use_example() {
+  readme_block stet "$1" > src/main.stet
+  shown=$(readme_block text "$1")
+  [ -n "$shown" ] || { echo "README.md doesn't say what example $1 prints"; exit 1; }
 }
 
 # Runs the released program, and compares what it prints.
