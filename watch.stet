@@ -2,7 +2,7 @@
 //
 // Edges may only wait in their batch while something shows that the sound hasn't settled. A watch
 // says what that is, and so where a new edge could undo it. It has three states:
-// - `around(sample)`. The sound moves at that sample, and will unless an edge's response covers it.
+// - `around(sample)`. The sound moves at that sample. Only an edge that covers it can change that.
 // - `nowhere`. The sound has been read up to a height between two levels. It has to move on to a
 //   level, and no edge can change that before more of it is read.
 // - `everywhere`. Neither is known, so any edge could settle the sound. An edge may then only wait
@@ -14,7 +14,7 @@ import ./ring { Ring }
 import ./rises { Rises }
 
 // Each state is stored as the range of places that it watches, and not as a case of a variant,
-// because every edge is tested against it. Most edges then cost one comparison, in any state.
+// because every edge is tested against it. Most lie past the range, and cost one comparison.
 pub type Watch { start: Int, end: Int }
 
 pub const everywhere = Watch { start: 0, end: place_limit }
